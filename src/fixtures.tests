@@ -1,0 +1,25 @@
+// Values that several modules' tests share.
+import time { Date }
+import ./request { Group, Request, Supply }
+
+pub fn date(text: Str) -> Date { Date.parse(text) else panic("{text} isn't a date") }
+
+// 200 households, with 1,040 people, for 45 days.
+pub fn riverside() -> Request {
+  Request {
+    site: "Riverside",
+    officer: "A. Okafor",
+    first_day: date("2027-02-01"),
+    days: 45,
+    groups: [
+      Group { name: "School", households: 120, people_each: 4 },
+      Group { name: "East bank", households: 80, people_each: 7 },
+    ],
+    supplies: [
+      Supply { item: "Blankets", units: 140 },
+      Supply { item: "Blankets", units: 300, arrives: date("2027-02-05") },
+      Supply { item: "Soap", units: 1500, arrives: date("2027-02-20") },
+      Supply { item: "Jerrycans", units: 450 },
+    ],
+  }
+}

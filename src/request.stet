@@ -1,0 +1,81 @@
+// What the relief officer enters: who is to be served, for how long, and what they have already.
+import json { Json }
+import time { Date }
+import ./catalog { Catalog, Days, Line, Name, Recipient }
+
+// These ranges are far beyond any real request. They keep the arithmetic from overflowing.
+pub const max_people = 100_000_000
+pub const max_supply_units = 1_000_000_000
+
+pub type Headcount = Int where 0 <= it <= max_people
+pub type GroupCount = Int where 1 <= it <= max_people
+pub type SupplyUnits = Int where 1 <= it <= max_supply_units
+
+// Households of one size.
+pub data Group { name: Line, households: GroupCount, people_each: GroupCount }
+
+pub fn Group.people(self) -> Size { @households * @people_each }
+
+// Stock that's on its way, or already on hand if it has no date.
+pub data Supply { item: Name, units: SupplyUnits, arrives: Date? = none }
+
+pub data Request {
+  site: Line = "",
+  officer: Line = "",
+  first_day: Date,
+  days: Days = 30,
+  groups: List<Group> = [],
+  supplies: List<Supply> = [],
+}
+
+Request is Json { is_saved = true }
+
+pub fn Request.to_json(self) -> Text { json.pretty(json.encode(self)) + "\n" }
+
+// An unknown field is refused, because the next save would drop it.
+pub fn Request.from_json(bytes: [u8]) -> Request { json.decode_strict<Request>(bytes) }
+
+// Why a request can't be planned, though each of its entries is in range.
+pub type Refusal = too_many_people | ends_too_late | unknown_item(Text)
+
+pub fn Refusal.message(self) -> Text {
+  match self {
+    :too_many_people => "A request can serve at most {max_people.with_commas()} people."
+    :ends_too_late => "The last day would be after the year 9999."
+    :unknown_item(name) => "There's stock of {name}, which isn't in the planning table."
+  }
+}
+
+pub data Population { households: Headcount, people: Headcount }
+
+pub fn Population.count(self, recipient: Recipient) -> Headcount {
+  match recipient {
+    :person => @people
+    :household => @households
+  }
+}
+
+pub fn Request.population(self) -> Population {
+  claim if succeeds {
+    result.households == @groups.sum(group => group.households)
+      and result.people == @groups.sum(group => group.people())
+  }
+
+  var total = Population { households: 0, people: 0 }
+  for group in @groups {
+    total.people = Headcount.of(total.people + group.people()) else fail Refusal.too_many_people
+    total.households += group.households
+  }
+
+  total
+}
+
+pub fn Request.last_day(self) -> Date {
+  @first_day.plus_days(@days - 1) else fail Refusal.ends_too_late
+}
+
+pub fn Request.check_items(self, catalog: Catalog) {
+  for supply in @supplies {
+    if not catalog.has_item(supply.item) { fail Refusal.unknown_item(supply.item) }
+  }
+}

@@ -1,0 +1,39 @@
+import ./fixtures { date, riverside }
+
+expect riverside().population() == Population { households: 200, people: 1040 }
+
+test "the period includes its first day" {
+  expect riverside().last_day() == date("2027-03-17")
+  expect Request { first_day: date("9999-12-31"), days: 1 }.last_day() == date("9999-12-31")
+  expect Request { first_day: date("9999-12-31"), days: 2 }.last_day() fails :ends_too_late
+}
+
+test "groups can't add up to more than the most people" {
+  var request = riverside()
+  request.groups.push(Group { name: "", households: max_people - 1040, people_each: 1 })
+  expect request.population().people == max_people
+  request.groups.push(Group {
+    name: "",
+    households: each(1, max_people),
+    people_each: each(1, max_people),
+  })
+
+  expect request.population() fails :too_many_people
+}
+
+test "stock of an item that the planning table lacks is refused" {
+  var request = riverside()
+  request.check_items(Catalog.sample())
+  request.supplies.push(Supply { item: "Tents", units: 1 })
+  expect request.check_items(Catalog.sample()) fails Refusal.unknown_item("Tents")
+}
+
+test "a request is the same after it's saved and read back" (request: Request) {
+  expect Request.from_json(request.to_json()) == request
+}
+
+test "a misspelled date field doesn't turn a delivery into stock on hand" {
+  expect Request.from_json(riverside().to_json().replace("arrives", "arives")) fails json.Error {
+    ..,
+  }
+}
