@@ -1,0 +1,47 @@
+// Turns a row of the planning table into the units that have to be handed out, and when.
+import time { Date }
+import ./catalog { Days, Item }
+import ./request { Headcount }
+
+// `day` is a date's `day_number`.
+pub data Handout { day: Int, units: Size }
+
+pub spec fn total(handouts: [Handout]) -> Int { handouts.sum(handout => handout.units) }
+
+// An item that lasts is handed out on the first day. One that's used up is handed out at the start
+// of each interval, and the last handout covers only the days that are left.
+pub fn schedule(item: Item, recipients: Headcount, first_day: Date, days: Days) -> List<Handout> {
+  claim if item.every_days is some(interval) {
+    // Rounding never takes from the allowance, and adds less than one unit in all.
+    (total(result) - 1) * interval < recipients * item.allowance * days <= total(result) * interval
+  } else {
+    total(result) == recipients * item.allowance
+  }
+
+  claim every handout in result { 0 <= handout.day - first_day.day_number() < days }
+  claim every at, handout in result {
+    handout.day == first_day.day_number() + at * (item.every_days else 0)
+  }
+
+  start: Int = first_day.day_number()
+  units = recipients * item.allowance
+  interval = item.every_days else return [Handout { day: start, units }]
+
+  var handouts = List<Handout>(), served = 0
+  while served + interval <= days {
+    invariant 0 <= served <= days and total(handouts) * interval == units * served
+    invariant served == handouts.size * interval
+    invariant every at, handout in handouts { handout.day == start + at * interval }
+    invariant every handout in handouts { 0 <= handout.day - start < days }
+
+    handouts.push(Handout { day: start + served, units })
+    served += interval
+  }
+
+  if served < days {
+    rest = (units * (days - served)).ceil_div(interval)
+    handouts.push(Handout { day: start + served, units: rest })
+  }
+
+  handouts
+}
