@@ -1,0 +1,108 @@
+// Sets the stock that's on hand or on its way against an item's handouts, to find what's left to
+// request.
+import time { Date }
+import ./catalog { Item }
+import ./handouts { Handout, total }
+import ./request { Supply }
+
+pub type Need {
+  pub readonly item: Item,
+  pub readonly units: Size,
+  // What the stock on hand covers, and then what the deliveries do.
+  pub readonly on_hand: Size,
+  pub readonly incoming: Size,
+  pub readonly to_request: Size,
+  // Supplies that cover nothing, because they come too late or there's enough without them.
+  pub readonly unused: Size,
+  // The first handout that the supplies don't cover.
+  pub readonly needed_by: Date?,
+}
+  claim @units == @on_hand + @incoming + @to_request
+
+// A supply is only left unused once every handout from its arrival on is covered. So if anything is
+// still to request, it's for a handout that the unused supplies missed.
+pub fn Need.too_late(self) -> Size {
+  if @to_request > 0 { @unused } else { 0 }
+}
+
+pub fn Need.spare(self) -> Size { @unused - @too_late() }
+
+spec fn due_by(handouts: [Handout], day: Int) -> Int {
+  handouts.sum(handout => if handout.day <= day { handout.units } else { 0 })
+}
+
+spec fn is_there_by(arrives: Date?, day: Int) -> Bool {
+  if arrives is some(date) { date.day_number() <= day } else { true }
+}
+
+spec fn there_by(supplies: [Supply], item: Str, day: Int) -> Int {
+  supplies.sum(supply => {
+    if supply.item == item and is_there_by(supply.arrives, day) { supply.units } else { 0 }
+  })
+}
+
+pub fn Need.new(item: Item, handouts: [Handout], supplies: [Supply]) -> Need {
+  claim result.item == item and result.units == total(handouts)
+
+  // Nobody waits for a late delivery: on every day, what has arrived and what's requested are
+  // enough for all the handouts so far.
+  claim every day: Int {
+    there_by(supplies, item.name, day) + result.to_request >= due_by(handouts, day)
+  }
+
+  // Every unit of the item's supplies is accounted for, once.
+  claim result.on_hand + result.incoming + result.unused
+    == supplies.sum(supply => if supply.item == item.name { supply.units } else { 0 })
+
+  var unmet = copy handouts, supplied = 0, present = 0, used = 0
+  for at, supply in supplies {
+    invariant total(unmet) + used == total(handouts)
+    invariant every day: Int {
+      there_by(supplies[..at], item.name, day) + due_by(unmet, day) >= due_by(handouts, day)
+    }
+
+    if supply.item != item.name { continue }
+    supplied += supply.units
+    if supply.arrives is none { present += supply.units }
+    used += hand_out(edit unmet, supply)
+  }
+
+  on_hand = min(present, used)
+  Need {
+    item,
+    units: handouts.sum(handout => handout.units),
+    on_hand,
+    incoming: used - on_hand,
+    to_request: unmet.sum(handout => handout.units),
+    unused: supplied - used,
+    needed_by: unmet
+      .first_where(handout => handout.units > 0)
+      .map(handout => Date.from_day_number(handout.day)),
+  }
+}
+
+// Uses the supply for the earliest handouts that it's in time for, and returns how much was used.
+// That leaves the later handouts to later deliveries, so the supplies' order doesn't matter.
+fn hand_out(edit unmet: List<Handout>, supply: Supply) -> Size {
+  claim result <= supply.units and total(unmet) + result == total(old unmet)
+  claim every day: Int {
+    due_by(old unmet, day) - due_by(unmet, day)
+      <= if is_there_by(supply.arrives, day) { result } else { 0 }
+  }
+
+  var used = 0
+  for at in 0..unmet.size {
+    invariant 0 <= used <= supply.units and total(unmet) + used == total(old unmet)
+    invariant every day: Int {
+      due_by(old unmet, day) - due_by(unmet, day)
+        <= if is_there_by(supply.arrives, day) { used } else { 0 }
+    }
+
+    if supply.arrives is some(date) and date.day_number() > unmet[at].day { continue }
+    share = min(unmet[at].units, supply.units - used)
+    unmet[at].units -= share
+    used += share
+  }
+
+  used
+}
