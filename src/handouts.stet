@@ -8,6 +8,12 @@ pub data Handout { day: Int, units: Size }
 
 pub spec fn total(handouts: [Handout]) -> Int { handouts.sum(handout => handout.units) }
 
+pub spec fn are_in_order(handouts: [Handout]) -> Bool {
+  every later in 0..handouts.size {
+    every earlier in 0..later { handouts[earlier].day <= handouts[later].day }
+  }
+}
+
 // An item that lasts is handed out on the first day. One that's used up is handed out at the start
 // of each interval, and the last handout covers only the days that are left.
 pub fn schedule(item: Item, recipients: Headcount, first_day: Date, days: Days) -> List<Handout> {
@@ -18,6 +24,7 @@ pub fn schedule(item: Item, recipients: Headcount, first_day: Date, days: Days) 
     total(result) == recipients * item.allowance
   }
 
+  claim are_in_order(result)
   claim every handout in result { 0 <= handout.day - first_day.day_number() < days }
   claim every at, handout in result {
     handout.day == first_day.day_number() + at * (item.every_days else 0)

@@ -2,7 +2,7 @@
 // request.
 import time { Date }
 import ./catalog { Item }
-import ./handouts { Handout, total }
+import ./handouts { Handout, are_in_order, total }
 import ./request { Supply }
 
 pub type Need {
@@ -31,6 +31,17 @@ spec fn due_by(handouts: [Handout], day: Int) -> Int {
   handouts.sum(handout => if handout.day <= day { handout.units } else { 0 })
 }
 
+// `unmet` is what's left of `handouts` once some supplies have been used.
+spec fn is_part_of(unmet: [Handout], handouts: [Handout]) -> Bool {
+  unmet.size == handouts.size and every at, left in unmet {
+    left.day == handouts[at].day and left.units <= handouts[at].units
+  }
+}
+
+spec fn covered_by(handouts: [Handout], unmet: [Handout], day: Int) -> Int {
+  due_by(handouts, day) - due_by(unmet, day)
+}
+
 spec fn is_there_by(arrives: Date?, day: Int) -> Bool {
   if arrives is some(date) { date.day_number() <= day } else { true }
 }
@@ -42,12 +53,19 @@ spec fn there_by(supplies: [Supply], item: Str, day: Int) -> Int {
 }
 
 pub fn Need.new(item: Item, handouts: [Handout], supplies: [Supply]) -> Need {
+  proved require are_in_order(handouts)
+
   claim result.item == item and result.units == total(handouts)
 
   // Nobody waits for a late delivery: on every day, what has arrived and what's requested are
   // enough for all the handouts so far.
   claim every day: Int {
     there_by(supplies, item.name, day) + result.to_request >= due_by(handouts, day)
+  }
+
+  // No smaller request would do, so supplies that are in time count in full.
+  claim result.to_request == 0 or any handout in handouts {
+    there_by(supplies, item.name, handout.day) + result.to_request == due_by(handouts, handout.day)
   }
 
   // Every unit of the item's supplies is accounted for, once.
@@ -58,7 +76,13 @@ pub fn Need.new(item: Item, handouts: [Handout], supplies: [Supply]) -> Need {
   for at, supply in supplies {
     invariant total(unmet) + used == total(handouts)
     invariant every day: Int {
-      there_by(supplies[..at], item.name, day) + due_by(unmet, day) >= due_by(handouts, day)
+      covered_by(handouts, unmet, day) <= there_by(supplies[..at], item.name, day)
+    }
+
+    invariant is_part_of(unmet, handouts)
+    invariant every left in unmet {
+      left.units == 0
+        or there_by(supplies[..at], item.name, left.day) == covered_by(handouts, unmet, left.day)
     }
 
     if supply.item != item.name { continue }
@@ -67,6 +91,7 @@ pub fn Need.new(item: Item, handouts: [Handout], supplies: [Supply]) -> Need {
     used += hand_out(edit unmet, supply)
   }
 
+  proof all_due_by_the_last(unmet)
   on_hand = min(present, used)
   Need {
     item,
@@ -84,19 +109,16 @@ pub fn Need.new(item: Item, handouts: [Handout], supplies: [Supply]) -> Need {
 // Uses the supply for the earliest handouts that it's in time for, and returns how much was used.
 // That leaves the later handouts to later deliveries, so the supplies' order doesn't matter.
 fn hand_out(edit unmet: List<Handout>, supply: Supply) -> Size {
-  claim result <= supply.units and total(unmet) + result == total(old unmet)
-  claim every day: Int {
-    due_by(old unmet, day) - due_by(unmet, day)
-      <= if is_there_by(supply.arrives, day) { result } else { 0 }
-  }
+  proved require are_in_order(unmet)
+
+  claim has_used(old unmet, unmet, supply, result)
+  claim every left in unmet { has_nothing_for(old unmet, unmet, supply, left) }
 
   var used = 0
   for at in 0..unmet.size {
-    invariant 0 <= used <= supply.units and total(unmet) + used == total(old unmet)
-    invariant every day: Int {
-      due_by(old unmet, day) - due_by(unmet, day)
-        <= if is_there_by(supply.arrives, day) { used } else { 0 }
-    }
+    invariant has_used(old unmet, unmet, supply, used)
+    invariant every done in 0..at { has_nothing_for(old unmet, unmet, supply, unmet[done]) }
+    invariant every next in at..unmet.size { covered_by(old unmet, unmet, unmet[next].day) == used }
 
     if supply.arrives is some(date) and date.day_number() > unmet[at].day { continue }
     share = min(unmet[at].units, supply.units - used)
@@ -105,4 +127,38 @@ fn hand_out(edit unmet: List<Handout>, supply: Supply) -> Size {
   }
 
   used
+}
+
+// This many of the supply's units were used, and none before it arrived.
+spec fn has_used(before: [Handout], after: [Handout], supply: Supply, used: Int) -> Bool {
+  0 <= used <= supply.units
+    and total(after) + used == total(before)
+    and is_part_of(after, before)
+    and every day: Int {
+      0 <= covered_by(before, after, day) <= if is_there_by(supply.arrives, day) { used } else { 0 }
+    }
+}
+
+// The handout is covered, or the supply is too late for it, or is used up by then.
+spec fn has_nothing_for(
+  before: [Handout],
+  after: [Handout],
+  supply: Supply,
+  left: Handout,
+) -> Bool {
+  left.units == 0
+    or not is_there_by(supply.arrives, left.day)
+    or covered_by(before, after, left.day) == supply.units
+}
+
+proof fn all_due_by_the_last(unmet: [Handout]) {
+  require are_in_order(unmet)
+
+  claim total(unmet) == 0
+    or any left in unmet { left.units > 0 and due_by(unmet, left.day) == total(unmet) }
+
+  if unmet.last() is some(last) {
+    if last.units == 0 { all_due_by_the_last(unmet[..unmet.size - 1]) }
+    prove due_by(unmet, last.day) == total(unmet)
+  }
 }
