@@ -1,0 +1,150 @@
+// The rules for an order, which is a count for each of the warehouse's packs. The search proposes
+// counts, and `settle` turns any proposal into an order that keeps the rules.
+import ./catalog { Pack, PackCount }
+
+pub data Demand { item: Text, units: Size }
+
+pub spec fn units_in(packs: [Pack], counts: [PackCount], item: Str) -> Int {
+  range_list(0, min(packs.size, counts.size)).sum(at => counts[at] * packs[at].units_of(item))
+}
+
+pub spec fn is_within_stock(packs: [Pack], counts: [PackCount]) -> Bool {
+  counts.size == packs.size and every at, pack in packs { counts[at] <= pack.stock }
+}
+
+// The demand is met, or else the order takes every pack that holds the item.
+pub spec fn does_all_it_can(packs: [Pack], counts: [PackCount], demand: Demand) -> Bool {
+  units_in(packs, counts, demand.item) >= demand.units
+    or every at, pack in packs { pack.units_of(demand.item) == 0 or counts[at] == pack.stock }
+}
+
+// With one fewer of this pack, some item would be short, or shorter.
+pub spec fn is_needed(packs: [Pack], counts: [PackCount], demands: [Demand], pack: Pack) -> Bool {
+  any demand in demands {
+    pack.units_of(demand.item) > 0
+      and units_in(packs, counts, demand.item) - pack.units_of(demand.item) < demand.units
+  }
+}
+
+pub spec fn is_settled(packs: [Pack], counts: [PackCount], demands: [Demand]) -> Bool {
+  is_within_stock(packs, counts)
+    and (every demand in demands { does_all_it_can(packs, counts, demand) })
+    and every at, pack in packs { counts[at] == 0 or is_needed(packs, counts, demands, pack) }
+}
+
+pub fn shipped(packs: [Pack], counts: [PackCount], item: Str) -> Size {
+  require counts.size == packs.size
+
+  claim result == units_in(packs, counts, item)
+
+  var units = 0
+  for at, pack in packs { units += counts[at] * pack.units_of(item) }
+  units
+}
+
+pub fn settle(packs: [Pack], proposal: [PackCount], demands: [Demand]) -> List<PackCount> {
+  require proposal.size == packs.size
+
+  claim is_settled(packs, result, demands)
+
+  var counts: List<PackCount> = List.filled_by(packs.size, at => min(proposal[at], packs[at].stock))
+  for at, demand in demands {
+    invariant is_within_stock(packs, counts)
+    invariant every done in demands[..at] { does_all_it_can(packs, counts, done) }
+
+    top_up(packs, edit counts, demand)
+  }
+
+  for at in 0..packs.size {
+    invariant is_within_stock(packs, counts)
+    invariant every demand in demands { does_all_it_can(packs, counts, demand) }
+    invariant every done in 0..at {
+      counts[done] == 0 or is_needed(packs, counts, demands, packs[done])
+    }
+
+    drop_spare(packs, edit counts, demands, at)
+  }
+
+  counts
+}
+
+fn top_up(packs: [Pack], edit counts: List<PackCount>, demand: Demand) {
+  proved require is_within_stock(packs, counts)
+
+  claim is_within_stock(packs, counts) and does_all_it_can(packs, counts, demand)
+  claim every at in 0..packs.size { counts[at] >= (old counts)[at] }
+
+  var missing = demand.units - shipped(packs, counts, demand.item)
+  for at, pack in packs {
+    invariant is_within_stock(packs, counts)
+    invariant missing == demand.units - units_in(packs, counts, demand.item)
+    invariant every other in 0..packs.size { counts[other] >= (old counts)[other] }
+    invariant missing <= 0 or every done in 0..at {
+      packs[done].units_of(demand.item) == 0 or counts[done] == packs[done].stock
+    }
+
+    if missing <= 0 { return }
+    units = pack.units_of(demand.item)
+    if units == 0 { continue }
+    added = min(missing.ceil_div(units), pack.stock - counts[at])
+    add_packs(packs, edit counts, at, added)
+    missing -= added * units
+  }
+}
+
+// Drops as many of one pack as can go with nothing falling short, or shorter.
+fn drop_spare(packs: [Pack], edit counts: List<PackCount>, demands: [Demand], at: Size) {
+  require at < packs.size and counts.size == packs.size
+
+  claim counts.size == packs.size
+    and every other in 0..packs.size { counts[other] <= (old counts)[other] }
+  claim counts[at] == 0 or is_needed(packs, counts, demands, packs[at])
+  claim every demand in demands {
+    units_in(packs, counts, demand.item) <= units_in(packs, old counts, demand.item)
+  }
+
+  claim every demand in demands {
+    if does_all_it_can(packs, old counts, demand) { does_all_it_can(packs, counts, demand) }
+  }
+
+  var spare: Size = counts[at]
+  for seen, demand in demands {
+    invariant spare <= counts[at]
+    invariant every done in demands[..seen] { can_spare(packs, counts, done, packs[at], spare) }
+    invariant spare == counts[at]
+      or any done in demands { not can_spare(packs, counts, done, packs[at], spare + 1) }
+
+    if spare == 0 { return }
+    units = packs[at].units_of(demand.item)
+    if units == 0 { continue }
+    surplus = max(shipped(packs, counts, demand.item) - demand.units, 0)
+    spare = min(spare, surplus / units)
+  }
+
+  add_packs(packs, edit counts, at, -spare)
+}
+
+spec fn can_spare(
+  packs: [Pack],
+  counts: [PackCount],
+  demand: Demand,
+  pack: Pack,
+  spare: Int,
+) -> Bool {
+  spare * pack.units_of(demand.item) <= max(units_in(packs, counts, demand.item) - demand.units, 0)
+}
+
+fn add_packs(packs: [Pack], edit counts: List<PackCount>, at: Size, added: Int) {
+  require at < packs.size and counts.size == packs.size
+
+  claim counts.size == packs.size and every other in 0..packs.size {
+    counts[other] == (old counts)[other] + if other == at { added } else { 0 }
+  }
+
+  claim every item: Text {
+    units_in(packs, counts, item)
+      == units_in(packs, old counts, item) + added * packs[at].units_of(item)
+  }
+
+  counts[at] += added
+}
