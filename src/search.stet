@@ -1,0 +1,108 @@
+// Searches for the cheapest order of whole packs, by branch and bound. Every order that it keeps
+// has been through `orders.settle`, so a rounding error here can cost weight, but can't break a
+// rule.
+import ./catalog { Pack, PackCount }
+import ./orders { Demand }
+import ./simplex { Range, Requirement, Solution }
+
+// The form searches again after each entry, so the search stops after about this many steps of
+// arithmetic. It doesn't go by the clock, so that a request always gets the same order.
+const max_steps = 20_000_000
+
+// `is_exhaustive` is false if the search stopped before it had ruled out a cheaper order.
+pub data Found { counts: List<PackCount>, is_exhaustive: Bool }
+
+// Orders that are still to be searched, none of which costs less than `bound`.
+data Branch { ranges: List<Range>, bound: F64, depth: Int }
+
+// Of two branches that promise the same, the deeper is nearer to an order of whole packs.
+fn is_more_promising(a: Branch, b: Branch) -> Bool {
+  a.bound < b.bound or (a.bound == b.bound and a.depth > b.depth)
+}
+
+// `costs` has the cost of one of each pack.
+pub fn cheapest(packs: [Pack], costs: [Size], demands: [Demand]) -> Found {
+  require costs.size == packs.size
+
+  claim orders.is_settled(packs, result.counts, demands)
+
+  float_costs = costs.map(cost => F64(cost))
+  requirements = demands.map(demand => requirement(packs, demand))
+  var best = orders.settle(packs, all_stock(packs), demands), is_exhaustive = true
+  var branches = Heap<Branch>()
+  ranges = packs.map(pack => Range { low: 0, high: pack.stock })
+  branches.push(Branch { ranges, bound: 0.0, depth: 0 }, is_more_promising)
+
+  for _ in 0..max_branches(packs.size, demands.size) {
+    invariant orders.is_settled(packs, best, demands)
+
+    branch = branches.pop(is_more_promising) else return Found { counts: best, is_exhaustive }
+    if branch.bound >= F64(total_cost(costs, best)) { return Found { counts: best, is_exhaustive } }
+
+    match simplex.solve(float_costs, requirements, branch.ranges) {
+      :solved(solution) => {
+        rounded = orders.settle(packs, rounded_up(solution, packs), demands)
+        if total_cost(costs, rounded) < total_cost(costs, best) { best = rounded }
+        for half in branch.split(solution, float_costs) { branches.push(half, is_more_promising) }
+      }
+      :impossible => {}
+      :stalled => is_exhaustive = false
+    }
+  }
+
+  Found { counts: best, is_exhaustive: false }
+}
+
+pub fn total_cost(costs: [Size], counts: [PackCount]) -> Int {
+  var total = 0
+  for at, count in counts { total += count * costs[at] }
+  total
+}
+
+// A branch takes about one pivot for each demand, and a pivot visits the whole tableau.
+fn max_branches(packs: Size, demands: Size) -> Int {
+  1 + max_steps / ((packs + 10) * (demands + 10) * (demands + 10))
+}
+
+fn all_stock(packs: [Pack]) -> List<PackCount> { packs.map(pack => pack.stock) }
+
+// Where the warehouse can't meet a demand, the order has to take all that there is.
+fn requirement(packs: [Pack], demand: Demand) -> Requirement {
+  Requirement {
+    units: packs.map(pack => F64(pack.units_of(demand.item))),
+    at_least: F64(min(demand.units, orders.shipped(packs, all_stock(packs), demand.item))),
+  }
+}
+
+// A count this close to a whole number is taken for one.
+const tolerance = 1e-7
+
+fn rounded_up(solution: Solution, packs: [Pack]) -> List<PackCount> {
+  List.filled_by(
+    packs.size,
+    at => (solution.counts[at] - tolerance).ceil().to_int_clamped(0, packs[at].stock),
+  )
+}
+
+// Splits the branch at the count whose fraction costs the most. If every count is whole, the
+// solution was the branch's best order, and nothing is left to search.
+fn Branch.split(self, solution: Solution, costs: [F64]) -> List<Branch> {
+  stakes = List.filled_by(costs.size, at => costs[at] * fraction(solution.counts[at]))
+  pack = stakes.find_max_by(stake => stake) else return []
+  Range { low, high } = @ranges[pack]
+  if stakes[pack] == 0.0 or low == high { return [] }
+
+  below = solution.counts[pack].floor().to_int_clamped(low, high - 1)
+  [Range { low, high: below }, Range { low: below + 1, high }].map(range => {
+    var ranges = @ranges
+    ranges[pack] = range
+
+    // Costs are whole numbers, so rounding the bound loses no order.
+    Branch { ranges, bound: solution.cost.round(), depth: @depth + 1 }
+  })
+}
+
+fn fraction(count: F64) -> F64 {
+  distance = (count - count.round()).abs()
+  if distance > tolerance { distance } else { 0.0 }
+}

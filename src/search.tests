@@ -1,0 +1,66 @@
+import random
+
+fn pack(grams: Int, stock: Int, units: [Int]) -> Pack {
+  var made = Pack { name: "Pack", grams, stock, contents: Map() }
+  for item, count in units {
+    if count > 0 { made.contents["{item}"] = count }
+  }
+
+  made
+}
+
+fn lightest(packs: [Pack], wanted: [Int]) -> Found {
+  demands = List.filled_by(wanted.size, item => Demand { item: "{item}", units: wanted[item] })
+  cheapest(packs, packs.map(each_pack => Size(each_pack.grams)), demands)
+}
+
+test "two small cartons beat the large one that's lighter for each unit" {
+  expect lightest([pack(100, 9, [10]), pack(35, 9, [3])], [16])
+    == Found { counts: [1, 2], is_exhaustive: true }
+}
+
+test "overlapping kits are combined" {
+  kits = [pack(20, 99, [1, 1, 0]), pack(20, 99, [0, 1, 1]), pack(20, 99, [1, 0, 1])]
+  expect lightest(kits, [30, 40, 50]).counts == [10, 30, 20]
+}
+
+test "nothing is ordered from an empty warehouse, or when nothing is wanted" {
+  expect lightest([], [5]) == Found { counts: [], is_exhaustive: true }
+  expect lightest([pack(10, 9, [1])], [0]) == Found { counts: [0], is_exhaustive: true }
+}
+
+// Tries every order, and returns the least shortfall, and then the least weight that it allows.
+fn by_trying_all(packs: [Pack], wanted: [Int], chosen: List<PackCount>) -> (Int, Int) {
+  next = packs.get(chosen.size) else return shortfall_and_weight(packs, wanted, chosen)
+  List
+      .filled_by(next.stock + 1, count => by_trying_all(packs, wanted, chosen + [PackCount(count)]))
+      .min()
+    else panic("zero is always tried")
+}
+
+fn shortfall_and_weight(packs: [Pack], wanted: [Int], counts: [PackCount]) -> (Int, Int) {
+  var missing = copy wanted, grams = 0
+  for at, count in counts {
+    grams += count * packs[at].grams
+    for item in 0..wanted.size {
+      missing[item] -= count * (packs[at].contents.get("{item}") else 0)
+    }
+  }
+
+  (missing.sum(units => max(units, 0)), grams)
+}
+
+test "the search finds as good an order as trying them all" (seed: u64) {
+  var rng = random.new(seed)
+  for _ in 0..10 {
+    packs = List.filled_by(4, _ => {
+      units = List.filled_by(3, _ => Int(rng.below(3) * rng.below(5)))
+      pack(1 + rng.below(60), rng.below(6), units)
+    })
+
+    wanted = List.filled_by(3, _ => Int(rng.below(20)))
+    found = lightest(packs, wanted)
+    expect shortfall_and_weight(packs, wanted, found.counts) == by_trying_all(packs, wanted, [])
+    expect found.is_exhaustive
+  }
+}
