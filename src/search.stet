@@ -53,8 +53,8 @@ pub fn cheapest(packs: [Pack], costs: [Size], demands: [Demand]) -> Found {
   Found { counts: best, is_exhaustive: false }
 }
 
-pub fn total_cost(costs: [Size], counts: [PackCount]) -> Int {
-  var total = 0
+pub fn total_cost(costs: [Size], counts: [PackCount]) -> i128 {
+  var total: i128 = 0
   for at, count in counts { total += count * costs[at] }
   total
 }

@@ -1,0 +1,148 @@
+// The mixes of kits and cartons that the form compares, and how each one meets the needs.
+import ./catalog { Catalog, Pack, PackCount }
+import ./needs { Need }
+import ./orders { Demand }
+import ./search
+
+pub table Aim   | title: Str      | summary: Str {
+  lightest      | "Lightest"      | "The least weight to ship."
+  least_surplus | "Least surplus" | "The least weight of goods beyond the need."
+  kits_first    | "Kits first"    | "Less to sort on site: a kit goes if about half its weight is needed."
+  cartons_only  | "Cartons only"  | "No kits, even if that leaves items short."
+}
+
+// Loose goods have to be sorted on site, so for `kits_first` their weight counts this many times.
+const sorting_factor = 2
+
+fn Aim.cost(self, catalog: Catalog, pack: Pack) -> Size {
+  match self {
+    :lightest | :cartons_only => pack.grams
+    :least_surplus => Size(catalog.contents_grams(pack))
+    :kits_first => if pack.is_kit() { pack.grams } else { pack.grams * sorting_factor }
+  }
+}
+
+fn Aim.costs(self, catalog: Catalog) -> List<Size> {
+  catalog.packs.map(pack => @cost(catalog, pack))
+}
+
+// Many orders have the same surplus, so that search looks at weight too, with a gram of surplus
+// counting as much as this many grams of weight.
+const surplus_factor = 1000
+
+fn Aim.search_costs(self, catalog: Catalog) -> List<Size> {
+  if self is not :least_surplus { return @costs(catalog) }
+  catalog.packs.map(pack => @cost(catalog, pack) * surplus_factor + pack.grams)
+}
+
+fn Aim.allows(self, pack: Pack) -> Bool { self is not :cartons_only or not pack.is_kit() }
+
+fn Aim.usable(self, packs: [Pack]) -> List<Pack> {
+  packs.map(pack => Pack { ..pack, stock: if @allows(pack) { pack.stock } else { 0 } })
+}
+
+// How one item's need is met. The order ships `ordered + surplus` units of it.
+pub type Balance {
+  pub readonly need: Need,
+  pub readonly ordered: Size,
+  pub readonly short: Size,
+  pub readonly surplus: Size,
+}
+  claim @need.units == @need.on_hand + @need.incoming + @ordered + @short
+  claim @short == 0 or @surplus == 0
+
+fn Balance.new(need: Need, shipped: Size) -> Balance {
+  claim result.need == need and result.ordered + result.surplus == shipped
+
+  ordered = min(shipped, need.to_request)
+  Balance { need, ordered, short: need.to_request - ordered, surplus: shipped - ordered }
+}
+
+// `counts` follows the catalog's packs, and `balances` its items.
+pub type Mix {
+  pub readonly aim: Aim,
+  pub readonly counts: List<PackCount>,
+  pub readonly balances: List<Balance>,
+  pub readonly grams: i128,
+  // False if the search stopped before it had ruled out a better mix for this aim.
+  pub readonly is_exhaustive: Bool,
+}
+
+pub fn Mix.surplus_grams(self) -> i128 {
+  @balances.sum(balance => i128(balance.surplus) * balance.need.item.grams)
+}
+
+pub fn Mix.items_short(self) -> Size { @balances.count(balance => balance.short > 0) }
+
+pub spec fn Mix.keeps_the_rules(self, packs: [Pack]) -> Bool {
+  orders.is_within_stock(packs, @counts)
+    and (every balance in @balances {
+      balance.ordered + balance.surplus == orders.units_in(packs, @counts, balance.need.item.name)
+    })
+    // An item is short only if every pack that holds it is taken, or is a kit that was ruled out.
+    and (every balance in @balances {
+      balance.short == 0 or every at, pack in packs {
+        pack.units_of(balance.need.item.name) == 0
+          or @counts[at] == pack.stock
+          or (@aim is :cartons_only and pack.contents.size > 1)
+      }
+    })
+    // Each pack that's ordered holds more of some item than that item's surplus.
+    and every at, pack in packs {
+      @counts[at] == 0
+        or any balance in @balances { pack.units_of(balance.need.item.name) > balance.surplus }
+    }
+}
+
+fn demands_of(needs: [Need]) -> List<Demand> {
+  needs.map(need => Demand { item: need.item.name, units: need.to_request })
+}
+
+// Returns a mix for each aim.
+pub fn compare(catalog: Catalog, needs: [Need]) -> List<Mix> {
+  claim result.size == Aim.all.size
+  claim every mix in result { mix.keeps_the_rules(catalog.packs) and mix.is_for(needs) }
+
+  demands = demands_of(needs)
+  finds = Aim.all.map(
+    aim => search.cheapest(aim.usable(catalog.packs), aim.search_costs(catalog), demands)
+  )
+  Aim.all.map(aim => {
+    proposal = best_of(finds, aim, catalog, demands)
+    Mix(aim, catalog, needs, proposal, finds[Int(aim)].is_exhaustive)
+  })
+}
+
+// One aim's search can come upon an order that suits another better, or as well with less waste.
+fn best_of(
+  finds: [search.Found],
+  aim: Aim,
+  catalog: Catalog,
+  demands: [Demand],
+) -> List<PackCount> {
+  packs = aim.usable(catalog.packs)
+  priorities = [aim, :lightest, :least_surplus].map(priority => priority.costs(catalog))
+  candidates = finds.map(found => orders.settle(packs, found.counts, demands))
+  candidates.min_by(counts => priorities.map(costs => search.total_cost(costs, counts)))
+    else panic("there's a find for each aim")
+}
+
+pub spec fn Mix.is_for(self, needs: [Need]) -> Bool {
+  @balances.size == needs.size and every at, need in needs { @balances[at].need == need }
+}
+
+fn Mix.new(
+  aim: Aim,
+  catalog: Catalog,
+  needs: [Need],
+  proposal: [PackCount],
+  is_exhaustive: Bool,
+) -> Mix {
+  claim result.keeps_the_rules(catalog.packs) and result.is_for(needs)
+
+  packs = aim.usable(catalog.packs)
+  counts = orders.settle(packs, proposal, demands_of(needs))
+  balances = needs.map(need => Balance(need, orders.shipped(packs, counts, need.item.name)))
+  grams = search.total_cost(Aim.lightest.costs(catalog), counts)
+  Mix { aim, counts, balances, grams, is_exhaustive }
+}
