@@ -2,6 +2,7 @@
 import json { Json }
 import time { Date }
 import ./catalog { Catalog, Days, Line, Name, Recipient }
+import ./mixes { Aim }
 
 // These ranges are far beyond any real request. They keep the arithmetic from overflowing.
 pub const max_people = 100_000_000
@@ -26,6 +27,7 @@ pub data Request {
   days: Days = 30,
   groups: List<Group> = [],
   supplies: List<Supply> = [],
+  mix: Aim = :lightest,
 }
 
 Request is Json { is_saved = true }

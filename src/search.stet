@@ -7,7 +7,7 @@ import ./simplex { Range, Requirement, Solution }
 
 // The form searches again after each entry, so the search stops after about this many steps of
 // arithmetic. It doesn't go by the clock, so that a request always gets the same order.
-const max_steps = 20_000_000
+const max_steps = 100_000_000
 
 // `is_exhaustive` is false if the search stopped before it had ruled out a cheaper order.
 pub data Found { counts: List<PackCount>, is_exhaustive: Bool }
