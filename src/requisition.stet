@@ -1,0 +1,51 @@
+// The requisition that goes to the warehouse, as plain text.
+import ./plan { Plan }
+import ./tables { Table }
+
+pub fn text(plan: Plan) -> Text {
+  [
+    heading(plan),
+    section("HOUSEHOLDS", tables.households(plan.request)),
+    section("ORDER", tables.order(plan)),
+    section(
+      "HOW EACH NEED IS MET (need = on hand + incoming + ordered + short)",
+      tables.balances(plan),
+    ),
+    section("STILL SHORT", tables.shortfalls(plan)),
+    section("SURPLUS (beyond the need, and not counted above)", tables.surplus(plan)),
+    section("ARRIVING TOO LATE (not counted above)", tables.too_late(plan)),
+    section("WHAT THE ORDER HOLDS (with its surplus)", tables.sources(plan)),
+  ].join("\n")
+}
+
+fn heading(plan: Plan) -> Text {
+  request = plan.request
+  mix = plan.chosen()
+  (kits, cartons) = tables.kits_and_cartons(plan.catalog.packs, mix)
+  under("RELIEF SUPPLY REQUISITION", [
+    "Agency   {plan.catalog.agency}",
+    "Site     {request.site}",
+    "Officer  {request.officer}",
+    "Period   {period(plan)}",
+    "Serves   {served(plan)}",
+    "Mix      {mix.aim.title}: {kits.with_noun("kit", "kits")} and {cartons.with_noun("carton", "cartons")}",
+    "Weight   {tables.kilograms(mix.grams)}",
+  ])
+}
+
+pub fn period(plan: Plan) -> Text {
+  "{plan.request.first_day} to {plan.last_day} ({plan.request.days.with_noun("day", "days")})"
+}
+
+pub fn served(plan: Plan) -> Text {
+  households = plan.population.households.with_noun("household", "households")
+  "{households}, {plan.population.people.with_noun("person", "people")}"
+}
+
+fn section(title: Str, contents: Table) -> Text {
+  if contents.rows.is_empty() { under(title, ["None."]) } else { under(title, contents.lines()) }
+}
+
+fn under(title: Str, lines: [Text]) -> Text {
+  "{title}\n" + lines.map(line => "  {line.trim_end()}\n").join("")
+}

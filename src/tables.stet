@@ -1,0 +1,175 @@
+// The tables of a plan, as text. The screen and the written requisition both use these, so their
+// figures agree.
+import unicode
+import ./catalog { Item, Pack }
+import ./mixes { Balance, Mix }
+import ./plan { Plan }
+import ./request { Request }
+
+pub data Column { title: Text, is_number: Bool }
+pub data Table { columns: List<Column>, rows: List<List<Text>> }
+
+fn words(title: Str) -> Column { Column { title, is_number: false } }
+
+fn number(title: Str) -> Column { Column { title, is_number: true } }
+
+fn tabulate<T>(records: [T], take columns: List<Column>, cells: fn(T) -> List<Text>) -> Table {
+  Table { columns, rows: records.map(record => cells(record)) }
+}
+
+pub fn Table.lines(self) -> List<Text> {
+  alignments =
+    @columns.map(column => if column.is_number { unicode.Align.right } else { unicode.Align.left })
+  var rows = @rows
+  rows.insert(0, @columns.map(column => column.title))
+  unicode.format_table(rows, alignments).lines().map(line => "{line}")
+}
+
+// Rounds up to a tenth, so that a load is never understated and a small surplus isn't shown as
+// none.
+pub fn kilograms(grams: i128) -> Text {
+  tenths = Int((grams + 99) / 100)
+  "{(tenths / 10).with_commas()}.{tenths % 10} kg"
+}
+
+pub fn households(request: Request) -> Table {
+  columns: List<Column> = [
+    words("Group"),
+    number("Households"),
+    number("People each"),
+    number("People"),
+  ]
+  tabulate(request.groups, columns, group => [
+    group.name,
+    group.households.with_commas(),
+    group.people_each.with_commas(),
+    group.people().with_commas(),
+  ])
+}
+
+data OrderLine { pack: Pack, count: Size }
+
+fn order_lines(packs: [Pack], mix: Mix) -> List<OrderLine> {
+  List
+    .filled_by(packs.size, at => OrderLine { pack: packs[at], count: mix.counts[at] })
+    .filter(line => line.count > 0)
+}
+
+pub fn kits_and_cartons(packs: [Pack], mix: Mix) -> (Int, Int) {
+  lines = order_lines(packs, mix)
+  kits = lines.sum(line => if line.pack.is_kit() { line.count } else { 0 })
+  (kits, lines.sum(line => line.count) - kits)
+}
+
+pub fn order(plan: Plan) -> Table {
+  columns: List<Column> = [
+    words("Pack"),
+    words("Kind"),
+    number("Order"),
+    number("In stock"),
+    number("Weight"),
+  ]
+  tabulate(order_lines(plan.catalog.packs, plan.chosen()), columns, line => [
+    line.pack.name,
+    if line.pack.is_kit() { "kit" } else { "carton" },
+    line.count.with_commas(),
+    line.pack.stock.with_commas(),
+    kilograms(line.count * line.pack.grams),
+  ])
+}
+
+pub fn balances(plan: Plan) -> Table {
+  columns: List<Column> = [
+    words("Item"),
+    words("Unit"),
+    number("Need"),
+    number("On hand"),
+    number("Incoming"),
+    number("Ordered"),
+    number("Short"),
+  ]
+  tabulate(plan.chosen().balances, columns, balance => [
+    balance.need.item.name,
+    balance.need.item.unit,
+    balance.need.units.with_commas(),
+    balance.need.on_hand.with_commas(),
+    balance.need.incoming.with_commas(),
+    balance.ordered.with_commas(),
+    balance.short.with_commas(),
+  ])
+}
+
+// Which packs each item comes in.
+pub fn sources(plan: Plan) -> Table {
+  lines = order_lines(plan.catalog.packs, plan.chosen())
+  var rows = List<List<Text>>()
+  for need in plan.needs {
+    needed_by = if need.needed_by is some(date) { "{date}" } else { "not needed" }
+    for at, line in lines.filter(line => line.pack.units_of(need.item.name) > 0) {
+      units = line.pack.units_of(need.item.name)
+      rows.push([
+        if at == 0 { need.item.name } else { "" },
+        if at == 0 { needed_by } else { "" },
+        line.pack.name,
+        "{line.count.with_commas()} x {units.with_commas()}",
+        (line.count * units).with_commas(),
+      ])
+    }
+  }
+
+  Table {
+    columns: [
+      words("Item"),
+      words("Needed by"),
+      words("Comes in"),
+      number("Packs x each"),
+      number("Units"),
+    ],
+    rows,
+  }
+}
+
+pub fn shortfalls(plan: Plan) -> Table {
+  short = plan.chosen().balances.filter(balance => balance.short > 0)
+  tabulate(short, [words("Item"), words("Unit"), number("Short"), words("Why")], balance => [
+    balance.need.item.name,
+    balance.need.item.unit,
+    balance.short.with_commas(),
+    why_short(plan, balance.need.item),
+  ])
+}
+
+fn why_short(plan: Plan, item: Item) -> Text {
+  for at, pack in plan.catalog.packs {
+    if pack.units_of(item.name) > 0 and plan.chosen().counts[at] < pack.stock {
+      return "The warehouse has more only in kits."
+    }
+  }
+
+  "The warehouse has no more."
+}
+
+pub fn surplus(plan: Plan) -> Table {
+  over = plan.chosen().balances.filter(balance => balance.surplus > 0 or balance.need.spare() > 0)
+  columns: List<Column> = [
+    words("Item"),
+    words("Unit"),
+    number("From this order"),
+    number("On hand or incoming"),
+  ]
+  tabulate(over, columns, balance => [
+    balance.need.item.name,
+    balance.need.item.unit,
+    balance.surplus.with_commas(),
+    balance.need.spare().with_commas(),
+  ])
+}
+
+pub fn too_late(plan: Plan) -> Table {
+  late = plan.needs.filter(need => need.too_late() > 0)
+  tabulate(late, [words("Item"), words("Unit"), number("Too late")], need => [
+    need.item.name,
+    need.item.unit,
+    need.too_late().with_commas(),
+  ])
+}
