@@ -11,9 +11,11 @@ fn is_printable(text: Str) -> Bool {
 }
 
 // These ranges are far beyond any real catalog. They keep the arithmetic from overflowing.
+pub const max_days = 3650
+
 pub type Grams = Int where 1 <= it <= 10_000_000
 pub type Allowance = Int where 1 <= it <= 10_000
-pub type Days = Int where 1 <= it <= 3650
+pub type Days = Int where 1 <= it <= max_days
 pub type PackCount = Int where 0 <= it <= 1_000_000
 pub type UnitsInPack = Int where 1 <= it <= 1_000_000
 

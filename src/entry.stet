@@ -1,0 +1,130 @@
+// One part of a request while it's being typed, and how the typed text is read.
+import time { Date }
+import unicode
+import ./catalog { Catalog, Item, Line, max_days }
+import ./request { Group, Request, Supply, max_people, max_supply_units }
+
+pub table Field | label: Str    | hint: Str {
+  site          | "Site"        | "where the goods are going"
+  officer       | "Officer"     | "your name"
+  first_day     | "First day"   | "YYYY-MM-DD"
+  days          | "Days"        | "how long the goods must last"
+  group         | "Group"       | "a place or a name, if you like"
+  households    | "Households"  | "how many"
+  people_each   | "People each" | "the size of each household"
+  item          | "Item"        | "its first letters will do"
+  units         | "Quantity"    | "in units, not cartons"
+  arrives       | "Arrives"     | "YYYY-MM-DD, or blank if it's on hand"
+}
+
+// A row just past the end of its list is a new one.
+pub type Subject = details | group(row: Size) | supply(row: Size)
+
+pub data Entry { subject: Subject, typed: Map<Field, Text> }
+pub data Invalid { field: Field, message: Text }
+
+pub fn Entry.new(subject: Subject, request: Request) -> Entry {
+  var typed = Map<Field, Text>()
+  match subject {
+    :details => {
+      typed[:site] = request.site
+      typed[:officer] = request.officer
+      typed[:first_day] = "{request.first_day}"
+      typed[:days] = "{request.days}"
+    }
+    :group(row) => {
+      group = request.groups.get(row)
+      typed[:group] = text_or_blank(group?.name)
+      typed[:households] = text_or_blank(group?.households)
+      typed[:people_each] = text_or_blank(group?.people_each)
+    }
+    :supply(row) => {
+      supply = request.supplies.get(row)
+      typed[:item] = text_or_blank(supply?.item)
+      typed[:units] = text_or_blank(supply?.units)
+      typed[:arrives] = text_or_blank(supply?.arrives)
+    }
+  }
+
+  Entry { subject, typed }
+}
+
+fn text_or_blank<T: Shown>(value: T?) -> Text {
+  if value is some(shown) { "{shown}" } else { "" }
+}
+
+// Returns the request with this entry in it, or fails at the first field that can't be read.
+pub fn Entry.applied_to(self, request: Request, catalog: Catalog) -> Request {
+  var changed = request
+  match @subject {
+    :details => {
+      changed.site = @line(:site)
+      changed.officer = @line(:officer)
+      changed.first_day = @date(:first_day)
+      changed.days = @count(:days, max_days)
+    }
+    :group(row) => put(edit changed.groups, row, Group {
+      name: @line(:group),
+      households: @count(:households, max_people),
+      people_each: @count(:people_each, max_people),
+    })
+    :supply(row) => put(edit changed.supplies, row, Supply {
+      item: @item(catalog).name,
+      units: @count(:units, max_supply_units),
+      arrives: if @trimmed(:arrives).is_empty() { none } else { @date(:arrives) },
+    })
+  }
+
+  changed
+}
+
+fn put<T>(edit rows: List<T>, row: Size, take value: T) {
+  if row == rows.size { rows.push(value) } else { rows[row] = value }
+}
+
+fn Entry.trimmed(self, field: Field) -> Str { unicode.trim(@typed[field]) }
+
+fn Entry.line(self, field: Field) -> Line {
+  Line.of(@trimmed(field))
+    else fail Invalid { field, message: "{field.label} can't have control characters." }
+}
+
+// A comma has to separate thousands, so that 1,5 isn't read as 15.
+fn Entry.count(self, field: Field, most: Int) -> Int {
+  text = @trimmed(field)
+  if text.replace(",", "").to_int() is some(count)
+      and 1 <= count <= most
+      and (not text.has(',') or text == count.with_commas()) {
+    return count
+  }
+
+  fail Invalid {
+    field,
+    message: "{field.label} must be a whole number from 1 to {most.with_commas()}.",
+  }
+}
+
+fn Entry.date(self, field: Field) -> Date {
+  Date.parse(@trimmed(field)) else fail Invalid {
+    field,
+    message: "{field.label} must be a real date, written as YYYY-MM-DD.",
+  }
+}
+
+fn Entry.item(self, catalog: Catalog) -> Item {
+  match @matching_items(catalog) {
+    [item] => item
+    [] => fail Invalid { field: :item, message: "That item isn't in the planning table." }
+    else => fail Invalid { field: :item, message: "Type enough of the name to pick one item." }
+  }
+}
+
+// The item whose name was typed in full, or else those with a word that begins that way.
+pub fn Entry.matching_items(self, catalog: Catalog) -> List<Item> {
+  key = unicode.name_key(@typed[:item])
+  if catalog.items.first_where(item => unicode.name_key(item.name) == key) is some(exact) {
+    return [exact]
+  }
+
+  catalog.items.filter(item => " {unicode.name_key(item.name)}".contains(" {key}"))
+}
