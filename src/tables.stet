@@ -6,10 +6,12 @@ import ./mixes { Balance, Mix }
 import ./plan { Plan }
 import ./request { Request }
 
-pub data Column { title: Text, is_number: Bool }
+// On the screen, a column of words gets `share` parts of the room that the numbers leave.
+pub data Column { title: Text, is_number: Bool, share: u16 = 1 }
+
 pub data Table { columns: List<Column>, rows: List<List<Text>> }
 
-fn words(title: Str) -> Column { Column { title, is_number: false } }
+fn words(title: Str, share: u16 = 1) -> Column { Column { title, is_number: false, share } }
 
 fn number(title: Str) -> Column { Column { title, is_number: true } }
 
@@ -45,6 +47,25 @@ pub fn households(request: Request) -> Table {
     group.people_each.with_commas(),
     group.people().with_commas(),
   ])
+}
+
+pub fn needs(plan: Plan) -> Table {
+  columns: List<Column> = [words("Item"), words("Planning table", share: 2), number("Need")]
+  tabulate(plan.needs, columns, need => [
+    need.item.name,
+    allowance(need.item),
+    need.units.with_commas(),
+  ])
+}
+
+fn allowance(item: Item) -> Text {
+  often = if item.every_days is some(days) {
+    "every {days.with_noun("day", "days")}"
+  } else {
+    "once"
+  }
+
+  "{item.unit}: {item.allowance.with_commas()} per {item.per.name}, {often}"
 }
 
 data OrderLine { pack: Pack, count: Size }
