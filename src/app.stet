@@ -12,6 +12,7 @@ pub data App {
   entry: Entry? = none,
   // Why the open entry was refused.
   complaint: Text = "",
+  save_failure: Text? = none,
 }
 
 pub fn App.open(edit self, subject: Subject) {

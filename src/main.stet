@@ -1,51 +1,123 @@
-// requisition
+// requisition FOLDER [--catalog FILE]
 //
-// A form that turns household counts into an order of kits and cartons.
+// A form that turns household counts into an order of kits and cartons. The request is saved in
+// FOLDER as it changes.
 import cli
 import io
 import screen_io { ScreenIo }
+import system
 import terminal
-import time
+import time { Date }
+import zone
 import extra/term_ui as ui
 import ./app { App }
 import ./catalog { Catalog }
 import ./plan { Plan }
 import ./request { Request }
+import ./storage { Storage, request_file }
 import ./view
 
-// Fills in a request for relief supplies.
-data Options is cli.Cli {}
+// Fills in a request for relief supplies, and keeps it in FOLDER with its requisition.
+data Options {
+  folder: cli.File,
+  catalog: cli.File?,  // the agency's planning table and warehouse stock, in place of the sample
+}
+
+Options is cli.Cli { folder as "FOLDER" }
 
 // How long the program has to finish after a signal such as SIGTERM.
 const time_to_stop = 5s
+const retry_interval = 2s
+
+type Failure { message: LogLine }
+type State { app: App, storage: Storage }
+
+fn load_catalog(file: cli.File?) -> Catalog {
+  path = file?.path() else return Catalog.sample()
+  Catalog.from_json(io.read(path)) catch e {
+    fail Failure { message: "can't use the catalog: {e}" }
+  }
+}
+
+fn today() -> Date {
+  local = zone.local(system.time_zone()) catch e {
+    fail Failure { message: "can't tell today's date: {e}" }
+  }
+
+  local.to_local(Clock.now()).date
+}
+
+// Two forms on one folder would save over each other's entries.
+fn lock_folder(folder: Path) -> io.Lock {
+  {
+    io.make_folders(folder)
+    io.lock("{folder}/", 0s)
+  } catch e {
+    if e.reason is :busy {
+      fail Failure { message: "that request is open in another form" }
+    }
+
+    fail Failure { message: "can't use the folder: {e}" }
+  }
+}
+
+fn load(folder: Path, catalog: Catalog) -> State {
+  storage = Storage.open(folder) catch e {
+    fail Failure { message: "can't read {request_file}: {e}" }
+  }
+
+  request = storage.saved else Request { first_day: today() }
+  plan = Plan(catalog, request) catch refusal {
+    fail Failure { message: "can't use {request_file}: {system.unquoted_line(refusal.message())}" }
+  }
+
+  State { app: App { plan }, storage }
+}
+
+// After a failure the officer can go on typing, and the save is tried again.
+fn autosave(edit state: State) {
+  if state.app.save_failure is not none and not ui.every("retry", retry_interval) { return }
+  state.app.save_failure = none
+  state.storage.save_changes(state.app.plan.request) catch e {
+    state.app.save_failure = "Not saved: {e.reason}"
+  }
+}
 
 // Takes over the terminal, runs the view until it ends, and then puts the terminal back.
-fn run_on_screen(edit app: App) -> ui.Ending {
+fn run_on_screen(edit state: State) -> ui.Ending {
+  options = ui.Options { theme: view.theme, uses_alt: false }
   (ending, received) = terminal.full_screen(time_to_stop, screen => with ScreenIo = screen.io() {
-    ui.run(
-      edit app,
-      ui.Options { theme: view.theme, uses_alt: false },
-      (edit draft, edit provider) => with ui.View = edit provider { view.show(edit draft) },
-    )
-  })
+    ui.run(edit state, options, (edit draft, edit provider) => with ui.View = edit provider {
+      view.show(edit draft.app)
+      autosave(edit draft)
+    })
+  }) catch e {
+    fail Failure { message: "can't use the terminal: {e}" }
+  }
 
   // If a signal stopped the program, it exits by that signal once main has returned.
   if received is some(signal) { Signals.exit_with_signal(signal) }
   ending
 }
 
+fn run(options: Options) -> ui.Ending {
+  catalog = load_catalog(options.catalog)
+  _lock = lock_folder(options.folder.path())
+  var state = load(options.folder.path(), catalog)
+  ending = run_on_screen(edit state)
+
+  request = state.app.plan.request
+  state.storage.save_changes(request) catch e {
+    Console.print(request.to_json())
+    fail Failure { message: "can't save the request, so it's printed above: {e}" }
+  }
+
+  ending
+}
+
 fn main() -> u8 {
-  _ = cli.read<Options>("requisition") catch e { return cli.report(e) }
-  plan = Plan(Catalog.sample(), Request { first_day: time.date(Clock.now()) }) catch refusal {
-    return io.report(1, "requisition: {refusal.message()}")
-  }
-
-  var app = App { plan }
-  ending = run_on_screen(edit app) catch e {
-    return io.report(1, "requisition: can't use the terminal: {e}")
-  }
-
-  // Save the user's work however it ended, but act on what they chose only after a quit.
+  options = cli.read<Options>("requisition") catch e { return cli.report(e) }
+  ending = run(options) catch failure { return io.report(1, "requisition: {failure.message}") }
   match ending {
     :quit => 0
     :interrupted => 130  // as a shell reports Ctrl-C

@@ -1,38 +1,104 @@
-// These tests run the real main on a fake terminal. Time is simulated, so waiting takes no time.
-import sockets { FakeSignals }
-import system { FakeEnv, FakeLog, FakeStdin, FakeStdout }
-import unix { FakeTerminal }
+// These tests run the real main on a simulated machine.
+import extra/tui
+import server/scenarios {
+  HostProcess, becomes_true, main_host, read_file, run_command, start_command, write_file,
+}
+import ./fixtures { riverside }
 
-with Env = FakeEnv.new(),
-  Log = FakeLog.new(),
-  Signals = FakeSignals.new(),
-  Stdin = FakeStdin { input: [], stays_open: true },
-  Stdout, Console = FakeStdout.new(),
-  Terminal = FakeTerminal.new()
+const add_school = "aSchool\r12\r4\r"
 
-test "q quits, and the terminal is put back" {
-  // If the q were lost, the program would rightly keep running.
-  run_as_written()
-  Stdin.after(1s, "aSchool\r120\r4\r")
-  Stdin.after(2s, "q")
-  expect main() == 0 and Terminal.mode is :normal
-  expect Stdout.out.contains("School")
+fn screen(form: HostProcess) -> Text {
+  var pane = tui.Pane.new(80, 24, 0)
+  _ = pane.push(form.terminal_output().bytes)
+  pane.frame(0).text()
 }
 
-test "Ctrl-C isn't a success" {
-  run_as_written()
-  Stdin.after(1s, "\x03")
-  expect main() == 130
+// Types the keys, and waits for the screen to show the text.
+fn press(form: HostProcess, keys: Str, expected: Str) {
+  form.type_text(keys)
+  expect becomes_true(5s, () => screen(form).contains(expected))
 }
 
-test "the terminal is put back after SIGTERM" {
-  run_as_written()  // If the signal were lost, the program would rightly keep running.
-  Signals.after(1s, :term)
-  _ = main()
-  expect Terminal.mode is :normal and Signals.exit_signal == :term
+fn open_form(arguments: Str = "camp") -> HostProcess {
+  form = start_command(arguments, has_terminal: true)
+  press(form, "", "Relief Supply Requisition")
+  form
 }
 
-test "it says so if there's no terminal" {
-  Terminal.attached = false
-  expect main() == 1 and Log.lines.any(line => line.contains("can't use the terminal"))
+test "an entry that's on the screen is kept, however the form ends" with scenarios {
+  scenarios.run(main, autostart: false, () => {
+    form = open_form()
+    press(form, add_school, "12 households")
+    form.signal(each(:kill, :term))
+    _ = form.wait_for_exit(10s)
+    press(open_form(), "", "12 households")
+  })
+}
+
+test "q is a success, and Ctrl-C isn't" with scenarios {
+  (key, code) = each(("q", 0), ("\x03", 130))
+  scenarios.run(main, autostart: false, () => {
+    form = open_form()
+    form.type_text(key)
+    expect form.wait_for_exit(1s) == code
+  })
+}
+
+test "a second form can't open the same request" with scenarios {
+  scenarios.run(main, autostart: false, () => {
+    first = open_form()
+    second = run_command("camp")
+    expect second.exit_code == 1 and second.stderr.contains("open in another form")
+    press(open_form("village"), add_school, "12 households")
+    press(first, add_school, "12 households")
+  })
+}
+
+test "a request that can't be used is left alone" with scenarios {
+  (contents, reason) = each(
+    ("shopping list", "can't read request.json"),
+    (riverside().to_json().replace("Soap", "Tents"), "Tents, which isn't in the planning table"),
+  )
+  scenarios.run(main, autostart: false, () => {
+    write_file("camp/request.json", contents)
+    ended = run_command("camp")
+    expect ended.exit_code == 1 and ended.stderr.contains(reason)
+    expect read_file("camp/request.json") == contents
+  })
+}
+
+test "the agency's catalog replaces the sample, which never stands in for a bad one"
+    with scenarios {
+  scenarios.run(main, autostart: false, () => {
+    expect run_command("camp --catalog ours.json").stderr.contains("can't use the catalog")
+    write_file("ours.json", `{"agency": "Delta Aid", "items": [], "packs": []}`)
+    press(open_form("camp --catalog ours.json"), "", "Delta Aid")
+  })
+}
+
+test "a failed save is shown, and tried again" with scenarios {
+  scenarios.run(main, autostart: false, () => {
+    form = open_form()
+    main_host().edit_disk(disk => disk.free_bytes = 0)
+    press(form, add_school, "Not saved")
+    main_host().edit_disk(disk => disk.free_bytes = 1 << 20)
+    expect becomes_true(5s, () => not screen(form).contains("Not saved"))
+    expect read_file("camp/request.json") is some(saved) and saved.contains("School")
+  })
+}
+
+test "a request that can't be saved is printed at the end" with scenarios {
+  scenarios.run(main, autostart: false, () => {
+    form = open_form()
+    main_host().edit_disk(disk => disk.free_bytes = 0)
+    form.type_text(add_school + "q")
+    expect form.wait_for_exit(5s) == 1 and form.terminal_output().contains(`"name": "School"`)
+  })
+}
+
+test "it says so if there's no terminal" with scenarios {
+  scenarios.run(main, autostart: false, () => {
+    ended = run_command("camp")
+    expect ended.exit_code == 1 and ended.stderr.contains("can't use the terminal")
+  })
 }

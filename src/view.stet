@@ -5,7 +5,7 @@ import ./app { App }
 import ./entry { Subject }
 import ./requisition
 import ./tables
-import ./widgets { muted, strong }
+import ./widgets { alarming, muted, strong }
 
 pub const theme = ui.Theme { inactive_selection: Style {} }
 
@@ -22,6 +22,7 @@ pub fn show(edit app: App) {
 
   if not app.earlier.is_empty() and ui.is_pressed(:char('u'), help: "undo") { app.undo() }
   if ui.is_pressed(:char('q'), help: "quit") { ui.quit() }
+  if app.save_failure is some(failure) { ui.text(failure, style: alarming) }
   ui.key_help()
   widgets.entry_dialog(edit app)
 }

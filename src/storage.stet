@@ -1,0 +1,25 @@
+// The folder that holds one request.
+import io
+import ./request { Request }
+
+pub const request_file = "request.json"
+
+// `saved` is the request that the folder holds, if that's known.
+pub type Storage { folder: Path, pub readonly saved: Request? }
+
+pub fn Storage.open(folder: Path) -> Storage {
+  bytes = io.read("{folder}/{request_file}") catch io.Error { reason: :missing, .. } {
+    return Storage { folder, saved: none }
+  }
+
+  Storage { folder, saved: Request.from_json(bytes) }
+}
+
+pub fn Storage.save_changes(edit self, request: Request) {
+  if @saved == request { return }
+
+  // A save that fails may still have replaced the file.
+  @saved = none
+  io.save("{@folder}/{request_file}", request.to_json())
+  @saved = request
+}
