@@ -4,8 +4,14 @@ import ./entry { Entry, Field, Invalid, Subject }
 import ./plan { Plan }
 import ./request { Refusal, Request }
 
+pub table Page | key: Char | title: Str {
+  households   | '1'       | "Households"
+  stock        | '2'       | "Stock"
+}
+
 pub data App {
   plan: Plan,
+  page: Page = :households,
   earlier: List<Request> = [],
   group_row: Size = 0,
   supply_row: Size = 0,

@@ -68,6 +68,35 @@ fn allowance(item: Item) -> Text {
   "{item.unit}: {item.allowance.with_commas()} per {item.per.name}, {often}"
 }
 
+pub fn supplies(request: Request) -> Table {
+  tabulate(request.supplies, [words("Item"), words("Arrives"), number("Quantity")], supply => [
+    supply.item,
+    if supply.arrives is some(date) { "{date}" } else { "on hand" },
+    supply.units.with_commas(),
+  ])
+}
+
+pub fn netting(plan: Plan) -> Table {
+  columns: List<Column> = [
+    words("Item"),
+    number("Need"),
+    number("On hand"),
+    number("Incoming"),
+    number("To request"),
+    number("Too late"),
+    number("Spare"),
+  ]
+  tabulate(plan.needs, columns, need => [
+    need.item.name,
+    need.units.with_commas(),
+    need.on_hand.with_commas(),
+    need.incoming.with_commas(),
+    need.to_request.with_commas(),
+    need.too_late().with_commas(),
+    need.spare().with_commas(),
+  ])
+}
+
 data OrderLine { pack: Pack, count: Size }
 
 fn order_lines(packs: [Pack], mix: Mix) -> List<OrderLine> {

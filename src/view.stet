@@ -1,13 +1,15 @@
 // What the screen shows, and what each key does.
 import extra/term_ui as ui
 import extra/tui { Style }
-import ./app { App }
+import ./app { App, Page }
 import ./entry { Subject }
 import ./requisition
 import ./tables
 import ./widgets { alarming, muted, strong }
 
 pub const theme = ui.Theme { inactive_selection: Style {} }
+
+const current_page = Style { color: :cyan, bold: true, reverse: true }
 
 // The lower table's part of a page, which at 24 rows has room for eight items.
 const lower_height = ui.Length.percent(58)
@@ -18,13 +20,35 @@ pub fn show(edit app: App) {
     ui.label(app.plan.catalog.agency, style: muted, align: :right, width: :fill)
   })
 
-  ui.column(height: :fill, () => households_page(edit app))
+  page_bar(edit app)
+  ui.column(height: :fill, () => ui.component(app.page.name, () => match app.page {
+    :households => households_page(edit app)
+    :stock => stock_page(edit app)
+  }))
 
   if not app.earlier.is_empty() and ui.is_pressed(:char('u'), help: "undo") { app.undo() }
   if ui.is_pressed(:char('q'), help: "quit") { ui.quit() }
   if app.save_failure is some(failure) { ui.text(failure, style: alarming) }
   ui.key_help()
   widgets.entry_dialog(edit app)
+}
+
+fn page_bar(edit app: App) {
+  ui.row(gap: 1, () => {
+    for page in Page.all {
+      ui.label(
+        " {page.key} {page.title} ",
+        style: if page == app.page { current_page } else { Style {} },
+      )
+      if ui.is_pressed(:char(page.key)) { app.page = page }
+    }
+  })
+
+  if Page.all.get(Int(app.page) - 1) is some(previous) and ui.is_pressed(:left) {
+    app.page = previous
+  }
+
+  if Page.all.get(Int(app.page) + 1) is some(next) and ui.is_pressed(:right) { app.page = next }
 }
 
 fn households_page(edit app: App) {
@@ -43,6 +67,17 @@ fn households_page(edit app: App) {
   })
 
   widgets.table_panel("Needs", tables.needs(app.plan), lower_height)
+}
+
+fn stock_page(edit app: App) {
+  ui.panel("Stock on hand or on its way", padding: (1, 0), () => {
+    supplies = tables.supplies(app.plan.request)
+    app.supply_row =
+      widgets.rows(supplies, app.supply_row, "Press a to add stock, if there is any.")
+    row_keys(edit app, supplies.rows.size, app.supply_row, row => :supply(row))
+  })
+
+  widgets.table_panel("What's left to request", tables.netting(app.plan), lower_height)
 }
 
 fn row_keys(edit app: App, count: Size, selected: Size, subject: fn(Size) -> Subject) {

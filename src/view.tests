@@ -56,3 +56,21 @@ test "rows are deleted, and come back by undo" {
   expect screen_after("{down}ddu").contains("120 households")
   expect after("dduuu").app.plan.request == riverside()
 }
+
+test "digits and arrows turn the pages, except while an entry is open" {
+  expect after("2").app.page == :stock and after("\x1b[C").app.page == :stock
+  expect after("2\x1b[D\x1b[D").app.page == :households
+  typing = after("a2q")
+  expect typing.app.page == :households and not typing.session.has_quit()
+}
+
+test "stock reduces the request only if it's in time" {
+  expect screen_after("2atarp\r50\r\r").contains("Tarpaulins 200 50 0 150 0 0")
+  expect screen_after("2atarp\r50\r2027-02-01\r").contains("Tarpaulins 200 0 50 150 0 0")
+  expect screen_after("2atarp\r50\r2027-02-02\r").contains("Tarpaulins 200 0 0 200 50 0")
+  expect screen_after("2d").contains("Blankets 1,040 0 0 1,040 300 0")
+}
+
+test "the items that match are listed with their units as the name is typed" {
+  expect screen_after("2ab").contains("Blankets (pieces), Buckets (pieces)")
+}
