@@ -7,6 +7,7 @@ import ./request { Refusal, Request }
 pub table Page | key: Char | title: Str {
   households   | '1'       | "Households"
   stock        | '2'       | "Stock"
+  mixes        | '3'       | "Mixes"
 }
 
 pub data App {

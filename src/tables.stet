@@ -19,6 +19,14 @@ fn tabulate<T>(records: [T], take columns: List<Column>, cells: fn(T) -> List<Te
   Table { columns, rows: records.map(record => cells(record)) }
 }
 
+pub fn Table.only(self, titles: [Str]) -> Table {
+  kept = titles.map(
+    title => @columns.find_where(column => column.title == title)
+      else panic("there's no column {title}")
+  )
+  Table { columns: kept.map(at => @columns[at]), rows: @rows.map(row => kept.map(at => row[at])) }
+}
+
 pub fn Table.lines(self) -> List<Text> {
   alignments =
     @columns.map(column => if column.is_number { unicode.Align.right } else { unicode.Align.left })
@@ -109,6 +117,36 @@ pub fn kits_and_cartons(packs: [Pack], mix: Mix) -> (Int, Int) {
   lines = order_lines(packs, mix)
   kits = lines.sum(line => if line.pack.is_kit() { line.count } else { 0 })
   (kits, lines.sum(line => line.count) - kits)
+}
+
+pub fn comparison(plan: Plan) -> Table {
+  columns: List<Column> = [
+    words("Mix"),
+    number("Kits"),
+    number("Cartons"),
+    number("Weight"),
+    number("Surplus"),
+    number("Items short"),
+  ]
+  tabulate(plan.mixes, columns, mix => {
+    (kits, cartons) = kits_and_cartons(plan.catalog.packs, mix)
+    [
+      mix.aim.title,
+      kits.with_commas(),
+      cartons.with_commas(),
+      kilograms(mix.grams),
+      kilograms(mix.surplus_grams()),
+      mix.items_short().with_commas(),
+    ]
+  })
+}
+
+pub fn outcome(plan: Plan) -> Table {
+  tabulate(plan.chosen().balances, [words("Item"), number("Short"), number("Surplus")], balance => [
+    balance.need.item.name,
+    balance.short.with_commas(),
+    balance.surplus.with_commas(),
+  ])
 }
 
 pub fn order(plan: Plan) -> Table {

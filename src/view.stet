@@ -3,6 +3,7 @@ import extra/term_ui as ui
 import extra/tui { Style }
 import ./app { App, Page }
 import ./entry { Subject }
+import ./mixes { Aim }
 import ./requisition
 import ./tables
 import ./widgets { alarming, muted, strong }
@@ -24,6 +25,7 @@ pub fn show(edit app: App) {
   ui.column(height: :fill, () => ui.component(app.page.name, () => match app.page {
     :households => households_page(edit app)
     :stock => stock_page(edit app)
+    :mixes => mixes_page(edit app)
   }))
 
   if not app.earlier.is_empty() and ui.is_pressed(:char('u'), help: "undo") { app.undo() }
@@ -85,4 +87,24 @@ fn row_keys(edit app: App, count: Size, selected: Size, subject: fn(Size) -> Sub
   if count == 0 { return }
   if ui.is_pressed(:enter, help: "edit") { app.open(subject(selected)) }
   if ui.is_pressed(:char('d'), help: "delete") { app.remove(subject(selected)) }
+}
+
+fn mixes_page(edit app: App) {
+  // The panel's other rows are its borders, the table's heading and the summary.
+  ui.panel(
+    "Choose a mix with Up and Down",
+    height: :fixed(Aim.all.size + 4),
+    padding: (1, 0),
+    () => {
+      row = widgets.rows(tables.comparison(app.plan), Int(app.plan.request.mix), "")
+      app.plan.choose(Aim.all[row])
+      mix = app.plan.chosen()
+      caveat = if mix.is_exhaustive { "" } else { " (best found)" }
+      ui.label("{mix.aim.summary}{caveat}", style: muted)
+    },
+  )
+  ui.row(() => {
+    widgets.table_panel("Order", tables.order(app.plan).only(["Pack", "Order", "In stock"]))
+    widgets.table_panel("Outcome", tables.outcome(app.plan))
+  })
 }

@@ -74,3 +74,16 @@ test "stock reduces the request only if it's in time" {
 test "the items that match are listed with their units as the name is typed" {
   expect screen_after("2ab").contains("Blankets (pieces), Buckets (pieces)")
 }
+
+test "the mixes are compared, and the selected one is shown in full" {
+  lightest = screen_after("3")
+  expect lightest.contains("Lightest 257 24 3,375.3 kg 12.9 kg 0")
+  expect lightest.contains("Family kit 23 150") and lightest.contains("Jerrycans 0 46")
+
+  loose = screen_after("3{down}{down}{down}")
+  expect loose.contains("Blankets 300 0") and not loose.contains("Family kit")
+}
+
+test "the choice of mix outlasts a change and its undo" {
+  expect after("d3{down}{down}1u3").app.plan.request.mix == :kits_first
+}
