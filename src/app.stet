@@ -3,12 +3,17 @@
 import ./entry { Entry, Field, Invalid, Subject }
 import ./plan { Plan }
 import ./request { Refusal, Request }
+import ./requisition
 
 pub table Page | key: Char | title: Str {
   households   | '1'       | "Households"
   stock        | '2'       | "Stock"
   mixes        | '3'       | "Mixes"
+  requisition  | '4'       | "Requisition"
 }
+
+// The view asks for the requisition to be written, and main does it.
+pub type Writing = idle | asked | failed(Text)
 
 pub data App {
   plan: Plan,
@@ -20,6 +25,9 @@ pub data App {
   // Why the open entry was refused.
   complaint: Text = "",
   save_failure: Text? = none,
+  // The requisition that the folder holds.
+  written: Text? = none,
+  writing: Writing = :idle,
 }
 
 pub fn App.open(edit self, subject: Subject) {
@@ -59,6 +67,7 @@ fn App.change(edit self, request: Request) {
   plan = Plan(@plan.catalog, request)
   @earlier.push(@plan.request)
   @plan = plan
+  @writing = :idle
 }
 
 pub fn App.remove(edit self, subject: Subject) {
@@ -75,7 +84,21 @@ pub fn App.remove(edit self, subject: Subject) {
 // Takes back the last entry or removal. The choice of mix stays as it is.
 pub fn App.undo(edit self) {
   request = @earlier.pop() else return
+  @writing = :idle
   @plan = Plan(@plan.catalog, Request { ..request, mix: @plan.request.mix }) catch _ {
     panic("that request was planned before")
   }
+}
+
+pub fn App.ask_to_write(edit self) {
+  @page = :requisition
+  @writing = if @plan.request.groups.is_empty() {
+    :failed("add the households first")
+  } else {
+    :asked
+  }
+}
+
+pub fn App.is_requisition_stale(self) -> Bool {
+  @written is some(text) and text != requisition.text(@plan)
 }

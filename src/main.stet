@@ -14,7 +14,8 @@ import ./app { App }
 import ./catalog { Catalog }
 import ./plan { Plan }
 import ./request { Request }
-import ./storage { Storage, request_file }
+import ./requisition
+import ./storage { Storage, request_file, requisition_file }
 import ./view
 
 // Fills in a request for relief supplies, and keeps it in FOLDER with its requisition.
@@ -71,7 +72,11 @@ fn load(folder: Path, catalog: Catalog) -> State {
     fail Failure { message: "can't use {request_file}: {system.unquoted_line(refusal.message())}" }
   }
 
-  State { app: App { plan }, storage }
+  written = storage.read_requisition() catch e {
+    fail Failure { message: "can't read {requisition_file}: {e}" }
+  }
+
+  State { app: App { plan, written }, storage }
 }
 
 // After a failure the officer can go on typing, and the save is tried again.
@@ -79,8 +84,19 @@ fn autosave(edit state: State) {
   if state.app.save_failure is not none and not ui.every("retry", retry_interval) { return }
   state.app.save_failure = none
   state.storage.save_changes(state.app.plan.request) catch e {
-    state.app.save_failure = "Not saved: {e.reason}"
+    state.app.save_failure = "Not saved: {e.unquoted()}"
   }
+}
+
+fn write_requisition(edit state: State) {
+  text = requisition.text(state.app.plan)
+  state.storage.write_requisition(text) catch e {
+    state.app.writing = :failed("{e.unquoted()}")
+    return
+  }
+
+  state.app.written = text
+  state.app.writing = :idle
 }
 
 // Takes over the terminal, runs the view until it ends, and then puts the terminal back.
@@ -90,6 +106,7 @@ fn run_on_screen(edit state: State) -> ui.Ending {
     ui.run(edit state, options, (edit draft, edit provider) => with ui.View = edit provider {
       view.show(edit draft.app)
       autosave(edit draft)
+      if draft.app.writing is :asked { write_requisition(edit draft) }
     })
   }) catch e {
     fail Failure { message: "can't use the terminal: {e}" }
@@ -110,6 +127,12 @@ fn run(options: Options) -> ui.Ending {
   state.storage.save_changes(request) catch e {
     Console.print(request.to_json())
     fail Failure { message: "can't save the request, so it's printed above: {e}" }
+  }
+
+  if state.app.writing is :failed(reason) {
+    Log.line("requisition: not written: {system.unquoted_line(reason)}")
+  } else if state.app.is_requisition_stale() {
+    Log.line("requisition: {requisition_file} is out of date. Open the form and press w.")
   }
 
   ending

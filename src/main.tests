@@ -102,3 +102,31 @@ test "it says so if there's no terminal" with scenarios {
     expect ended.exit_code == 1 and ended.stderr.contains("can't use the terminal")
   })
 }
+
+test "w writes the requisition, and a later change shows that it's out of date" with scenarios {
+  scenarios.run(main, autostart: false, () => {
+    form = open_form()
+    press(form, "w", "Not written: add the households first")
+    expect read_file("camp/requisition.txt") is none
+    press(form, "1{add_school}w", "Written to requisition.txt")
+    expect read_file("camp/requisition.txt") is some(text)
+      and text.contains("12 households, 48 people")
+
+    form.type_text("1{add_school}q")
+    expect form.wait_for_exit(5s) == 0 and form.terminal_output().contains("is out of date")
+    reopened = open_form()
+    press(reopened, "4", "is out of date")
+    press(reopened, "w", "Written to requisition.txt")
+  })
+}
+
+test "a write that fails says so, and keeps the earlier requisition" with scenarios {
+  scenarios.run(main, autostart: false, () => {
+    write_file("camp/requisition.txt", "earlier")
+    form = open_form()
+    press(form, add_school, "12 households")
+    main_host().edit_disk(disk => disk.free_bytes = 0)
+    press(form, "w", "Not written")
+    expect read_file("camp/requisition.txt") == "earlier"
+  })
+}

@@ -1,8 +1,9 @@
-// The folder that holds one request.
+// The folder that holds one request, and its requisition.
 import io
 import ./request { Request }
 
 pub const request_file = "request.json"
+pub const requisition_file = "requisition.txt"
 
 // `saved` is the request that the folder holds, if that's known.
 pub type Storage { folder: Path, pub readonly saved: Request? }
@@ -23,3 +24,13 @@ pub fn Storage.save_changes(edit self, request: Request) {
   io.save("{@folder}/{request_file}", request.to_json())
   @saved = request
 }
+
+pub fn Storage.read_requisition(self) -> Text? {
+  bytes = io.read("{@folder}/{requisition_file}") catch io.Error { reason: :missing, .. } {
+    return none
+  }
+
+  bytes.utf8_lossy()
+}
+
+pub fn Storage.write_requisition(self, text: Str) { io.save("{@folder}/{requisition_file}", text) }

@@ -5,6 +5,7 @@ import ./app { App, Page }
 import ./entry { Subject }
 import ./mixes { Aim }
 import ./requisition
+import ./storage { requisition_file }
 import ./tables
 import ./widgets { alarming, muted, strong }
 
@@ -26,9 +27,11 @@ pub fn show(edit app: App) {
     :households => households_page(edit app)
     :stock => stock_page(edit app)
     :mixes => mixes_page(edit app)
+    :requisition => requisition_page(app)
   }))
 
   if not app.earlier.is_empty() and ui.is_pressed(:char('u'), help: "undo") { app.undo() }
+  if ui.is_pressed(:char('w'), help: "write") { app.ask_to_write() }
   if ui.is_pressed(:char('q'), help: "quit") { ui.quit() }
   if app.save_failure is some(failure) { ui.text(failure, style: alarming) }
   ui.key_help()
@@ -107,4 +110,20 @@ fn mixes_page(edit app: App) {
     widgets.table_panel("Order", tables.order(app.plan).only(["Pack", "Order", "In stock"]))
     widgets.table_panel("Outcome", tables.outcome(app.plan))
   })
+}
+
+fn requisition_page(app: App) {
+  lines = requisition.text(app.plan).lines()
+  ui.separator()
+  ui.scroll_list("requisition", lines.size, at => ui.text(lines[at]))
+  ui.separator()
+  if app.writing is :failed(reason) {
+    ui.text("Not written: {reason}.", style: alarming)
+  } else if app.written is none {
+    ui.text("Press w to write this to {requisition_file}.", style: strong)
+  } else if app.is_requisition_stale() {
+    ui.text("{requisition_file} is out of date. Press w to replace it with this.", style: alarming)
+  } else {
+    ui.text("Written to {requisition_file}.", style: Style { color: :green })
+  }
 }

@@ -87,3 +87,8 @@ test "the mixes are compared, and the selected one is shown in full" {
 test "the choice of mix outlasts a change and its undo" {
   expect after("d3{down}{down}1u3").app.plan.request.mix == :kits_first
 }
+
+test "the whole requisition can be read before it's written" {
+  expect screen_after("4").contains("Site Riverside") and screen_after("4").contains("Press w")
+  expect screen_after("4\x1b[F").contains("Bucket carton 1 x 20 20")
+}

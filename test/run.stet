@@ -31,6 +31,8 @@ fn main() {
   wait_for(terminal, edit screen, "0 households")
   terminal.add("aSchool\r120\r4\r".bytes)
   wait_for(terminal, edit screen, "120 households, 480 people")
+  terminal.add("w".bytes)
+  wait_for(terminal, edit screen, "Written to requisition.txt")
   terminal.add("q".bytes)
 
   // Read to the end, since it can't end while the terminal's buffer is full.
