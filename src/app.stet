@@ -10,6 +10,7 @@ pub table Page | key: Char | title: Str {
   stock        | '2'       | "Stock"
   mixes        | '3'       | "Mixes"
   requisition  | '4'       | "Requisition"
+  warehouse    | '5'       | "Warehouse"
 }
 
 // The view asks for the requisition to be written, and main does it.
@@ -21,6 +22,7 @@ pub data App {
   earlier: List<Request> = [],
   group_row: Size = 0,
   supply_row: Size = 0,
+  pack_row: Size = 0,
   entry: Entry? = none,
   // Why the open entry was refused.
   complaint: Text = "",

@@ -28,6 +28,7 @@ pub fn show(edit app: App) {
     :stock => stock_page(edit app)
     :mixes => mixes_page(edit app)
     :requisition => requisition_page(app)
+    :warehouse => warehouse_page(edit app)
   }))
 
   if not app.earlier.is_empty() and ui.is_pressed(:char('u'), help: "undo") { app.undo() }
@@ -125,5 +126,15 @@ fn requisition_page(app: App) {
     ui.text("{requisition_file} is out of date. Press w to replace it with this.", style: alarming)
   } else {
     ui.text("Written to {requisition_file}.", style: Style { color: :green })
+  }
+}
+
+fn warehouse_page(edit app: App) {
+  ui.panel("Kits and cartons", padding: (1, 0), () => {
+    app.pack_row = widgets.rows(tables.warehouse(app.plan), app.pack_row, "The catalog has none.")
+  })
+
+  if app.plan.catalog.packs.get(app.pack_row) is some(pack) {
+    widgets.table_panel("In each {pack.name}", tables.contents(app.plan, pack), :percent(45))
   }
 }

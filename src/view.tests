@@ -92,3 +92,8 @@ test "the whole requisition can be read before it's written" {
   expect screen_after("4").contains("Site Riverside") and screen_after("4").contains("Press w")
   expect screen_after("4\x1b[F").contains("Bucket carton 1 x 20 20")
 }
+
+test "the warehouse's page shows what the selected pack holds" {
+  screen = screen_after("5{down}")
+  expect screen.contains("Hygiene kit 300 4.1 kg") and screen.contains("Soap bars 12")
+}
