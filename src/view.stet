@@ -48,6 +48,9 @@ fn page_bar(edit app: App) {
       )
       if ui.is_pressed(:char(page.key)) { app.page = page }
     }
+
+    hint = if app.page is :requisition { "↑↓ scroll " } else { "tab next table " }
+    ui.label(hint, style: muted, align: :right, width: :fill)
   })
 
   if Page.all.get(Int(app.page) - 1) is some(previous) and ui.is_pressed(:left) {

@@ -2,6 +2,7 @@
 import ./catalog { Catalog }
 import ./fixtures { riverside }
 import ./plan { Plan }
+import ./request { Group, Request }
 
 const up = "\x1b[A"
 const down = "\x1b[B"
@@ -96,4 +97,29 @@ test "the whole requisition can be read before it's written" {
 test "the warehouse's page shows what the selected pack holds" {
   screen = screen_after("5{down}")
   expect screen.contains("Hygiene kit 300 4.1 kg") and screen.contains("Soap bars 12")
+}
+
+test "any keys, on a screen of any size, can all be undone" (
+  choices: List<u8>,
+  columns: u8,
+  rows: u8,
+) {
+  original = Request { ..riverside(), groups: [Group { name: "", households: 2, people_each: 3 }] }
+  app = App { plan: Plan(Catalog.sample(), original) }
+  var desk = Desk { app, session: ui.Session.new((Int(columns), Int(rows))) }
+  desk.draw()
+  for choice in choices {
+    events = desk.session.active_events()
+    if choice % 4 == 0 {
+      desk.session.send_keys("2\r")
+    } else {
+      desk.session.send_event(events[choice / 4 % events.size])
+    }
+
+    desk.draw()
+  }
+
+  for _ in choices { desk.app.undo() }
+  desk.app.plan.choose(original.mix)
+  expect desk.app.plan.request == original
 }

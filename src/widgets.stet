@@ -16,10 +16,12 @@ fn alignment(column: Column) -> ui.Align {
 
 // Figures get all the room that they need, and words share the rest. Returns the selected row.
 pub fn rows(contents: Table, selected: Size, when_empty: Str) -> Size {
+  titles =
+    contents.columns.map(column => if column.is_number { " {column.title}" } else { column.title })
   var columns = List<ui.TableColumn>()
-  for column in contents.columns {
+  for at, column in contents.columns {
     width: ui.Length = if column.is_number { :fit } else { :weighted(column.share) }
-    columns.push(ui.TableColumn { title: column.title, width, align: alignment(column) })
+    columns.push(ui.TableColumn { title: titles[at], width, align: alignment(column) })
   }
 
   row = ui.table_list("rows", columns, contents.rows.size, selected, (shown, column) => {
