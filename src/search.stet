@@ -27,10 +27,9 @@ pub fn cheapest(packs: [Pack], costs: [Size], demands: [Demand]) -> Found {
   claim orders.is_settled(packs, result.counts, demands)
 
   float_costs = costs.map(cost => F64(cost))
-  requirements = demands.map(demand => requirement(packs, demand))
+  (ranges, requirements) = starting_point(packs, demands)
   var best = orders.settle(packs, all_stock(packs), demands), is_exhaustive = true
   var branches = Heap<Branch>()
-  ranges = packs.map(pack => Range { low: 0, high: pack.stock })
   branches.push(Branch { ranges, bound: 0.0, depth: 0 }, is_more_promising)
 
   for _ in 0..max_branches(packs.size, demands.size) {
@@ -66,12 +65,23 @@ fn max_branches(packs: Size, demands: Size) -> Int {
 
 fn all_stock(packs: [Pack]) -> List<PackCount> { packs.map(pack => pack.stock) }
 
-// Where the warehouse can't meet a demand, the order has to take all that there is.
-fn requirement(packs: [Pack], demand: Demand) -> Requirement {
-  Requirement {
-    units: packs.map(pack => F64(pack.units_of(demand.item))),
-    at_least: F64(min(demand.units, orders.shipped(packs, all_stock(packs), demand.item))),
+// An item that's scarce takes every pack that holds it, so those counts are fixed here. As a
+// requirement it would leave no room for a rounding error, and could seem impossible to meet.
+fn starting_point(packs: [Pack], demands: [Demand]) -> (List<Range>, List<Requirement>) {
+  var ranges = packs.map(pack => Range { low: 0, high: pack.stock })
+  var requirements = List<Requirement>()
+  for demand in demands {
+    if demand.units < orders.shipped(packs, all_stock(packs), demand.item) {
+      units = packs.map(pack => F64(pack.units_of(demand.item)))
+      requirements.push(Requirement { units, at_least: F64(demand.units) })
+    } else {
+      for at, pack in packs {
+        if pack.units_of(demand.item) > 0 { ranges[at].low = pack.stock }
+      }
+    }
   }
+
+  (ranges, requirements)
 }
 
 // A count this close to a whole number is taken for one.

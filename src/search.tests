@@ -64,3 +64,30 @@ test "the search finds as good an order as trying them all" (seed: u64) {
     expect found.is_exhaustive
   }
 }
+
+// A problem that's many times larger should be solved as well, give or take one of each pack.
+fn check_scaled_up(seed: u64) {
+  scale = 199_999
+  var rng = random.new(seed)
+  packs = List.filled_by(4, _ => {
+    units = List.filled_by(3, _ => Int(rng.below(3) * rng.below(50_000)))
+    pack(1 + rng.below(60), rng.below(6), units)
+  })
+
+  wanted = List.filled_by(3, _ => Int(rng.below(200_000)))
+  (shortfall, grams) = by_trying_all(packs, wanted, [])
+
+  many_packs = packs.map(small => Pack { ..small, stock: small.stock * scale })
+  much_wanted = wanted.map(units => units * scale)
+  found = shortfall_and_weight(many_packs, much_wanted, lightest(many_packs, much_wanted).counts)
+  expect found.0 == shortfall * scale
+  expect found.1 <= grams * scale + packs.sum(small => small.grams)
+}
+
+test "large numbers don't make the order worse" (seed: u64) {
+  for offset in 0..10 { check_scaled_up(seed +% u64(offset)) }
+}
+
+test "a scarce item isn't made impossible by a rounding error" {
+  check_scaled_up(8884712361806516124)
+}

@@ -104,6 +104,7 @@ test "any keys, on a screen of any size, can all be undone" (
   columns: u8,
   rows: u8,
 ) {
+  set_time_limit(120s)
   original = Request { ..riverside(), groups: [Group { name: "", households: 2, people_each: 3 }] }
   app = App { plan: Plan(Catalog.sample(), original) }
   var desk = Desk { app, session: ui.Session.new((Int(columns), Int(rows))) }

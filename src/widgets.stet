@@ -33,7 +33,7 @@ pub fn rows(contents: Table, selected: Size, when_empty: Str) -> Size {
 }
 
 type Position { row: Size = 0 }
-Position is Bytes
+Position is Bytes { is_saved = false }
 
 // A table that's only read. Its selection is just for scrolling.
 pub fn table_panel(title: Str, contents: Table, height: ui.Length = :fill) {

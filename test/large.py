@@ -1,0 +1,90 @@
+#!/usr/bin/env python3
+"""Writes a requisition for the most people and days, from a very large catalog, and checks it."""
+import fcntl
+import json
+import os
+import pty
+import random
+import re
+import select
+import struct
+import subprocess
+import termios
+from pathlib import Path
+
+HOUSEHOLDS, PEOPLE, DAYS = 20_000_000, 100_000_000, 3650
+rng = random.Random(1)
+
+items = [
+    {"name": f"Item {n}", "unit": "units", "grams": rng.randint(1, 200), "allowance": 1,
+     "per": rng.choice(["person", "household"]), "every_days": 1 if n % 20 == 0 else None}
+    for n in range(200)
+]
+
+
+def make_pack(name, held):
+    contents = {item["name"]: rng.randint(1, 500) for item in held}
+    grams = sum(item["grams"] * contents[item["name"]] for item in held) + rng.randint(1, 2000)
+    return {"name": name, "grams": grams, "stock": 1_000_000, "contents": contents}
+
+
+packs = [make_pack(f"Kit {n}", rng.sample(items, 6)) for n in range(100)]
+packs += [make_pack(f"Carton {n}", [items[n // 2]]) for n in range(400)]
+request = {
+    "first_day": "2027-02-01",
+    "days": DAYS,
+    "groups": [{"name": "", "households": HOUSEHOLDS // 1000, "people_each": 5}] * 1000,
+    "supplies": [
+        {"item": rng.choice(items)["name"], "units": rng.randint(1, 10**7),
+         "arrives": f"{rng.randint(2026, 2038)}-01-15"}
+        for _ in range(2000)
+    ],
+}
+Path("camp").mkdir()
+Path("camp/request.json").write_text(json.dumps(request))
+Path("catalog.json").write_text(json.dumps({"agency": "Large", "items": items, "packs": packs}))
+
+ours, theirs = pty.openpty()
+fcntl.ioctl(theirs, termios.TIOCSWINSZ, struct.pack("HHHH", 24, 80, 0, 0))
+form = subprocess.Popen(
+    [os.environ["PROGRAM"], "camp", "--catalog", "catalog.json"],
+    stdin=theirs, stdout=theirs, env={**os.environ, "TERM": "xterm"}, start_new_session=True,
+)
+
+
+def press(keys, expected):
+    os.write(ours, keys)
+    shown = b""
+    while expected not in shown:
+        assert select.select([ours], [], [], 60)[0], f"it didn't show {expected}"
+        shown += os.read(ours, 65536)
+
+
+try:
+    press(b"", b"100,000,000")
+    press(b"w", b"Written")
+    press(b"q", b"\x1b[?1049l")  # This puts the shell's screen back.
+    assert form.wait(60) == 0
+    assert termios.tcgetattr(theirs)[3] & termios.ECHO, "the terminal's mode wasn't put back"
+finally:
+    form.kill()
+
+
+def rows_under(title):
+    sections = Path("camp/requisition.txt").read_text().replace(",", "").split("\n\n")
+    section = next(section for section in sections if section.startswith(title))
+    return [re.split("  +", line.strip()) for line in section.splitlines()[2:]]
+
+
+counts = {row[0]: int(row[2]) for row in rows_under("ORDER")}
+surplus = {row[0]: int(row[2]) for row in rows_under("SURPLUS")}
+balances = {row[0]: map(int, row[2:]) for row in rows_under("HOW EACH")}
+assert all(counts.get(pack["name"], 0) <= pack["stock"] for pack in packs)
+for item in items:
+    name = item["name"]
+    need, on_hand, incoming, ordered, short = balances[name]
+    recipients = PEOPLE if item["per"] == "person" else HOUSEHOLDS
+    shipped = sum(counts.get(pack["name"], 0) * pack["contents"].get(name, 0) for pack in packs)
+    assert need == recipients * (DAYS if item["every_days"] else 1), name
+    assert need == on_hand + incoming + ordered + short, name
+    assert shipped == ordered + surplus.get(name, 0), name
