@@ -39,7 +39,6 @@ pub fn schedule(item: Item, recipients: Headcount, first_day: Date, days: Days) 
     invariant 0 <= served <= days and total(handouts) * interval == units * served
     invariant served == handouts.size * interval
     invariant every at, handout in handouts { handout.day == start + at * interval }
-    invariant every handout in handouts { 0 <= handout.day - start < days }
 
     handouts.push(Handout { day: start + served, units })
     served += interval

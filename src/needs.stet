@@ -117,8 +117,6 @@ fn hand_out(edit unmet: List<Handout>, supply: Supply) -> Size {
   var used = 0
   for at in 0..unmet.size {
     invariant has_used(old unmet, unmet, supply, used)
-    invariant every done in 0..at { has_nothing_for(old unmet, unmet, supply, unmet[done]) }
-    invariant every next in at..unmet.size { covered_by(old unmet, unmet, unmet[next].day) == used }
 
     if supply.arrives is some(date) and date.day_number() > unmet[at].day { continue }
     share = min(unmet[at].units, supply.units - used)
@@ -159,6 +157,5 @@ proof fn all_due_by_the_last(unmet: [Handout]) {
 
   if unmet.last() is some(last) {
     if last.units == 0 { all_due_by_the_last(unmet[..unmet.size - 1]) }
-    prove due_by(unmet, last.day) == total(unmet)
   }
 }

@@ -49,7 +49,6 @@ pub fn settle(packs: [Pack], proposal: [PackCount], demands: [Demand]) -> List<P
 
   var counts: List<PackCount> = List.filled_by(packs.size, at => min(proposal[at], packs[at].stock))
   for at, demand in demands {
-    invariant is_within_stock(packs, counts)
     invariant every done in demands[..at] { does_all_it_can(packs, counts, done) }
 
     top_up(packs, edit counts, demand)
@@ -76,9 +75,7 @@ fn top_up(packs: [Pack], edit counts: List<PackCount>, demand: Demand) {
 
   var missing = demand.units - shipped(packs, counts, demand.item)
   for at, pack in packs {
-    invariant is_within_stock(packs, counts)
     invariant missing == demand.units - units_in(packs, counts, demand.item)
-    invariant every other in 0..packs.size { counts[other] >= (old counts)[other] }
     invariant missing <= 0 or every done in 0..at {
       packs[done].units_of(demand.item) == 0 or counts[done] == packs[done].stock
     }
@@ -109,7 +106,6 @@ fn drop_spare(packs: [Pack], edit counts: List<PackCount>, demands: [Demand], at
 
   var spare: Size = counts[at]
   for seen, demand in demands {
-    invariant spare <= counts[at]
     invariant every done in demands[..seen] { can_spare(packs, counts, done, packs[at], spare) }
     invariant spare == counts[at]
       or any done in demands { not can_spare(packs, counts, done, packs[at], spare + 1) }

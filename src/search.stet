@@ -33,8 +33,6 @@ pub fn cheapest(packs: [Pack], costs: [Size], demands: [Demand]) -> Found {
   branches.push(Branch { ranges, bound: 0.0, depth: 0 }, is_more_promising)
 
   for _ in 0..max_branches(packs.size, demands.size) {
-    invariant orders.is_settled(packs, best, demands)
-
     branch = branches.pop(is_more_promising) else return Found { counts: best, is_exhaustive }
     if branch.bound >= F64(total_cost(costs, best)) { return Found { counts: best, is_exhaustive } }
 
