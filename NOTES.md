@@ -14,3 +14,18 @@
 5. No pack is shipped that the order could do without.
 6. Rounding never gives people less than the planning table allows them.
 7. What I've entered isn't lost.
+
+## Other rules
+- The period includes its first day. A new request starts today, and lasts 30 days.
+- A last handout that covers only part of an interval gets that share of the allowance, rounded up.
+- A delivery dated on or before the first day counts in full. The form doesn't ask whether it really came.
+- Supplies that cover no handout are "too late" if the item still has to be requested, and otherwise they're surplus.
+- Surplus of different items is compared by weight. "Least surplus" won't ship a kilogram more to save less than a gram of it, and "Kits first" counts a carton's weight twice.
+- Weights are shown rounded up to 0.1 kg, so the lines of an order can add up to a little more than its total.
+- `w` is refused until there are households. It replaces the folder's requisition, and the form says when that's out of date.
+- Undo goes back through this sitting's entries and deletions, and leaves the choice of mix alone.
+- Only one form at a time can have a folder open.
+- A save that fails is shown and tried again. If it still fails at the end, the request is printed, and the exit code is 1.
+- A saved request that's damaged, or has stock of an item that the catalog lacks, is refused and left as it is.
+- A catalog is refused if it repeats a name, has an unknown field, or has a pack that's empty, holds an unknown item or weighs less than its contents.
+- To keep the arithmetic exact, a request has at most 100,000,000 people, 3,650 days and 1,000,000,000 units in a supply. A catalog has at most 10,000 units in an allowance, 1,000,000 of a pack, 1,000,000 units of an item in a pack, and 10 tonnes for a weight.
