@@ -1,5 +1,5 @@
 // A Session runs the view with no terminal.
-import ./catalog { Catalog }
+import ./catalog { Catalog, Item }
 import ./fixtures { riverside }
 import ./plan { Plan }
 import ./request { Group, Request }
@@ -123,4 +123,16 @@ test "any keys, on a screen of any size, can all be undone" (
   for _ in choices { desk.app.undo() }
   desk.app.plan.choose(original.mix)
   expect desk.app.plan.request == original
+}
+
+test "a long list of items doesn't hide why an entry was refused" {
+  var catalog = Catalog.sample(), desk = after("")
+  for n in 0..200 {
+    catalog.items.push(Item { ..catalog.items[0], name: "Item {n}" })
+  }
+
+  desk.app.plan = Plan(catalog, riverside())
+  desk.session.send_keys("2a\r5\r\r")
+  desk.draw()
+  expect desk.screen.contains("Type enough of the name")
 }

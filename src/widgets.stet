@@ -74,12 +74,12 @@ pub fn entry_dialog(edit app: App) {
     }
 
     ui.separator()
+    if not app.complaint.is_empty() { ui.text(app.complaint, style: alarming) }
     if entry.subject is :supply(_) {
       items = entry.matching_items(app.plan.catalog).map(item => "{item.name} ({item.unit})")
       ui.text(if items.is_empty() { "No item matches." } else { items.join(", ") })
     }
 
-    if not app.complaint.is_empty() { ui.text(app.complaint, style: alarming) }
     ui.label("Enter next field, then accept   Ctrl-U clear   Esc cancel", style: muted)
     if ui.is_pressed(:escape) { is_canceled = true }
   })
