@@ -8,9 +8,22 @@ pub data Handout { day: Int, units: Size }
 
 pub spec fn total(handouts: [Handout]) -> Int { handouts.sum(handout => handout.units) }
 
+pub spec fn due_by(handouts: [Handout], day: Int) -> Int {
+  handouts.sum(handout => if handout.day <= day { handout.units } else { 0 })
+}
+
 pub spec fn are_in_order(handouts: [Handout]) -> Bool {
   every later in 0..handouts.size {
     every earlier in 0..later { handouts[earlier].day <= handouts[later].day }
+  }
+}
+
+// These units give the recipients all that the planning table allows them for this many days.
+pub spec fn is_enough(units: Int, item: Item, recipients: Int, days: Int) -> Bool {
+  if item.every_days is some(interval) {
+    units * interval >= recipients * item.allowance * days
+  } else {
+    units >= recipients * item.allowance
   }
 }
 
@@ -30,6 +43,20 @@ pub fn schedule(item: Item, recipients: Headcount, first_day: Date, days: Days) 
     handout.day == first_day.day_number() + at * (item.every_days else 0)
   }
 
+  // Each handout has the allowance for its own days, rounded up.
+  claim if item.every_days is some(interval) {
+    every at, handout in result {
+      (handout.units - 1) * interval
+        < recipients * item.allowance * min(interval, days - at * interval)
+        <= handout.units * interval
+    }
+  }
+
+  // Nobody runs out while they wait for the next handout.
+  claim every elapsed in 0..days {
+    is_enough(due_by(result, first_day.day_number() + elapsed), item, recipients, elapsed + 1)
+  }
+
   start: Int = first_day.day_number()
   units = recipients * item.allowance
   interval = item.every_days else return [Handout { day: start, units }]
@@ -39,6 +66,10 @@ pub fn schedule(item: Item, recipients: Headcount, first_day: Date, days: Days) 
     invariant 0 <= served <= days and total(handouts) * interval == units * served
     invariant served == handouts.size * interval
     invariant every at, handout in handouts { handout.day == start + at * interval }
+    invariant every handout in handouts { handout.units == units }
+    invariant every elapsed in 0..served {
+      due_by(handouts, start + elapsed) * interval >= units * (elapsed + 1)
+    }
 
     handouts.push(Handout { day: start + served, units })
     served += interval

@@ -2,7 +2,7 @@
 // request.
 import time { Date }
 import ./catalog { Item }
-import ./handouts { Handout, are_in_order, total }
+import ./handouts { Handout, are_in_order, due_by, total }
 import ./request { Supply }
 
 pub type Need {
@@ -26,10 +26,6 @@ pub fn Need.too_late(self) -> Size {
 }
 
 pub fn Need.spare(self) -> Size { @unused - @too_late() }
-
-spec fn due_by(handouts: [Handout], day: Int) -> Int {
-  handouts.sum(handout => if handout.day <= day { handout.units } else { 0 })
-}
 
 // `unmet` is what's left of `handouts` once some supplies have been used.
 spec fn is_part_of(unmet: [Handout], handouts: [Handout]) -> Bool {
