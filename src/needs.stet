@@ -18,14 +18,22 @@ pub type Need {
   pub readonly needed_by: Date?,
 }
   claim @units == @on_hand + @incoming + @to_request
+  claim (@needed_by is none) == (@to_request == 0)
 
 // A supply is only left unused once every handout from its arrival on is covered. So if anything is
 // still to request, it's for a handout that the unused supplies missed.
 pub fn Need.too_late(self) -> Size {
+  claim result == if @needed_by is none { 0 } else { @unused }
+
   if @to_request > 0 { @unused } else { 0 }
 }
 
-pub fn Need.spare(self) -> Size { @unused - @too_late() }
+pub fn Need.spare(self) -> Size {
+  // Nothing is called spare while more of it is requested.
+  claim result == if @to_request == 0 { @unused } else { 0 }
+
+  @unused - @too_late()
+}
 
 // `unmet` is what's left of `handouts` once some supplies have been used.
 spec fn is_part_of(unmet: [Handout], handouts: [Handout]) -> Bool {
@@ -48,25 +56,60 @@ spec fn there_by(supplies: [Supply], item: Str, day: Int) -> Int {
   })
 }
 
+spec fn all_supplied(supplies: [Supply], item: Str) -> Int {
+  supplies.sum(supply => if supply.item == item { supply.units } else { 0 })
+}
+
+spec fn already_there(supplies: [Supply], item: Str) -> Int {
+  supplies.sum(supply => if supply.item == item and supply.arrives is none {
+    supply.units
+  } else {
+    0
+  })
+}
+
+// How far the supplies that have arrived by this day fall behind the handouts so far.
+spec fn deficit(handouts: [Handout], supplies: [Supply], item: Str, day: Int) -> Int {
+  due_by(handouts, day) - there_by(supplies, item, day)
+}
+
+// This settles every figure of a need.
+pub spec fn Need.follows_from(self, handouts: [Handout], supplies: [Supply]) -> Bool {
+  @units == total(handouts)
+    and @requests_the_worst_deficit(handouts, supplies)
+    and @is_needed_at_the_first_deficit(handouts, supplies)
+    // Stock on hand counts before any delivery, and no delivery is passed off as on hand.
+    and @on_hand == min(already_there(supplies, @item.name), @units)
+    // Every unit of the item's supplies is accounted for, once.
+    and @on_hand + @incoming + @unused == all_supplied(supplies, @item.name)
+    // What's left unused while something is requested does arrive after the day that it's needed.
+    and if @needed_by is some(date) {
+      @unused
+        <= all_supplied(supplies, @item.name) - there_by(supplies, @item.name, date.day_number())
+    }
+}
+
+spec fn Need.requests_the_worst_deficit(self, handouts: [Handout], supplies: [Supply]) -> Bool {
+  // Nobody waits for a late delivery: on every day, what has arrived and what's requested are
+  // enough for all the handouts so far.
+  (every day: Int { @to_request >= deficit(handouts, supplies, @item.name, day) })
+    // No smaller request would do, so supplies that are in time count in full.
+    and (@to_request == 0 or any handout in handouts {
+      @to_request == deficit(handouts, supplies, @item.name, handout.day)
+    })
+}
+
+spec fn Need.is_needed_at_the_first_deficit(self, handouts: [Handout], supplies: [Supply]) -> Bool {
+  date = @needed_by else return @to_request == 0
+  deficit(handouts, supplies, @item.name, date.day_number()) > 0 and every day: Int {
+    if day < date.day_number() { deficit(handouts, supplies, @item.name, day) <= 0 }
+  }
+}
+
 pub fn Need.new(item: Item, handouts: [Handout], supplies: [Supply]) -> Need {
   proved require are_in_order(handouts)
 
-  claim result.item == item and result.units == total(handouts)
-
-  // Nobody waits for a late delivery: on every day, what has arrived and what's requested are
-  // enough for all the handouts so far.
-  claim every day: Int {
-    there_by(supplies, item.name, day) + result.to_request >= due_by(handouts, day)
-  }
-
-  // No smaller request would do, so supplies that are in time count in full.
-  claim result.to_request == 0 or any handout in handouts {
-    there_by(supplies, item.name, handout.day) + result.to_request == due_by(handouts, handout.day)
-  }
-
-  // Every unit of the item's supplies is accounted for, once.
-  claim result.on_hand + result.incoming + result.unused
-    == supplies.sum(supply => if supply.item == item.name { supply.units } else { 0 })
+  claim result.item == item and result.follows_from(handouts, supplies)
 
   var unmet = copy handouts, supplied = 0, present = 0, used = 0
   for at, supply in supplies {
