@@ -46,11 +46,11 @@ spec fn covered_by(handouts: [Handout], unmet: [Handout], day: Int) -> Int {
   due_by(handouts, day) - due_by(unmet, day)
 }
 
-spec fn is_there_by(arrives: Date?, day: Int) -> Bool {
+pub spec fn is_there_by(arrives: Date?, day: Int) -> Bool {
   if arrives is some(date) { date.day_number() <= day } else { true }
 }
 
-spec fn there_by(supplies: [Supply], item: Str, day: Int) -> Int {
+pub spec fn there_by(supplies: [Supply], item: Str, day: Int) -> Int {
   supplies.sum(supply => {
     if supply.item == item and is_there_by(supply.arrives, day) { supply.units } else { 0 }
   })
@@ -196,5 +196,36 @@ proof fn all_due_by_the_last(unmet: [Handout]) {
 
   if unmet.last() is some(last) {
     if last.units == 0 { all_due_by_the_last(unmet[..unmet.size - 1]) }
+  }
+}
+
+// What one more supply does to the request, if it misses every handout or is in time for them all.
+pub proof fn one_more_supply(
+  before: Need,
+  after: Need,
+  handouts: [Handout],
+  supplies: [Supply],
+  added: Supply,
+) {
+  require after.item == before.item and before.follows_from(handouts, supplies)
+  require after.follows_from(handouts, supplies + [added])
+
+  claim if every handout in handouts { not is_there_by(added.arrives, handout.day) } {
+    after.to_request == before.to_request
+  }
+
+  claim if added.item == before.item.name
+      and every handout in handouts { is_there_by(added.arrives, handout.day) } {
+    after.to_request == max(before.to_request - added.units, 0)
+  }
+
+  prove every day: Int {
+    there_by(supplies + [added], before.item.name, day)
+      == there_by(supplies, before.item.name, day)
+        + if added.item == before.item.name and is_there_by(added.arrives, day) {
+          added.units
+        } else {
+          0
+        }
   }
 }

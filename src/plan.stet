@@ -4,7 +4,7 @@ import ./catalog { Catalog, Item }
 import ./handouts
 import ./mixes { Aim, Mix }
 import ./needs { Need }
-import ./request { Population, Request }
+import ./request { Headcount, Population, Request, Supply }
 
 pub type Plan {
   pub readonly catalog: Catalog,
@@ -17,10 +17,36 @@ pub type Plan {
   // No item of the planning table is left out of any mix.
   claim @needs.size == @catalog.items.size
     and every at, need in @needs { need.item == @catalog.items[at] }
+  claim @request.has_population(@population)
+  claim @last_day.day_number() == @request.first_day.day_number() + @request.days - 1
+  claim every need in @needs { follows_from_request(need, @request, @population) }
   claim every mix in @mixes { mix.is_for(@needs) and mix.keeps_the_rules(@catalog.packs) }
   claim @mixes.size == Aim.all.size
 
+// The need is worked out from this request's own headcount, period and supplies.
+spec fn follows_from_request(need: Need, request: Request, population: Population) -> Bool {
+  schedule =
+    handouts.schedule(need.item, recipients(need.item, population), request.first_day, request.days)
+  need.follows_from(schedule, request.supplies)
+}
+
+spec fn recipients(item: Item, population: Population) -> Headcount {
+  if item.per is :person { population.people } else { population.households }
+}
+
 pub fn Plan.new(catalog: Catalog, request: Request) -> Plan {
+  claim if succeeds {
+    identical(result.catalog, catalog) and result.request == request
+  }
+
+  // A request is refused for these three reasons, and no other.
+  claim succeeds
+    == (request.groups.sum(group => group.households * group.people_each) <= 100_000_000
+      and request.first_day.plus_days(request.days - 1) is not none
+      and every supply in request.supplies {
+        any item in catalog.items { item.name == supply.item }
+      })
+
   request.check_items(catalog)
   population = request.population()
   last_day = request.last_day()
@@ -29,6 +55,8 @@ pub fn Plan.new(catalog: Catalog, request: Request) -> Plan {
 }
 
 fn need_for(item: Item, request: Request, population: Population) -> Need {
+  claim result.item == item and follows_from_request(result, request, population)
+
   schedule = handouts.schedule(item, population.count(item.per), request.first_day, request.days)
   Need(item, schedule, request.supplies)
 }
@@ -39,4 +67,54 @@ pub fn Plan.chosen(self) -> read Mix {
   claim result.is_for(@needs) and result.keeps_the_rules(@catalog.packs)
 
   @mixes[Int(@request.mix)]
+}
+
+// On each day of the period, what's requested and what has arrived by then give everyone their
+// allowance for the days so far.
+pub proof fn nobody_waits_for_a_delivery(plan: Plan, need: Need, elapsed: Int) {
+  require plan.needs.has(need) and 0 <= elapsed < plan.request.days
+
+  spec day = plan.request.first_day.day_number() + elapsed
+  claim handouts.is_enough(
+    need.to_request + needs.there_by(plan.request.supplies, need.item.name, day),
+    need.item,
+    recipients(need.item, plan.population),
+    elapsed + 1,
+  )
+}
+
+spec fn adds_supply(before: Plan, after: Plan, supply: Supply) -> Bool {
+  after.catalog.items == before.catalog.items
+    and after.request.groups == before.request.groups
+    and after.request.first_day == before.request.first_day
+    and after.request.days == before.request.days
+    and after.request.supplies == before.request.supplies + [supply]
+}
+
+pub proof fn a_supply_counts_only_in_time(before: Plan, after: Plan, supply: Supply, at: Size) {
+  require adds_supply(before, after, supply) and at < before.needs.size
+
+  spec need = before.needs[at]
+  spec request = before.request
+
+  // A delivery after the period is no help, and nor is one of lasting goods after the first day.
+  spec deadline = if need.item.every_days is none { request.first_day } else { before.last_day }
+  claim if not needs.is_there_by(supply.arrives, deadline.day_number()) {
+    after.needs[at].to_request == need.to_request
+  }
+
+  // What's there by the first day counts in full.
+  claim if supply.item == need.item.name
+      and needs.is_there_by(supply.arrives, request.first_day.day_number()) {
+    after.needs[at].to_request == max(need.to_request - supply.units, 0)
+  }
+
+  schedule = handouts.schedule(
+    need.item,
+    recipients(need.item, before.population),
+    request.first_day,
+    request.days,
+  )
+  prove after.population == before.population and after.needs[at].item == need.item
+  needs.one_more_supply(need, after.needs[at], schedule, request.supplies, supply)
 }

@@ -57,11 +57,13 @@ pub fn Population.count(self, recipient: Recipient) -> Headcount {
   }
 }
 
+pub spec fn Request.has_population(self, population: Population) -> Bool {
+  population.households == @groups.sum(group => group.households)
+    and population.people == @groups.sum(group => group.households * group.people_each)
+}
+
 pub fn Request.population(self) -> Population {
-  claim if succeeds {
-    result.households == @groups.sum(group => group.households)
-      and result.people == @groups.sum(group => group.people())
-  }
+  claim if succeeds { @has_population(result) }
 
   var total = Population { households: 0, people: 0 }
   for group in @groups {
