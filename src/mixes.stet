@@ -14,25 +14,20 @@ pub table Aim   | title: Str      | summary: Str {
 // Loose goods have to be sorted on site, so for `kits_first` their weight counts this many times.
 const sorting_factor = 2
 
+// Many orders have the same surplus, so `least_surplus` looks at weight too, with a gram of surplus
+// counting as much as this many grams of weight.
+const surplus_factor = 1000
+
 fn Aim.cost(self, catalog: Catalog, pack: Pack) -> Size {
   match self {
     :lightest | :cartons_only => pack.grams
-    :least_surplus => Size(catalog.contents_grams(pack))
+    :least_surplus => Size(catalog.contents_grams(pack)) * surplus_factor + pack.grams
     :kits_first => if pack.is_kit() { pack.grams } else { pack.grams * sorting_factor }
   }
 }
 
 fn Aim.costs(self, catalog: Catalog) -> List<Size> {
   catalog.packs.map(pack => @cost(catalog, pack))
-}
-
-// Many orders have the same surplus, so that search looks at weight too, with a gram of surplus
-// counting as much as this many grams of weight.
-const surplus_factor = 1000
-
-fn Aim.search_costs(self, catalog: Catalog) -> List<Size> {
-  if self is not :least_surplus { return @costs(catalog) }
-  catalog.packs.map(pack => @cost(catalog, pack) * surplus_factor + pack.grams)
 }
 
 fn Aim.allows(self, pack: Pack) -> Bool { self is not :cartons_only or not pack.is_kit() }
@@ -104,9 +99,8 @@ pub fn compare(catalog: Catalog, needs: [Need]) -> List<Mix> {
   claim every mix in result { mix.keeps_the_rules(catalog.packs) and mix.is_for(needs) }
 
   demands = demands_of(needs)
-  finds = Aim.all.map(
-    aim => search.cheapest(aim.usable(catalog.packs), aim.search_costs(catalog), demands)
-  )
+  finds =
+    Aim.all.map(aim => search.cheapest(aim.usable(catalog.packs), aim.costs(catalog), demands))
   Aim.all.map(aim => {
     proposal = best_of(finds, aim, catalog, demands)
     Mix(aim, catalog, needs, proposal, finds[Int(aim)].is_exhaustive)

@@ -1,3 +1,4 @@
+import random
 import ./catalog { Item }
 import ./handouts { Handout }
 
@@ -18,11 +19,17 @@ fn warehouse(kits: PackCount, cartons: PackCount) -> Catalog {
   Catalog { agency: "Test", items: [soap, pails], packs }
 }
 
-fn mix_for(aim: Aim, catalog: Catalog, bars: Size, pieces: Size) -> Mix {
-  needs = [(soap, bars), (pails, pieces)].map(
-    ((item, units)) => Need(item, [Handout { day: 0, units }], [])
+// `wanted` follows the catalog's items.
+fn mixes_for(catalog: Catalog, wanted: [Size]) -> List<Mix> {
+  needs = List.filled_by(
+    wanted.size,
+    at => Need(catalog.items[at], [Handout { day: 0, units: wanted[at] }], []),
   )
-  compare(catalog, needs)[Int(aim)]
+  compare(catalog, needs)
+}
+
+fn mix_for(aim: Aim, catalog: Catalog, bars: Size, pieces: Size) -> Mix {
+  mixes_for(catalog, [bars, pieces])[Int(aim)]
 }
 
 test "each aim gets its own mix" {
@@ -54,4 +61,103 @@ test "one item's surplus doesn't hide another's shortfall" {
   mix = mix_for(:lightest, warehouse(5, 0), 42, 1)
   expect mix.balances[0] is Balance { ordered: 20, short: 22, surplus: 0, .. }
   expect mix.balances[1] is Balance { ordered: 1, short: 0, surplus: 4, .. }
+}
+
+// Every order that the warehouse could fill, and that the aim allows.
+fn all_orders(aim: Aim, packs: [Pack]) -> List<List<PackCount>> {
+  var found: List<List<PackCount>> = [[]]
+  for pack in packs {
+    most = if aim is :cartons_only and pack.contents.size > 1 { 0 } else { pack.stock }
+    found = found.flat_map(counts => List.filled_by(most + 1, count => counts + [PackCount(count)]))
+  }
+
+  found
+}
+
+// Ranks an order as NOTES.md does, with none of the program's helpers: first by the units that are
+// short, and then by the aim. Less is better.
+fn rank(aim: Aim, catalog: Catalog, wanted: [Size], counts: [PackCount]) -> (Int, Int) {
+  var kit_grams = 0, carton_grams = 0, short = 0, surplus_grams = 0
+  for at, pack in catalog.packs {
+    grams = counts[at] * pack.grams
+    if pack.contents.size > 1 { kit_grams += grams } else { carton_grams += grams }
+  }
+
+  for row, item in catalog.items {
+    var over = -wanted[row]
+    for at, pack in catalog.packs { over += counts[at] * (pack.contents.get(item.name) else 0) }
+    if over < 0 { short -= over } else { surplus_grams += over * item.grams }
+  }
+
+  (
+    short,
+    match aim {
+      :lightest | :cartons_only => kit_grams + carton_grams
+      :least_surplus => 1000 * surplus_grams + kit_grams + carton_grams
+      :kits_first => kit_grams + 2 * carton_grams
+    },
+  )
+}
+
+// Light items in heavy packaging are drawn too, since only there can weight outrank surplus.
+fn random_catalog(edit rng: random.Rng) -> Catalog {
+  heaviest_item = [3, 1000][rng.below(2)]
+  heaviest_packaging = [3, 500, 9000][rng.below(3)]
+  items = List.filled_by(3, row => Item {
+    ..soap,
+    name: "Item {row}",
+    grams: 1 + rng.below(heaviest_item),
+  })
+
+  packs = List.filled_by(4, at => {
+    var pack = Pack {
+      name: "Pack {at}",
+      grams: 1 + rng.below(heaviest_packaging),
+      stock: rng.below(6),
+      contents: Map(),
+    }
+
+    main_item = rng.below(items.size)
+    for row, item in items {
+      if row != main_item and rng.below(3) > 0 { continue }
+      units = 1 + rng.below(7)
+      pack.contents[item.name] = units
+      pack.grams += units * item.grams
+    }
+
+    pack
+  })
+
+  Catalog { agency: "Test", items, packs }
+}
+
+test "each mix is as good for its aim as the best of all orders" (seed: u64) {
+  var rng = random.new(seed)
+  for _ in 0..10 {
+    catalog = random_catalog(edit rng)
+    wanted = catalog.items.map(_ => Size(rng.below(12)))
+    mixes = mixes_for(catalog, wanted)
+    for at, aim in Aim.all {
+      best = all_orders(aim, catalog.packs).map(counts => rank(aim, catalog, wanted, counts)).min()
+      expect rank(aim, catalog, wanted, mixes[at].counts) == best
+      expect mixes[at].is_exhaustive
+    }
+  }
+}
+
+test "Least surplus ships up to a kilogram more to save a gram, and no more" {
+  (crate_grams, counts) = each((1019, [0, 1]), (1021, [1, 0]))
+  tablets = Item { ..soap, name: "Tablets", grams: 1 }
+  strips = Item { ..soap, name: "Strips", grams: 1 }
+  packs = [
+    Pack {
+      name: "Kit",
+      grams: 20,
+      stock: 1,
+      contents: Map.of_pairs([("Tablets", 10), ("Strips", 1)]),
+    },
+    Pack { name: "Crate", grams: crate_grams, stock: 1, contents: Map.of_pairs([("Tablets", 10)]) },
+  ]
+  mix = mix_for(:least_surplus, Catalog { agency: "Test", items: [tablets, strips], packs }, 10, 0)
+  expect mix.counts.map(count => Int(count)) == counts
 }
