@@ -38,6 +38,9 @@ pub data Pack { name: Name, grams: Grams, stock: PackCount, contents: Map<Text, 
 pub fn Pack.is_kit(self) -> Bool { @contents.size > 1 }
 
 pub fn Pack.units_of(self, item: Str) -> Size {
+  // The rules for an order are stated with this function, so they'd share a slip in it.
+  claim result == if @contents.has(item) { Int(@contents[item]) } else { 0 }
+
   if @contents.get(item) is some(units) { units } else { 0 }
 }
 

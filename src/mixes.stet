@@ -69,17 +69,19 @@ pub fn Mix.surplus_grams(self) -> i128 {
 
 pub fn Mix.items_short(self) -> Size { @balances.count(balance => balance.short > 0) }
 
+spec fn Mix.rules_out(self, pack: Pack) -> Bool { @aim is :cartons_only and pack.contents.size > 1 }
+
 pub spec fn Mix.keeps_the_rules(self, packs: [Pack]) -> Bool {
   orders.is_within_stock(packs, @counts)
+    and @grams == range_list(0, packs.size).sum(at => @counts[at] * packs[at].grams)
+    and (every at, pack in packs { @counts[at] == 0 or not @rules_out(pack) })
     and (every balance in @balances {
       balance.ordered + balance.surplus == orders.units_in(packs, @counts, balance.need.item.name)
     })
     // An item is short only if every pack that holds it is taken, or is a kit that was ruled out.
     and (every balance in @balances {
       balance.short == 0 or every at, pack in packs {
-        pack.units_of(balance.need.item.name) == 0
-          or @counts[at] == pack.stock
-          or (@aim is :cartons_only and pack.contents.size > 1)
+        pack.units_of(balance.need.item.name) == 0 or @counts[at] == pack.stock or @rules_out(pack)
       }
     })
     // Each pack that's ordered holds more of some item than that item's surplus.
@@ -93,9 +95,8 @@ fn demands_of(needs: [Need]) -> List<Demand> {
   needs.map(need => Demand { item: need.item.name, units: need.to_request })
 }
 
-// Returns a mix for each aim.
 pub fn compare(catalog: Catalog, needs: [Need]) -> List<Mix> {
-  claim result.size == Aim.all.size
+  claim result.size == Aim.all.size and every at, mix in result { mix.aim == Aim.all[at] }
   claim every mix in result { mix.keeps_the_rules(catalog.packs) and mix.is_for(needs) }
 
   demands = demands_of(needs)
@@ -132,7 +133,7 @@ fn Mix.new(
   proposal: [PackCount],
   is_exhaustive: Bool,
 ) -> Mix {
-  claim result.keeps_the_rules(catalog.packs) and result.is_for(needs)
+  claim result.aim == aim and result.keeps_the_rules(catalog.packs) and result.is_for(needs)
 
   packs = aim.usable(catalog.packs)
   counts = orders.settle(packs, proposal, demands_of(needs))

@@ -21,7 +21,7 @@ pub type Plan {
   claim @last_day.day_number() == @request.first_day.day_number() + @request.days - 1
   claim every need in @needs { follows_from_request(need, @request, @population) }
   claim every mix in @mixes { mix.is_for(@needs) and mix.keeps_the_rules(@catalog.packs) }
-  claim @mixes.size == Aim.all.size
+  claim @mixes.size == Aim.all.size and every at, mix in @mixes { mix.aim == Aim.all[at] }
 
 // The need is worked out from this request's own headcount, period and supplies.
 spec fn follows_from_request(need: Need, request: Request, population: Population) -> Bool {
@@ -61,9 +61,14 @@ fn need_for(item: Item, request: Request, population: Population) -> Need {
   Need(item, schedule, request.supplies)
 }
 
-pub fn Plan.choose(edit self, aim: Aim) { @request.mix = aim }
+pub fn Plan.choose(edit self, aim: Aim) {
+  claim identical(self, Plan { ..old self, request: Request { ..old @request, mix: aim } })
+
+  @request.mix = aim
+}
 
 pub fn Plan.chosen(self) -> read Mix {
+  claim result.aim == @request.mix and @mixes.has(result)
   claim result.is_for(@needs) and result.keeps_the_rules(@catalog.packs)
 
   @mixes[Int(@request.mix)]

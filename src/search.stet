@@ -51,6 +51,10 @@ pub fn cheapest(packs: [Pack], costs: [Size], demands: [Demand]) -> Found {
 }
 
 pub fn total_cost(costs: [Size], counts: [PackCount]) -> i128 {
+  require counts.size == costs.size
+
+  claim result == range_list(0, costs.size).sum(at => counts[at] * costs[at])
+
   var total: i128 = 0
   for at, count in counts { total += count * costs[at] }
   total
