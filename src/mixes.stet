@@ -73,7 +73,7 @@ spec fn Mix.rules_out(self, pack: Pack) -> Bool { @aim is :cartons_only and pack
 
 pub spec fn Mix.keeps_the_rules(self, packs: [Pack]) -> Bool {
   orders.is_within_stock(packs, @counts)
-    and @grams == range_list(0, packs.size).sum(at => @counts[at] * packs[at].grams)
+    and @grams == orders.weight(packs, @counts)
     and (every at, pack in packs { @counts[at] == 0 or not @rules_out(pack) })
     and (every balance in @balances {
       balance.ordered + balance.surplus == orders.units_in(packs, @counts, balance.need.item.name)
@@ -95,9 +95,19 @@ fn demands_of(needs: [Need]) -> List<Demand> {
   needs.map(need => Demand { item: need.item.name, units: need.to_request })
 }
 
+// This holds even if a search stopped early. "Cartons only" can weigh less, by leaving items short.
+pub spec fn lightest_is_lightest(mixes: [Mix]) -> Bool {
+  every mix in mixes {
+    every other in mixes {
+      if mix.aim is :lightest and other.aim is not :cartons_only { mix.grams <= other.grams }
+    }
+  }
+}
+
 pub fn compare(catalog: Catalog, needs: [Need]) -> List<Mix> {
   claim result.size == Aim.all.size and every at, mix in result { mix.aim == Aim.all[at] }
   claim every mix in result { mix.keeps_the_rules(catalog.packs) and mix.is_for(needs) }
+  claim lightest_is_lightest(result)
 
   demands = demands_of(needs)
   finds =
@@ -115,11 +125,42 @@ fn best_of(
   catalog: Catalog,
   demands: [Demand],
 ) -> List<PackCount> {
+  claim orders.is_settled(aim.usable(catalog.packs), result, demands)
+  claim if aim is not :cartons_only {
+    any found in finds {
+      result == orders.settle(catalog.packs, found.counts, demands)
+    }
+  }
+
+  claim if aim is :lightest {
+    every found in finds {
+      orders.weight(catalog.packs, result)
+        <= orders.weight(catalog.packs, orders.settle(catalog.packs, found.counts, demands))
+    }
+  }
+
   packs = aim.usable(catalog.packs)
+  prove if aim is not :cartons_only { identical(packs, catalog.packs) }
   priorities = [aim, :lightest, :least_surplus].map(priority => priority.costs(catalog))
   candidates = finds.map(found => orders.settle(packs, found.counts, demands))
-  candidates.min_by(counts => priorities.map(costs => search.total_cost(costs, counts)))
+  best = candidates.min_by(counts => ranking(priorities, counts))
     else panic("there's a find for each aim")
+  prove every counts in candidates { ranking(priorities, best) <= ranking(priorities, counts) }
+  prove every counts in candidates {
+    ranking(priorities, best)[0] <= ranking(priorities, counts)[0]
+  }
+
+  prove if aim is :lightest {
+    every counts in candidates {
+      ranking(priorities, counts)[0] == orders.weight(catalog.packs, counts)
+    }
+  }
+
+  best
+}
+
+fn ranking(priorities: [List<Size>], counts: [PackCount]) -> List<i128> {
+  priorities.map(costs => search.total_cost(costs, counts))
 }
 
 pub spec fn Mix.is_for(self, needs: [Need]) -> Bool {
@@ -134,6 +175,9 @@ fn Mix.new(
   is_exhaustive: Bool,
 ) -> Mix {
   claim result.aim == aim and result.keeps_the_rules(catalog.packs) and result.is_for(needs)
+  claim if orders.is_settled(aim.usable(catalog.packs), proposal, demands_of(needs)) {
+    result.counts == proposal
+  }
 
   packs = aim.usable(catalog.packs)
   counts = orders.settle(packs, proposal, demands_of(needs))

@@ -8,6 +8,10 @@ pub spec fn units_in(packs: [Pack], counts: [PackCount], item: Str) -> Int {
   range_list(0, min(packs.size, counts.size)).sum(at => counts[at] * packs[at].units_of(item))
 }
 
+pub spec fn weight(packs: [Pack], counts: [PackCount]) -> Int {
+  range_list(0, min(packs.size, counts.size)).sum(at => counts[at] * packs[at].grams)
+}
+
 pub spec fn is_within_stock(packs: [Pack], counts: [PackCount]) -> Bool {
   counts.size == packs.size and every at, pack in packs { counts[at] <= pack.stock }
 }
@@ -47,15 +51,20 @@ pub fn settle(packs: [Pack], proposal: [PackCount], demands: [Demand]) -> List<P
 
   claim is_settled(packs, result, demands)
 
+  // So settling never spoils a good order that the search found.
+  claim if is_settled(packs, proposal, demands) { result == proposal }
+
   var counts: List<PackCount> = List.filled_by(packs.size, at => min(proposal[at], packs[at].stock))
   for at, demand in demands {
     invariant every done in demands[..at] { does_all_it_can(packs, counts, done) }
+    invariant if is_settled(packs, proposal, demands) { counts == proposal }
 
     top_up(packs, edit counts, demand)
   }
 
   for at in 0..packs.size {
     invariant is_within_stock(packs, counts)
+    invariant if is_settled(packs, proposal, demands) { counts == proposal }
     invariant every demand in demands { does_all_it_can(packs, counts, demand) }
     invariant every done in 0..at {
       counts[done] == 0 or is_needed(packs, counts, demands, packs[done])
@@ -72,9 +81,11 @@ fn top_up(packs: [Pack], edit counts: List<PackCount>, demand: Demand) {
 
   claim is_within_stock(packs, counts) and does_all_it_can(packs, counts, demand)
   claim every at in 0..packs.size { counts[at] >= (old counts)[at] }
+  claim if does_all_it_can(packs, old counts, demand) { counts == old counts }
 
   var missing = demand.units - shipped(packs, counts, demand.item)
   for at, pack in packs {
+    invariant if does_all_it_can(packs, old counts, demand) { counts == old counts }
     invariant missing == demand.units - units_in(packs, counts, demand.item)
     invariant missing <= 0 or every done in 0..at {
       packs[done].units_of(demand.item) == 0 or counts[done] == packs[done].stock
@@ -96,6 +107,10 @@ fn drop_spare(packs: [Pack], edit counts: List<PackCount>, demands: [Demand], at
   claim counts.size == packs.size
     and every other in 0..packs.size { counts[other] <= (old counts)[other] }
   claim counts[at] == 0 or is_needed(packs, counts, demands, packs[at])
+  claim if (old counts)[at] == 0 or is_needed(packs, old counts, demands, packs[at]) {
+    counts == old counts
+  }
+
   claim every demand in demands {
     units_in(packs, counts, demand.item) <= units_in(packs, old counts, demand.item)
   }
