@@ -1,5 +1,5 @@
 import random
-import ./catalog { Catalog }
+import ./catalog { Catalog, Item, Pack }
 import ./fixtures { riverside }
 import ./mixes { Aim }
 import ./request { Group, Request, Supply }
@@ -94,6 +94,10 @@ fn rows_under(title: Str, written: Str) -> List<List<Text>> {
   )
 }
 
+fn joined_rows(title: Str, written: Str) -> List<Text> {
+  rows_under(title, written).map(row => row.join("|"))
+}
+
 fn figure(cell: Str) -> Int {
   cell.replace(",", "").to_int() else panic("{cell} isn't whole")
 }
@@ -102,7 +106,7 @@ test "a shortfall comes with its reason" {
   var catalog = Catalog.sample()
   catalog.packs.retain(pack => not pack.contents.has("Water tablets"))
   written = text(Plan(catalog, Request { ..riverside(), mix: :cartons_only }))
-  expect rows_under("STILL SHORT", written).map(row => row.join("|")) == [
+  expect joined_rows("STILL SHORT", written) == [
     "Water tablets|strips|1,800|The warehouse has no more.",
     "Blankets|pieces|300|The warehouse has more only in kits.",
     "Tarpaulins|sheets|80|The warehouse has more only in kits.",
@@ -154,4 +158,172 @@ test "the figures that are written add up, and stay within the warehouse's stock
 
   expect arriving.values().all(units => units == 0)
   expect rows_under("STILL SHORT", written).map(row => (row[0], row[2])) == shortfalls
+}
+
+// The packs that the requisition orders, with their counts.
+fn written_order(catalog: Catalog, written: Str) -> List<(Pack, Int)> {
+  rows_under("ORDER", written).map(row => {
+    pack = catalog.packs.first_where(listed => listed.name == row[0]) else panic("no such pack")
+    (pack, figure(row[2]))
+  })
+}
+
+fn as_kilograms(grams: Int) -> Text {
+  rounded = grams.round_up(100)
+  "{(rounded / 1000).with_commas()}.{rounded % 1000 / 100} kg"
+}
+
+test "the order that's written is the chosen mix's, with its packs' weights" (seed: u64) {
+  plan = random_plan(seed)
+  written = text(plan)
+  mix = plan.mixes.first_where(listed => listed.aim == plan.request.mix) else panic("no such mix")
+
+  var rows = List<Text>(), grams = 0, kits = 0, cartons = 0
+  for at, pack in plan.catalog.packs {
+    count: Int = mix.counts[at]
+    if count == 0 { continue }
+    kind = if pack.name.contains("kit") { "kit" } else { "carton" }
+    if kind == "kit" { kits += count } else { cartons += count }
+    grams += count * pack.grams
+    rows.push("{pack.name}|{kind}|{count}|{pack.stock}|{as_kilograms(count * pack.grams)}")
+  }
+
+  expect joined_rows("ORDER", written) == rows
+  expect written.lines().has("  Weight   {as_kilograms(grams)}")
+  packs = "{kits.with_noun("kit", "kits")} and {cartons.with_noun("carton", "cartons")}"
+  expect written.lines().has("  Mix      {plan.request.mix.title}: {packs}")
+}
+
+// What becomes of an item's supplies at a site that orders nothing.
+data Storeroom {
+  need: Int = 0,
+  on_hand: Int = 0,
+  incoming: Int = 0,
+  missing: Int = 0,
+  left_over: Int = 0,
+  runs_out: Text = "not needed",
+}
+
+// A plain model that goes through the period a day at a time, and shares no code with the program.
+fn live_through(request: Request, item: Item) -> Storeroom {
+  recipients = request.groups.sum(
+    group => group.households * if item.per is :person { group.people_each } else { 1 }
+  )
+  interval = item.every_days else request.days
+  supplies = request.supplies.filter(supply => supply.item == item.name)
+  present = supplies.sum(supply => if supply.arrives is none { Int(supply.units) } else { 0 })
+
+  var room = Storeroom {}
+  for elapsed in 0..request.days {
+    if elapsed % interval != 0 { continue }
+    today = request.first_day.plus_days(elapsed) else panic("the period has ended by 9999")
+    delivered = supplies.sum(supply => if supply.arrives is some(date) and date <= today {
+      Int(supply.units)
+    } else {
+      0
+    })
+
+    due = (recipients * item.allowance * min(interval, request.days - elapsed)).ceil_div(interval)
+    room.need += due
+    from_stock = min(due, present - room.on_hand)
+    from_deliveries = min(due - from_stock, delivered - room.incoming)
+    lacking = due - from_stock - from_deliveries
+    if lacking > 0 and room.missing == 0 { room.runs_out = "{today}" }
+    room.on_hand += from_stock
+    room.incoming += from_deliveries
+    room.missing += lacking
+  }
+
+  room.left_over = supplies.sum(supply => Int(supply.units)) - room.on_hand - room.incoming
+  room
+}
+
+test "each item's rows agree with living through the period" (seed: u64) {
+  plan = random_plan(seed)
+  written = text(plan)
+  order = written_order(plan.catalog, written)
+
+  var met = List<Text>(), surplus = List<Text>(), late = List<Text>(), held = List<Text>()
+  for item in plan.catalog.items {
+    room = live_through(plan.request, item)
+    var shipped = 0
+    for (pack, count) in order {
+      units = pack.contents.get(item.name) else continue
+      lead = if shipped == 0 { "{item.name}|{room.runs_out}|" } else { "" }
+      held.push("{lead}{pack.name}|{count} x {units}|{(count * units).with_commas()}")
+      shipped += count * units
+    }
+
+    ordered = min(shipped, room.missing)
+    met.push(item_row(item, [
+      room.need,
+      room.on_hand,
+      room.incoming,
+      ordered,
+      room.missing - ordered,
+    ]))
+    spare = if room.missing == 0 { room.left_over } else { 0 }
+    if shipped > ordered or spare > 0 { surplus.push(item_row(item, [shipped - ordered, spare])) }
+    if room.left_over > spare { late.push(item_row(item, [room.left_over])) }
+  }
+
+  expect joined_rows("HOW EACH", written) == met
+  expect joined_rows("SURPLUS", written) == surplus
+  expect joined_rows("ARRIVING TOO LATE", written) == late
+  expect joined_rows("WHAT THE ORDER HOLDS", written) == held
+}
+
+fn item_row(item: Item, figures: [Int]) -> Text {
+  "{item.name}|{item.unit}|{figures.map(units => units.with_commas()).join("|")}"
+}
+
+test "the reason that's given for a shortfall is true" (seed: u64) {
+  plan = random_plan(seed)
+  for row in rows_under("STILL SHORT", text(plan)) {
+    is_in_a_kit = plan.catalog.packs.any(
+      pack => pack.name.contains("kit") and pack.stock > 0 and pack.contents.has(row[0])
+    )
+    expect row[3]
+      == if plan.request.mix is :cartons_only and is_in_a_kit {
+        "The warehouse has more only in kits."
+      } else {
+        "The warehouse has no more."
+      }
+  }
+}
+
+test "the screen's figures for a mix are those of the requisition that it would give" (seed: u64) {
+  var plan = random_plan(seed)
+  compared = tables.comparison(plan).rows
+  for at, aim in Aim.all {
+    plan.choose(aim)
+    written = text(plan)
+    (met, surplus) = (rows_under("HOW EACH", written), rows_under("SURPLUS", written))
+    var outcome = List<List<Text>>(), surplus_grams = 0
+    for row, item in plan.catalog.items {
+      over =
+        surplus.first_where(cells => cells[0] == item.name).map(cells => figure(cells[2])) else 0
+      outcome.push([item.name, met[row][6], over.with_commas()])
+      surplus_grams += over * item.grams
+    }
+
+    expect tables.outcome(plan).rows == outcome
+    [title, kits, cartons, weight, surplus_weight, items_short] =
+      compared[at] else panic("six columns")
+    expect written.contains("{title}: {kits} kit") and written.contains(" and {cartons} carton")
+    expect written.contains("Weight   {weight}\n") and surplus_weight == as_kilograms(surplus_grams)
+    expect figure(items_short) == rows_under("STILL SHORT", written).size
+  }
+}
+
+test "the stock page agrees with living through the period" (seed: u64) {
+  plan = random_plan(seed)
+  rows = tables.netting(plan).rows
+  for at, item in plan.catalog.items {
+    room = live_through(plan.request, item)
+    (late, spare) = if room.missing > 0 { (room.left_over, 0) } else { (0, room.left_over) }
+    expect rows[at][0] == item.name
+    expect rows[at][1..].map(cell => figure(cell))
+      == [room.need, room.on_hand, room.incoming, room.missing, late, spare]
+  }
 }
