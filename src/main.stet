@@ -117,17 +117,28 @@ fn run_on_screen(edit state: State) -> ui.Ending {
   ending
 }
 
-fn run(options: Options) -> ui.Ending {
-  catalog = load_catalog(options.catalog)
-  _lock = lock_folder(options.folder.path())
-  var state = load(options.folder.path(), catalog)
-  ending = run_on_screen(edit state)
+fn save_or_print(edit state: State) {
+  claim if succeeds {
+    state.storage.saved == old state.app.plan.request
+  } else {
+    any Console.print(text) returned _ { text == (old state.app.plan.request).to_json() }
+  }
 
   request = state.app.plan.request
   state.storage.save_changes(request) catch e {
     Console.print(request.to_json())
     fail Failure { message: "can't save the request, so it's printed above: {e}" }
   }
+}
+
+fn run(options: Options) -> ui.Ending {
+  claim after run_on_screen returned _ { save_or_print called }
+
+  catalog = load_catalog(options.catalog)
+  _lock = lock_folder(options.folder.path())
+  var state = load(options.folder.path(), catalog)
+  ending = run_on_screen(edit state)
+  save_or_print(edit state)
 
   if state.app.writing is :failed(reason) {
     Log.line("requisition: not written: {system.unquoted_line(reason)}")

@@ -1,11 +1,15 @@
 // These tests run the real main on a simulated machine.
 import extra/tui
 import server/scenarios {
-  HostProcess, becomes_true, main_host, read_file, run_command, start_command, write_file,
+  HostProcess, becomes_true, main_host, power_loss, read_file, run_command, start_command,
+  write_file,
 }
-import ./fixtures { riverside }
+import ./fixtures { date, riverside }
+import ./mixes { Aim }
+import ./request { Group }
 
 const add_school = "aSchool\r12\r4\r"
+const school = Group { name: "School", households: 12, people_each: 4 }
 
 fn screen(form: HostProcess) -> Text {
   var pane = tui.Pane.new(80, 24, 0)
@@ -32,6 +36,57 @@ test "an entry that's on the screen is kept, however the form ends" with scenari
     form.signal(each(:kill, :term))
     _ = form.wait_for_exit(10s)
     press(open_form(), "", "12 households")
+  })
+}
+
+fn saved_request() -> Request {
+  Request.from_json(read_file("camp/request.json") else panic("no request was saved"))
+}
+
+test "a new request starts today, and lasts 30 days" with scenarios {
+  scenarios.run(main, autostart: false, () => {
+    _ = open_form()
+    expect saved_request() == Request { first_day: date("2027-03-01"), days: 30 }
+  })
+}
+
+test "whatever fails during a save, the earlier entries are kept" with scenarios {
+  scenarios.run(main, autostart: false, () => {
+    write_file("camp/request.json", riverside().to_json())
+    form = open_form()
+    simulate(() => {
+      form.type_text(add_school + "q")
+      _ = form.wait_for_exit(1m)
+    })
+
+    power_loss()
+    var added = riverside()
+    added.groups.push(school)
+    expect saved_request() == added or (saved_request() == riverside() and form.exit_code() != 0)
+  })
+}
+
+test "an entry that's waiting for its retry is saved when a signal ends the form" with scenarios {
+  scenarios.run(main, autostart: false, () => {
+    form = open_form()
+    main_host().edit_disk(disk => disk.free_bytes = 0)
+    press(form, add_school, "Not saved")
+    main_host().edit_disk(disk => disk.free_bytes = 1 << 20)
+    expect saved_request().groups.is_empty()
+    form.signal(each(:term, :hup, :int))
+    _ = form.wait_for_exit(10s)
+    expect saved_request().groups == [school]
+  })
+}
+
+test "the mix that's chosen on the screen is saved, and is the one that's written" with scenarios {
+  aim = each(Aim.all)
+  scenarios.run(main, autostart: false, () => {
+    write_file("camp/request.json", riverside().to_json())
+    press(open_form(), "3{"\x1b[B".repeat(Int(aim))}w", "Written to requisition.txt")
+    chosen = Request { ..riverside(), mix: aim }
+    expect saved_request() == chosen
+    expect read_file("camp/requisition.txt") == requisition.text(Plan(Catalog.sample(), chosen))
   })
 }
 

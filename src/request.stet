@@ -32,7 +32,12 @@ pub data Request {
 
 Request is Json { is_saved = true }
 
-pub fn Request.to_json(self) -> Text { json.pretty(json.encode(self)) + "\n" }
+pub fn Request.to_json(self) -> Text {
+  // That the reader never refuses this text is only tested.
+  claim if Request.from_json(result) returns found { found == self }
+
+  json.pretty(json.encode(self)) + "\n"
+}
 
 // An unknown field is refused, because the next save would drop it.
 pub fn Request.from_json(bytes: [u8]) -> Request { json.decode_strict<Request>(bytes) }
