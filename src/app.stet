@@ -40,6 +40,14 @@ pub fn App.open(edit self, subject: Subject) {
 // Puts the open entry into the request. If it's refused it stays open, and this returns the field
 // that's at fault, if one is.
 pub fn App.submit(edit self) -> Field? {
+  // An entry is either applied, or left as it was typed.
+  claim if old @entry is some(typed) and @entry is none {
+    @plan.request == typed.applied_to(old @plan.request, old @plan.catalog)
+      and @can_undo_to(old self)
+  } else {
+    identical(self, App { ..old self, complaint: @complaint })
+  }
+
   entry = @entry else panic("an entry is open")
   @change(entry.applied_to(@plan.request, @plan.catalog)) catch e {
     match e {
@@ -64,6 +72,14 @@ pub fn App.submit(edit self) -> Field? {
   none
 }
 
+spec fn App.can_undo_to(self, before: App) -> Bool {
+  if @plan.request == before.plan.request {
+    @earlier == before.earlier
+  } else {
+    @earlier == before.earlier + [before.plan.request]
+  }
+}
+
 fn App.change(edit self, request: Request) {
   if request == @plan.request { return }
   plan = Plan(@plan.catalog, request)
@@ -73,6 +89,17 @@ fn App.change(edit self, request: Request) {
 }
 
 pub fn App.remove(edit self, subject: Subject) {
+  spec before = old @plan.request
+  claim @can_undo_to(old self)
+  claim if subject is :group(row) {
+    @plan.request == Request { ..before, groups: before.groups[..row] + before.groups[row + 1..] }
+  }
+
+  claim if subject is :supply(row) {
+    @plan.request
+      == Request { ..before, supplies: before.supplies[..row] + before.supplies[row + 1..] }
+  }
+
   var request = copy @plan.request
   match subject {
     :details => panic("only a row can be removed")
@@ -85,6 +112,13 @@ pub fn App.remove(edit self, subject: Subject) {
 
 // Takes back the last entry or removal. The choice of mix stays as it is.
 pub fn App.undo(edit self) {
+  claim if (old @earlier).last() is some(last) {
+    @plan.request == Request { ..last, mix: old @plan.request.mix }
+      and @earlier + [last] == old @earlier
+  } else {
+    identical(self, old self)
+  }
+
   request = @earlier.pop() else return
   @writing = :idle
   @plan = Plan(@plan.catalog, Request { ..request, mix: @plan.request.mix }) catch _ {

@@ -53,8 +53,27 @@ fn text_or_blank<T: Shown>(value: T?) -> Text {
   if value is some(shown) { "{shown}" } else { "" }
 }
 
+spec fn changes_only(subject: Subject, before: Request, after: Request) -> Bool {
+  match subject {
+    :details => after.groups == before.groups
+      and after.supplies == before.supplies
+      and after.mix == before.mix
+    :group(row) => after == Request { ..before, groups: after.groups }
+      and keeps_other_rows(before.groups, after.groups, row)
+    :supply(row) => after == Request { ..before, supplies: after.supplies }
+      and keeps_other_rows(before.supplies, after.supplies, row)
+  }
+}
+
+spec fn keeps_other_rows<T: Exact + Equal>(before: [T], after: [T], row: Int) -> Bool {
+  after.size == max(before.size, row + 1)
+    and every at, kept in before { at == row or after[at] == kept }
+}
+
 // Returns the request with this entry in it, or fails at the first field that can't be read.
 pub fn Entry.applied_to(self, request: Request, catalog: Catalog) -> Request {
+  claim if succeeds { changes_only(@subject, request, result) }
+
   var changed = request
   match @subject {
     :details => {
