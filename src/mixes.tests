@@ -99,6 +99,11 @@ fn rank(aim: Aim, catalog: Catalog, wanted: [Size], counts: [PackCount]) -> (Int
   )
 }
 
+fn best_rank(aim: Aim, catalog: Catalog, wanted: [Size]) -> (Int, Int) {
+  all_orders(aim, catalog.packs).map(counts => rank(aim, catalog, wanted, counts)).min()
+    else panic("ordering nothing is always possible")
+}
+
 // Light items in heavy packaging are drawn too, since only there can weight outrank surplus.
 fn random_catalog(edit rng: random.Rng) -> Catalog {
   heaviest_item = [3, 1000][rng.below(2)]
@@ -138,8 +143,7 @@ test "each mix is as good for its aim as the best of all orders" (seed: u64) {
     wanted = catalog.items.map(_ => Size(rng.below(12)))
     mixes = mixes_for(catalog, wanted)
     for at, aim in Aim.all {
-      best = all_orders(aim, catalog.packs).map(counts => rank(aim, catalog, wanted, counts)).min()
-      expect rank(aim, catalog, wanted, mixes[at].counts) == best
+      expect rank(aim, catalog, wanted, mixes[at].counts) == best_rank(aim, catalog, wanted)
       expect mixes[at].is_exhaustive
     }
   }
@@ -160,4 +164,23 @@ test "Least surplus ships up to a kilogram more to save a gram, and no more" {
   ]
   mix = mix_for(:least_surplus, Catalog { agency: "Test", items: [tablets, strips], packs }, 10, 0)
   expect mix.counts.map(count => Int(count)) == counts
+}
+
+test "a mix whose search was cut short isn't called the best" {
+  var rng = random.new(1), beaten = 0
+  for _ in 0..40 {
+    small = random_catalog(edit rng)
+    wanted = small.items.map(_ => Size(rng.below(12)))
+
+    // Items that nobody wants change no order's rank, but leave the search only a few branches.
+    unwanted = List.filled_by(2000, row => Item { ..soap, name: "Unwanted {row}" })
+    padded = Catalog { ..small, items: small.items + unwanted }
+    for mix in mixes_for(padded, wanted + unwanted.map(_ => Size(0))) {
+      if rank(mix.aim, small, wanted, mix.counts) == best_rank(mix.aim, small, wanted) { continue }
+      expect not mix.is_exhaustive
+      beaten += 1
+    }
+  }
+
+  expect beaten > 0
 }
