@@ -167,8 +167,11 @@ test "Least surplus ships up to a kilogram more to save a gram, and no more" {
 }
 
 test "a mix whose search was cut short isn't called the best" {
-  var rng = random.new(1), beaten = 0
-  for _ in 0..40 {
+  var beaten = 0
+
+  // It takes this many to reach a mix that's beaten though the search for "Lightest" finished.
+  for seed in 0..200 {
+    var rng = random.new(u64(seed))
     small = random_catalog(edit rng)
     wanted = small.items.map(_ => Size(rng.below(12)))
 
