@@ -158,4 +158,17 @@ fn add_packs(packs: [Pack], edit counts: List<PackCount>, at: Size, added: Int) 
   }
 
   counts[at] += added
+
+  // Without this step, the proof is only just within the prover's limit.
+  prove every item: Text {
+    units_in(packs, counts, item) - counts[at] * packs[at].units_of(item)
+      == units_in(packs, old counts, item) - (old counts)[at] * packs[at].units_of(item)
+  } by {
+    sum_differs_at(
+      range_list(0, packs.size),
+      at,
+      row => counts[row] * packs[row].units_of(item),
+      row => (old counts)[row] * packs[row].units_of(item),
+    )
+  }
 }
