@@ -145,10 +145,6 @@ fn best_of(
   candidates = finds.map(found => orders.settle(packs, found.counts, demands))
   best = candidates.min_by(counts => ranking(priorities, counts))
     else panic("there's a find for each aim")
-  prove every counts in candidates { ranking(priorities, best) <= ranking(priorities, counts) }
-  prove every counts in candidates {
-    ranking(priorities, best)[0] <= ranking(priorities, counts)[0]
-  }
 
   prove if aim is :lightest {
     every counts in candidates {

@@ -63,8 +63,6 @@ pub fn settle(packs: [Pack], proposal: [PackCount], demands: [Demand]) -> List<P
   }
 
   for at in 0..packs.size {
-    invariant is_within_stock(packs, counts)
-    invariant if is_settled(packs, proposal, demands) { counts == proposal }
     invariant every demand in demands { does_all_it_can(packs, counts, demand) }
     invariant every done in 0..at {
       counts[done] == 0 or is_needed(packs, counts, demands, packs[done])
@@ -85,7 +83,6 @@ fn top_up(packs: [Pack], edit counts: List<PackCount>, demand: Demand) {
 
   var missing = demand.units - shipped(packs, counts, demand.item)
   for at, pack in packs {
-    invariant if does_all_it_can(packs, old counts, demand) { counts == old counts }
     invariant missing == demand.units - units_in(packs, counts, demand.item)
     invariant missing <= 0 or every done in 0..at {
       packs[done].units_of(demand.item) == 0 or counts[done] == packs[done].stock

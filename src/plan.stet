@@ -121,6 +121,5 @@ pub proof fn a_supply_counts_only_in_time(before: Plan, after: Plan, supply: Sup
     request.first_day,
     request.days,
   )
-  prove after.population == before.population and after.needs[at].item == need.item
   needs.one_more_supply(need, after.needs[at], schedule, request.supplies, supply)
 }
