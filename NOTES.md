@@ -2,7 +2,7 @@
 
 ## Open questions
 - **When is a supply needed?** SPEC.md doesn't say. Goods that last, such as blankets, are needed on the first day. Goods that get used up, such as soap, are handed out on the first day and then at the planning table's interval. A delivery counts toward the handouts on or after the day that it arrives, and never toward an earlier one.
-- **How long does the warehouse take?** The order is taken to arrive in time. The requisition gives the date by which each item is needed, for the warehouse to judge.
+- **How long does the warehouse take?** The order is taken to arrive in time. The requisition gives the date by which each item in the order is needed, for the warehouse to judge. An item that's wholly short has no date.
 - **Is a kit worth sending for just one of its items?** Here it is: meeting the need comes before weight and surplus. The officer can choose "Cartons only", and accept the shortfall.
 - **Who keeps the planning table and the warehouse's stock?** The agency does, in a catalog file that the form only reads. Writing a requisition reserves nothing, so two requisitions can each ask for the same packs.
 
@@ -20,7 +20,7 @@
 - A last handout that covers only part of an interval gets that share of the allowance, rounded up.
 - A delivery dated on or before the first day counts in full. The form doesn't ask whether it really came.
 - Supplies that cover no handout are "too late" if the item still has to be requested, and otherwise they're surplus.
-- Surplus of different items is compared by weight. "Least surplus" won't ship a kilogram more to save less than a gram of it, and "Kits first" counts a carton's weight twice.
+- Surplus of different items is compared by weight. "Least surplus" won't ship a kilogram more to save less than a gram of it, so a much heavier mix can have slightly less. "Kits first" counts a carton's weight twice.
 - Weights are shown rounded up to 0.1 kg, so the lines of an order can add up to a little more than its total.
 - `w` is refused until there are households. It replaces the folder's requisition, and the form says when that's out of date.
 - Undo goes back through this sitting's entries and deletions, and leaves the choice of mix alone.

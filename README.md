@@ -39,17 +39,34 @@ The planning table and the warehouse's stock come from a catalog. The built-in o
 An item without `every_days` is handed out once. An item's `grams` is for one unit, and a pack's includes its packaging. A pack with several items is a kit, and one with a single item is a carton.
 
 ## What's proved
-- Every mix is of whole packs, and never has more of one than the warehouse does.
+**Needs.** These hold for every request that the form accepts, from its own households, dates and supplies.
+- An item's need is its allowance for the period, rounded up to a whole unit, and each handout has the share for its own days.
+- The amount to request is the least that covers every handout, given only the supplies that have arrived by that handout's day. With that amount, nobody is behind on their allowance on any day.
+- A delivery after the period doesn't reduce the request, and nor does one of lasting goods after the first day. What's there by the first day reduces it unit for unit.
+- "On hand" is the stock that was entered without a date, up to the need. Every unit of a supply is counted once, as on hand, incoming, too late or spare.
+- "Needed by" is the first day on which the supplies fall behind the handouts. No more is called too late than arrives after that day, and no supply is spare while its item is requested.
+- A request whose entries are in range is refused only for too many people, a last day after the year 9999, or stock of an unknown item.
+
+**Mixes.**
+- Every mix is of whole packs, never has more of one than the warehouse does, and weighs what its packs do.
 - For every item in every mix, the need equals what's on hand, incoming and ordered, plus the shortfall. What's ordered and its surplus add up to exactly what the packs hold, and no item has both a shortfall and a surplus from the order.
-- The amount to request is the least that covers every handout, given only the supplies that have arrived by that handout's day. So late supplies don't reduce it, and timely ones do.
-- An item is short only if the mix takes every pack that holds it, apart from the kits in "Cartons only".
+- "Cartons only" has no kits. Apart from those kits, an item is short only if the mix takes every pack that holds it.
 - No pack could be left out of a mix without making an item short, or shorter.
-- An item's handouts add up to its allowance for the period, rounded up to a whole unit.
+- There's one mix for each aim, and the chosen one has the aim that the request names.
+- "Lightest" never weighs more than "Least surplus" or "Kits first", even if its search stopped early.
+
+**Entries.**
+- An entry or a deletion leaves every other row as it was, and undo takes it back. A refused entry leaves the request alone, and stays as it was typed.
+- A saved request never reads back as a different one.
+- Once the screen has closed without an error, a request that isn't yet saved is written to its file, or else printed.
+
+These proofs stop at the figures. They don't cover putting those on the screen or in the requisition, or what each key does.
 
 ## What's only tested
-- That each mix is the best for its aim. The search is compared with trying every order, in small warehouses. It stops after a fixed amount of work, and the screen then says "best found".
-- Passing the request's headcounts, dates and supplies to the proved rules, and picking the chosen mix.
-- The weights, the "needed by" dates, and which supplies are shown as on hand, incoming, spare or too late.
-- The requisition's text, the screen, reading the catalog, and saving and loading.
+- That each mix is the best for its aim. All four are compared with trying every order, in small warehouses. The search stops after a fixed amount of work, and the screen then says "best found".
+- The requisition's text. On drawn requests, its order, weights, "needed by" dates and each item's rows are compared with a plain model, and so is the stock page's table. The figures on the page of mixes, such as the weight of the surplus, are compared with the requisition.
+- The screen and its keys, reading what's typed, and reading the catalog.
+- That each change is saved as it's made, that a saved request is accepted when it's opened again, and that a kill, a power cut or a failing disk during a save loses no earlier entry.
 
-Numbers are checked against their ranges as they come in. Overflow and indexes are checked at run time.
+## What's checked at run time
+Numbers are checked against their ranges as they come in. Overflow and indexes are checked at run time, and the proofs say nothing about a call that such a check stops.
