@@ -185,3 +185,13 @@ test "a write that fails says so, and keeps the earlier requisition" with scenar
     expect read_file("camp/requisition.txt") == "earlier"
   })
 }
+
+test "Alt-D in an entry doesn't delete the row that's being edited" with scenarios {
+  scenarios.run(main, autostart: false, () => {
+    form = open_form()
+    press(form, add_school, "12 households")
+    form.type_text("\r\x1bd\x03")
+    _ = form.wait_for_exit(5s)
+    expect saved_request().groups == [school]
+  })
+}
