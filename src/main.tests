@@ -195,3 +195,15 @@ test "Alt-D in an entry doesn't delete the row that's being edited" with scenari
     expect saved_request().groups == [school]
   })
 }
+
+test "no key that's pressed with Alt closes an entry, or acts as a command" with scenarios {
+  key = each("abcdefghijklmnopqrstuvwxyz12345\x7f".char_list())
+  scenarios.run(main, autostart: false, () => {
+    write_file("camp/request.json", riverside().to_json())
+    form = open_form()
+    press(form, add_school, "212 households")
+    before = saved_request()
+    press(form, "\r\r\x1b{key}\x1b[Bmark", "4mark")
+    expect saved_request() == before and read_file("camp/requisition.txt") is none
+  })
+}
