@@ -207,3 +207,12 @@ test "no key that's pressed with Alt closes an entry, or acts as a command" with
     expect saved_request() == before and read_file("camp/requisition.txt") is none
   })
 }
+
+test "Esc on its own cancels an entry" with scenarios {
+  scenarios.run(main, autostart: false, () => {
+    form = open_form()
+    press(form, "aSchool", "Esc cancel")
+    press(form, "\x1b", "a add")
+    expect saved_request().groups.is_empty()
+  })
+}

@@ -19,7 +19,7 @@ fn Desk.draw(edit self) {
 fn after(keys: Str) -> Desk {
   app = App { plan: Plan(Catalog.sample(), riverside()) }
   var desk = Desk { app, session: ui.Session.new((80, 24), theme) }
-  desk.session.send_keys(keys, uses_alt: false)
+  desk.session.send_keys(keys)
   desk.draw()
   desk
 }
