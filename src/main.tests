@@ -216,3 +216,19 @@ test "Esc on its own cancels an entry" with scenarios {
     expect saved_request().groups.is_empty()
   })
 }
+
+test "a write that fails after it replaced the file isn't forgotten" with scenarios {
+  scenarios.run(main, autostart: false, () => {
+    form = open_form()
+    press(form, "{add_school}w", "Written to requisition.txt")
+    press(form, "1{add_school}", "24 households")
+
+    // The second sync is the folder's, once the new file is in place.
+    simulate(replay: "error(Disk.sync_yielding, 2, failed(other))", () => {
+      press(form, "w", "Not written")
+      press(form, "u", "12 households")
+      expect read_file("camp/requisition.txt") is some(text) and text.contains("24 households")
+      expect not screen(form).contains("Written to")
+    })
+  })
+}
