@@ -89,6 +89,11 @@ fn autosave(edit state: State) {
 }
 
 fn write_requisition(edit state: State) {
+  // After a write, the form only vouches for the file if that write succeeded.
+  claim if state.app.written is some(held) {
+    any Storage.write_requisition(_, text) returned _ { text == held }
+  }
+
   text = requisition.text(state.app.plan)
   state.storage.write_requisition(text) catch e {
     state.app.writing = :failed("{e.unquoted()}")
