@@ -22,7 +22,7 @@
 - Supplies that cover no handout are "too late" if the item still has to be requested, and otherwise they're surplus.
 - Surplus of different items is compared by weight. "Least surplus" won't ship a kilogram more to save less than a gram of it, so a much heavier mix can have slightly less. "Kits first" counts a carton's weight twice.
 - Weights are shown rounded up to 0.1 kg, so the lines of an order can add up to a little more than its total.
-- `w` is refused until there are households. It replaces the folder's requisition, and the form says when that's out of date.
+- `w` is refused until there are households. It replaces the folder's requisition, and the form says when that's out of date, or may be because a write failed.
 - Undo goes back through this sitting's entries and deletions, and leaves the choice of mix alone.
 - Only one form at a time can have a folder open.
 - A save that fails is shown and tried again. If it still fails at the end, the request is printed, and the exit code is 1.

@@ -16,6 +16,9 @@ pub table Page | key: Char | title: Str {
 // The view asks for the requisition to be written, and main does it.
 pub type Writing = idle | asked | failed(Text)
 
+// The requisition that the folder holds.
+pub type Written = nothing | known(Text) | unknown
+
 pub data App {
   plan: Plan,
   page: Page = :households,
@@ -27,8 +30,7 @@ pub data App {
   // Why the open entry was refused.
   complaint: Text = "",
   save_failure: Text? = none,
-  // The requisition that the folder holds.
-  written: Text? = none,
+  written: Written = :nothing,
   writing: Writing = :idle,
 }
 
@@ -135,6 +137,11 @@ pub fn App.ask_to_write(edit self) {
   }
 }
 
-pub fn App.is_requisition_stale(self) -> Bool {
-  @written is some(text) and text != requisition.text(@plan)
+// Returns a warning unless the folder's requisition is known to be this plan's, or there is none.
+pub fn App.staleness(self) -> Text? {
+  match @written {
+    :nothing => none
+    :known(text) => if text == requisition.text(@plan) { none } else { "is out of date" }
+    :unknown => "may be out of date"
+  }
 }

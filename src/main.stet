@@ -10,7 +10,7 @@ import terminal
 import time { Date }
 import zone
 import extra/term_ui as ui
-import ./app { App }
+import ./app { App, Written }
 import ./catalog { Catalog }
 import ./plan { Plan }
 import ./request { Request }
@@ -72,10 +72,11 @@ fn load(folder: Path, catalog: Catalog) -> State {
     fail Failure { message: "can't use {request_file}: {system.unquoted_line(refusal.message())}" }
   }
 
-  written = storage.read_requisition() catch e {
+  found = storage.read_requisition() catch e {
     fail Failure { message: "can't read {requisition_file}: {e}" }
   }
 
+  written: Written = if found is some(text) { :known(text) } else { :nothing }
   State { app: App { plan, written }, storage }
 }
 
@@ -90,17 +91,18 @@ fn autosave(edit state: State) {
 
 fn write_requisition(edit state: State) {
   // After a write, the form only vouches for the file if that write succeeded.
-  claim if state.app.written is some(held) {
-    any Storage.write_requisition(_, text) returned _ { text == held }
-  }
+  claim state.app.written is :unknown
+    or any Storage.write_requisition(_, text) returned _ { state.app.written == :known(text) }
 
   text = requisition.text(state.app.plan)
   state.storage.write_requisition(text) catch e {
+    // A write that fails may still have replaced the file.
+    state.app.written = :unknown
     state.app.writing = :failed("{e.unquoted()}")
     return
   }
 
-  state.app.written = text
+  state.app.written = :known(text)
   state.app.writing = :idle
 }
 
@@ -147,8 +149,10 @@ fn run(options: Options) -> ui.Ending {
 
   if state.app.writing is :failed(reason) {
     Log.line("requisition: not written: {system.unquoted_line(reason)}")
-  } else if state.app.is_requisition_stale() {
-    Log.line("requisition: {requisition_file} is out of date. Open the form and press w.")
+  } else if state.app.staleness() is some(staleness) {
+    Log.line(
+      "requisition: {requisition_file} {system.unquoted_line(staleness)}. Open the form and press w."
+    )
   }
 
   ending

@@ -229,6 +229,8 @@ test "a write that fails after it replaced the file isn't forgotten" with scenar
       press(form, "u", "12 households")
       expect read_file("camp/requisition.txt") is some(text) and text.contains("24 households")
       expect not screen(form).contains("Written to")
+      expect screen(form).contains("requisition.txt may be out of date")
+      press(form, "q", "requisition.txt may be out of date. Open the form")
     })
   })
 }

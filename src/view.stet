@@ -123,10 +123,10 @@ fn requisition_page(app: App) {
   ui.separator()
   if app.writing is :failed(reason) {
     ui.text("Not written: {reason}.", style: alarming)
-  } else if app.written is none {
+  } else if app.written is :nothing {
     ui.text("Press w to write this to {requisition_file}.", style: strong)
-  } else if app.is_requisition_stale() {
-    ui.text("{requisition_file} is out of date. Press w to replace it with this.", style: alarming)
+  } else if app.staleness() is some(staleness) {
+    ui.text("{requisition_file} {staleness}. Press w to replace it with this.", style: alarming)
   } else {
     ui.text("Written to {requisition_file}.", style: Style { color: :green })
   }
