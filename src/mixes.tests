@@ -1,5 +1,5 @@
 import random
-import ./catalog { Item }
+import ./catalog { Item, UnitsInPack }
 import ./handouts { Handout }
 
 const soap = Item { name: "Soap", unit: "bars", grams: 100, allowance: 1, per: :person }
@@ -166,6 +166,13 @@ test "Least surplus ships up to a kilogram more to save a gram, and no more" {
   expect mix.counts.map(count => Int(count)) == counts
 }
 
+// Items that nobody wants change no order's rank, but leave the search only a few branches.
+fn hurried_mixes_for(catalog: Catalog, wanted: [Size]) -> List<Mix> {
+  unwanted = List.filled_by(2000, row => Item { ..soap, name: "Unwanted {row}" })
+  padded = Catalog { ..catalog, items: catalog.items + unwanted }
+  mixes_for(padded, wanted + unwanted.map(_ => Size(0)))
+}
+
 test "a mix whose search was cut short isn't called the best" {
   var beaten = 0
 
@@ -174,11 +181,7 @@ test "a mix whose search was cut short isn't called the best" {
     var rng = random.new(u64(seed))
     small = random_catalog(edit rng)
     wanted = small.items.map(_ => Size(rng.below(12)))
-
-    // Items that nobody wants change no order's rank, but leave the search only a few branches.
-    unwanted = List.filled_by(2000, row => Item { ..soap, name: "Unwanted {row}" })
-    padded = Catalog { ..small, items: small.items + unwanted }
-    for mix in mixes_for(padded, wanted + unwanted.map(_ => Size(0))) {
+    for mix in hurried_mixes_for(small, wanted) {
       if rank(mix.aim, small, wanted, mix.counts) == best_rank(mix.aim, small, wanted) { continue }
       expect not mix.is_exhaustive
       beaten += 1
@@ -186,4 +189,27 @@ test "a mix whose search was cut short isn't called the best" {
   }
 
   expect beaten > 0
+}
+
+test "no mix is worse for its aim than Cartons only, even if the searches were cut short" {
+  items = [
+    Item { ..soap, name: "Cups", grams: 320 },
+    Item { ..soap, name: "Pans", grams: 375 },
+    Item { ..soap, name: "Pots", grams: 639 },
+  ]
+  kit_contents: Map<Text, UnitsInPack> = Map.of_pairs([("Cups", 4), ("Pans", 1), ("Pots", 2)])
+  packs = [
+    Pack { name: "Kit", grams: 2935, stock: 5, contents: kit_contents },
+    Pack { name: "Four pots", grams: 2559, stock: 4, contents: Map.of_pairs([("Pots", 4)]) },
+    Pack { name: "Six pots", grams: 3835, stock: 3, contents: Map.of_pairs([("Pots", 6)]) },
+    Pack { name: "Two pans", grams: 751, stock: 5, contents: Map.of_pairs([("Pans", 2)]) },
+  ]
+  small = Catalog { agency: "Test", items, packs }
+  wanted: List<Size> = [0, 3, 7]
+  mixes = hurried_mixes_for(small, wanted)
+  loose = mixes[Int(Aim.cartons_only)]
+  expect loose.items_short() == 0
+  for mix in mixes {
+    expect rank(mix.aim, small, wanted, mix.counts) <= rank(mix.aim, small, wanted, loose.counts)
+  }
 }
