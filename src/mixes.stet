@@ -95,11 +95,23 @@ fn demands_of(needs: [Need]) -> List<Demand> {
   needs.map(need => Demand { item: need.item.name, units: need.to_request })
 }
 
-// This holds even if a search stopped early. "Cartons only" can weigh less, by leaving items short.
-pub spec fn lightest_is_lightest(mixes: [Mix]) -> Bool {
+// Nothing is short that the warehouse has more of, in a kit or a carton.
+spec fn Mix.does_all_it_can(self, packs: [Pack]) -> Bool {
+  every balance in @balances {
+    balance.short == 0 or every at, pack in packs {
+      pack.units_of(balance.need.item.name) == 0 or @counts[at] == pack.stock
+    }
+  }
+}
+
+// This holds even if a search stopped early. "Cartons only" can weigh less, but only by leaving an
+// item short that's in a kit.
+pub spec fn lightest_is_lightest(mixes: [Mix], packs: [Pack]) -> Bool {
   every mix in mixes {
     every other in mixes {
-      if mix.aim is :lightest and other.aim is not :cartons_only { mix.grams <= other.grams }
+      if mix.aim is :lightest and (other.aim is not :cartons_only or other.does_all_it_can(packs)) {
+        mix.grams <= other.grams
+      }
     }
   }
 }
@@ -107,7 +119,7 @@ pub spec fn lightest_is_lightest(mixes: [Mix]) -> Bool {
 pub fn compare(catalog: Catalog, needs: [Need]) -> List<Mix> {
   claim result.size == Aim.all.size and every at, mix in result { mix.aim == Aim.all[at] }
   claim every mix in result { mix.keeps_the_rules(catalog.packs) and mix.is_for(needs) }
-  claim lightest_is_lightest(result)
+  claim lightest_is_lightest(result, catalog.packs)
 
   demands = demands_of(needs)
   finds =

@@ -22,7 +22,7 @@ pub type Plan {
   claim every need in @needs { follows_from_request(need, @request, @population) }
   claim every mix in @mixes { mix.is_for(@needs) and mix.keeps_the_rules(@catalog.packs) }
   claim @mixes.size == Aim.all.size and every at, mix in @mixes { mix.aim == Aim.all[at] }
-  claim mixes.lightest_is_lightest(@mixes)
+  claim mixes.lightest_is_lightest(@mixes, @catalog.packs)
 
 // The need is worked out from this request's own headcount, period and supplies.
 spec fn follows_from_request(need: Need, request: Request, population: Population) -> Bool {
