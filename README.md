@@ -53,7 +53,7 @@ An item without `every_days` is handed out once. An item's `grams` is for one un
 - "Cartons only" has no kits. Apart from those kits, an item is short only if the mix takes every pack that holds it.
 - No pack could be left out of a mix without making an item short, or shorter.
 - There's one mix for each aim, and the chosen one has the aim that the request names.
-- "Lightest" never weighs more than "Least surplus" or "Kits first", even if its search stopped early.
+- "Lightest" never weighs more than "Least surplus" or "Kits first", even if its search stopped early. "Cartons only" weighs less only if it's short of an item that a kit in stock holds.
 
 **Entries.**
 - An entry or a deletion leaves every other row as it was, and undo takes it back. A refused entry leaves the request alone, and stays as it was typed.

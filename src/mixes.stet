@@ -124,39 +124,53 @@ pub fn compare(catalog: Catalog, needs: [Need]) -> List<Mix> {
   demands = demands_of(needs)
   finds =
     Aim.all.map(aim => search.cheapest(aim.usable(catalog.packs), aim.costs(catalog), demands))
-  Aim.all.map(aim => {
-    proposal = best_of(finds, aim, catalog, demands)
-    Mix(aim, catalog, needs, proposal, finds[Int(aim)].is_exhaustive)
+  var proposals = finds.map(found => found.counts)
+
+  // Taking the kits out of another aim's order can give one that no search came upon.
+  loose = best_of(proposals, :cartons_only, catalog, demands)
+  proposals.push(loose)
+  mixes = Aim.all.map(aim => {
+    best = if aim is :cartons_only { loose } else { best_of(proposals, aim, catalog, demands) }
+    Mix(aim, catalog, needs, best, finds[Int(aim)].is_exhaustive)
   })
+
+  proof needs_no_settling(mixes[Int(Aim.cartons_only)], catalog.packs, needs)
+  prove mixes[Int(Aim.cartons_only)].counts == loose
+  prove mixes[0].grams <= orders.weight(catalog.packs, orders.settle(catalog.packs, loose, demands))
+  mixes
+}
+
+proof fn needs_no_settling(mix: Mix, packs: [Pack], needs: [Need]) {
+  require mix.keeps_the_rules(packs) and mix.is_for(needs)
+
+  claim if mix.does_all_it_can(packs) { orders.is_settled(packs, mix.counts, demands_of(needs)) }
 }
 
 // One aim's search can come upon an order that suits another better, or as well with less waste.
 fn best_of(
-  finds: [search.Found],
+  proposals: [List<PackCount>],
   aim: Aim,
   catalog: Catalog,
   demands: [Demand],
 ) -> List<PackCount> {
   claim orders.is_settled(aim.usable(catalog.packs), result, demands)
   claim if aim is not :cartons_only {
-    any found in finds {
-      result == orders.settle(catalog.packs, found.counts, demands)
-    }
+    any proposal in proposals { result == orders.settle(catalog.packs, proposal, demands) }
   }
 
   claim if aim is :lightest {
-    every found in finds {
+    every proposal in proposals {
       orders.weight(catalog.packs, result)
-        <= orders.weight(catalog.packs, orders.settle(catalog.packs, found.counts, demands))
+        <= orders.weight(catalog.packs, orders.settle(catalog.packs, proposal, demands))
     }
   }
 
   packs = aim.usable(catalog.packs)
   prove if aim is not :cartons_only { identical(packs, catalog.packs) }
   priorities = [aim, :lightest, :least_surplus].map(priority => priority.costs(catalog))
-  candidates = finds.map(found => orders.settle(packs, found.counts, demands))
+  candidates = proposals.map(proposal => orders.settle(packs, proposal, demands))
   best = candidates.min_by(counts => ranking(priorities, counts))
-    else panic("there's a find for each aim")
+    else panic("there's a proposal for each aim")
 
   prove if aim is :lightest {
     every counts in candidates {
