@@ -91,3 +91,14 @@ test "large numbers don't make the order worse" (seed: u64) {
 test "a scarce item isn't made impossible by a rounding error" {
   check_scaled_up(8884712361806516124)
 }
+
+test "a few units still count beside a million" {
+  packs = [
+    pack(34_527, 5, [0, 0, 2]),
+    pack(1_000_002, 5, [0, 0, 1_000_000]),
+    pack(2_005_174, 2, [2, 500_000, 1_000_000]),
+    pack(4801, 1, [4414, 168, 51]),
+  ]
+  expect lightest(packs, [4415, 170, 4_000_008])
+    == Found { counts: [0, 3, 1, 1], is_exhaustive: true }
+}
