@@ -102,3 +102,27 @@ test "a few units still count beside a million" {
   expect lightest(packs, [4415, 170, 4_000_008])
     == Found { counts: [0, 3, 1, 1], is_exhaustive: true }
 }
+
+// Counts are drawn from every order of magnitude, and each need is within a unit or two of what
+// some order holds, since that's where floating point can mislead the search.
+test "counts of very different sizes don't make the order worse" (seed: u64) {
+  var rng = random.new(seed)
+  for _ in 0..100 {
+    packs = List.filled_by(4, _ => {
+      units = List.filled_by(
+        3,
+        _ => [0, 0, 1, 2, 1 + rng.below(10.pow(rng.below(7))), 1_000_000][rng.below(6)],
+      )
+      pack(units.sum() + 1 + rng.below(10.pow(rng.below(7))), rng.below(4), units)
+    })
+
+    wanted = List.filled_by(3, item => {
+      held = packs.sum(drawn => rng.below(drawn.stock + 1) * drawn.units_of("{item}"))
+      max(held + rng.below(4) - 1, 0)
+    })
+
+    found = lightest(packs, wanted)
+    expect shortfall_and_weight(packs, wanted, found.counts) == by_trying_all(packs, wanted, [])
+    expect found.is_exhaustive
+  }
+}
