@@ -28,23 +28,20 @@ pub fn cheapest(packs: [Pack], costs: [Size], demands: [Demand]) -> Found {
 
   float_costs = costs.map(cost => F64(cost))
   (ranges, requirements) = starting_point(packs, demands)
-  var best = orders.settle(packs, all_stock(packs), demands), is_exhaustive = true
+  var best = orders.settle(packs, all_stock(packs), demands)
   var branches = Heap<Branch>()
   branches.push(Branch { ranges, bound: 0.0, depth: 0 }, is_more_promising)
 
   for _ in 0..max_branches(packs.size, demands.size) {
-    branch = branches.pop(is_more_promising) else return Found { counts: best, is_exhaustive }
-    if branch.bound >= F64(total_cost(costs, best)) { return Found { counts: best, is_exhaustive } }
-
-    match simplex.solve(float_costs, requirements, branch.ranges) {
-      :solved(solution) => {
-        rounded = orders.settle(packs, rounded_up(solution, packs), demands)
-        if total_cost(costs, rounded) < total_cost(costs, best) { best = rounded }
-        for half in branch.split(solution, float_costs) { branches.push(half, is_more_promising) }
-      }
-      :impossible => {}
-      :stalled => is_exhaustive = false
+    branch = branches.pop(is_more_promising) else return Found { counts: best, is_exhaustive: true }
+    if branch.bound >= F64(total_cost(costs, best)) {
+      return Found { counts: best, is_exhaustive: true }
     }
+
+    solution = simplex.solve(float_costs, requirements, branch.ranges) else continue
+    rounded = orders.settle(packs, rounded_up(solution, packs), demands)
+    if total_cost(costs, rounded) < total_cost(costs, best) { best = rounded }
+    for half in branch.split(solution, float_costs) { branches.push(half, is_more_promising) }
   }
 
   Found { counts: best, is_exhaustive: false }
@@ -96,25 +93,20 @@ fn rounded_up(solution: Solution, packs: [Pack]) -> List<PackCount> {
   )
 }
 
-// Splits the branch at the count whose fraction costs the most. If every count is whole, the
-// solution was the branch's best order, and nothing is left to search.
+// Splits the branch at the count whose fraction costs the most. Counts that look whole may not be,
+// so any branch of more than one order is split, and it's the bound that rules the halves out.
 fn Branch.split(self, solution: Solution, costs: [F64]) -> List<Branch> {
-  stakes = List.filled_by(costs.size, at => costs[at] * fraction(solution.counts[at]))
-  pack = stakes.find_max_by(stake => stake) else return []
+  undecided = List.filled_by(costs.size, at => at).filter(at => @ranges[at].low < @ranges[at].high)
+  pack = undecided.max_by(at => costs[at] * fraction(solution.counts[at])) else return []
   Range { low, high } = @ranges[pack]
-  if stakes[pack] == 0.0 or low == high { return [] }
-
   below = solution.counts[pack].floor().to_int_clamped(low, high - 1)
   [Range { low, high: below }, Range { low: below + 1, high }].map(range => {
     var ranges = @ranges
     ranges[pack] = range
 
     // Costs are whole numbers, so rounding the bound loses no order.
-    Branch { ranges, bound: solution.cost.round(), depth: @depth + 1 }
+    Branch { ranges, bound: solution.bound.round(), depth: @depth + 1 }
   })
 }
 
-fn fraction(count: F64) -> F64 {
-  distance = (count - count.round()).abs()
-  if distance > tolerance { distance } else { 0.0 }
-}
+fn fraction(count: F64) -> F64 { (count - count.round()).abs() }
