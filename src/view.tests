@@ -150,3 +150,8 @@ test "the screen says when the search stopped early" {
   desk.draw()
   expect desk.screen.contains("The least weight to ship. (best found)")
 }
+
+test "a adds the households, as the screen says, after Tab too" {
+  expect screen_after("dd\t").contains("Press a to add the households")
+  expect screen_after("dd\taCamp\r10\r6\r").contains("10 households, 60 people")
+}
