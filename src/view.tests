@@ -155,3 +155,14 @@ test "a adds the households, as the screen says, after Tab too" {
   expect screen_after("dd\t").contains("Press a to add the households")
   expect screen_after("dd\taCamp\r10\r6\r").contains("10 households, 60 people")
 }
+
+test "a key that needs no selected row does the same whichever table has the focus" {
+  page = each(Page.all)
+  key = each("asuwq12345".char_list())
+  tabs = "\t".repeat(each(1..=2))
+  (plain, tabbed) = (after("d{page.key}{key}"), after("d{page.key}{tabs}{key}"))
+  expect tabbed.app.page == plain.app.page and tabbed.app.entry == plain.app.entry
+  expect tabbed.app.plan.request == plain.app.plan.request
+  expect tabbed.app.writing == plain.app.writing
+  expect tabbed.session.has_quit() == plain.session.has_quit()
+}
