@@ -72,9 +72,10 @@ fn households_page(edit app: App) {
   ui.panel(requisition.served(app.plan), padding: (1, 0), () => {
     groups = tables.households(app.plan.request)
     app.group_row = widgets.rows(groups, app.group_row, "Press a to add the households to serve.")
-    row_keys(edit app, groups.rows.size, app.group_row, row => :group(row))
+    if not groups.rows.is_empty() { row_keys(edit app, :group(app.group_row)) }
   })
 
+  add_key(edit app, :group(app.plan.request.groups.size))
   widgets.table_panel("Needs", tables.needs(app.plan), lower_height)
 }
 
@@ -83,17 +84,21 @@ fn stock_page(edit app: App) {
     supplies = tables.supplies(app.plan.request)
     app.supply_row =
       widgets.rows(supplies, app.supply_row, "Press a to add stock, if there is any.")
-    row_keys(edit app, supplies.rows.size, app.supply_row, row => :supply(row))
+    if not supplies.rows.is_empty() { row_keys(edit app, :supply(app.supply_row)) }
   })
 
+  add_key(edit app, :supply(app.plan.request.supplies.size))
   widgets.table_panel("What's left to request", tables.netting(app.plan), lower_height)
 }
 
-fn row_keys(edit app: App, count: Size, selected: Size, subject: fn(Size) -> Subject) {
-  if ui.is_pressed(:char('a'), help: "add") { app.open(subject(count)) }
-  if count == 0 { return }
-  if ui.is_pressed(:enter, help: "edit") { app.open(subject(selected)) }
-  if ui.is_pressed(:char('d'), help: "delete") { app.remove(subject(selected)) }
+// These go inside the table's panel, so that they work only while its selection can be seen.
+fn row_keys(edit app: App, selected: Subject) {
+  if ui.is_pressed(:enter, help: "edit") { app.open(selected) }
+  if ui.is_pressed(:char('d'), help: "delete") { app.remove(selected) }
+}
+
+fn add_key(edit app: App, new_row: Subject) {
+  if ui.is_pressed(:char('a'), help: "add") { app.open(new_row) }
 }
 
 fn mixes_page(edit app: App) {
