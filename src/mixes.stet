@@ -7,7 +7,7 @@ import ./search
 pub table Aim   | title: Str      | summary: Str {
   lightest      | "Lightest"      | "The least weight to ship."
   least_surplus | "Least surplus" | "The least weight of goods beyond the need."
-  kits_first    | "Kits first"    | "Less to sort on site: a kit goes if half of it is needed."
+  kits_first    | "Kits first"    | "Less to sort on site: a carton's weight counts twice."
   cartons_only  | "Cartons only"  | "No kits, even if that leaves items short."
 }
 

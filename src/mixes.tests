@@ -213,3 +213,11 @@ test "no mix is worse for its aim than Cartons only, even if the searches were c
     expect rank(mix.aim, small, wanted, mix.counts) <= rank(mix.aim, small, wanted, loose.counts)
   }
 }
+
+test "Kits first goes by weight, and not by how much of a kit is needed" {
+  // Four sevenths of each kit's contents are needed, in either case.
+  (kit_grams, counts) = each((830, [5, 0, 0]), (850, [0, 2, 0]))
+  var catalog = warehouse(99, 99)
+  catalog.packs[0].grams = kit_grams
+  expect mix_for(:kits_first, catalog, 20, 0).counts.map(count => Int(count)) == counts
+}
