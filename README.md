@@ -57,6 +57,7 @@ An item without `every_days` is handed out once. An item's `grams` is for one un
 
 **Entries.**
 - An entry or a deletion leaves every other row as it was, and undo takes it back. A refused entry leaves the request alone, and stays as it was typed.
+- After an entry, a deletion or an undo, the plan is still for the same planning table and warehouse.
 - A saved request never reads back as a different one.
 - Once the screen has closed without an error, a request that isn't yet saved is written to its file, or else printed.
 
