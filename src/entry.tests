@@ -50,3 +50,22 @@ test "an item can be picked when its name begins another's" {
 test "a name can't hold control characters" {
   expect entered(:group(0), ["a\x1b[2J", "1", "1"]) fails Invalid { field: :group, .. }
 }
+
+// The claim on `applied_to` says nothing of the row that was typed, or of when it's accepted.
+test "any group that's typed is the one that's stored" (group: Group) {
+  typed = [group.name, group.households.with_commas(), "{group.people_each}"]
+  expect entered(:group(0), typed.map(text => text[..])).groups[0]
+    == Group { ..group, name: unicode.trim(group.name) }
+}
+
+test "any supply that's typed is the one that's stored" (drawn: Supply) {
+  supply = Supply { ..drawn, item: each(Catalog.sample().items.map(item => item.name)) }
+  arrives = if supply.arrives is some(day) { "{day}" } else { "" }
+  expect entered(:supply(0), [supply.item, "{supply.units}", arrives]).supplies[0] == supply
+}
+
+test "any details that are typed are the ones that are stored" (drawn: Request) {
+  stored = entered(:details, [drawn.site, drawn.officer, "{drawn.first_day}", "{drawn.days}"])
+  expect stored.site == unicode.trim(drawn.site) and stored.officer == unicode.trim(drawn.officer)
+  expect stored.first_day == drawn.first_day and stored.days == drawn.days
+}

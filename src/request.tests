@@ -37,3 +37,47 @@ test "a misspelled date field doesn't turn a delivery into stock on hand" {
     ..,
   }
 }
+
+test "a request that was saved earlier is read, and saved again the same" {
+  saved = """
+    \{
+      "site": "Río \\"Alto\\"",
+      "officer": "نور",
+      "first_day": "2028-02-29",
+      "days": 45,
+      "groups": [
+        \{
+          "name": "School",
+          "households": 120,
+          "people_each": 4
+        }
+      ],
+      "supplies": [
+        \{
+          "item": "Blankets",
+          "units": 140
+        },
+        \{
+          "item": "Soap",
+          "units": 1500,
+          "arrives": "2028-03-20"
+        }
+      ],
+      "mix": "least_surplus"
+    }
+    """
+  request = Request {
+    site: `Río "Alto"`,
+    officer: "نور",
+    first_day: date("2028-02-29"),
+    days: 45,
+    groups: [Group { name: "School", households: 120, people_each: 4 }],
+    supplies: [
+      Supply { item: "Blankets", units: 140 },
+      Supply { item: "Soap", units: 1500, arrives: date("2028-03-20") },
+    ],
+    mix: :least_surplus,
+  }
+
+  expect Request.from_json(saved) == request and request.to_json() == saved + "\n"
+}
