@@ -64,6 +64,8 @@ pub fn settle(packs: [Pack], proposal: [PackCount], demands: [Demand]) -> List<P
 
   for at in 0..packs.size {
     invariant every demand in demands { does_all_it_can(packs, counts, demand) }
+
+    // Dropping a later pack only lowers the surplus, so an earlier one that's needed stays needed.
     invariant every done in 0..at {
       counts[done] == 0 or is_needed(packs, counts, demands, packs[done])
     }
