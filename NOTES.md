@@ -5,6 +5,10 @@
 - **How long does the warehouse take?** The order is taken to arrive in time. The requisition gives the date by which each item in the order is needed, for the warehouse to judge. An item that's wholly short has no date.
 - **Is a kit worth sending for just one of its items?** Here it is: meeting the need comes before weight and surplus. The officer can choose "Cartons only", and accept the shortfall.
 - **Who keeps the planning table and the warehouse's stock?** The agency does, in a catalog file that the form only reads. Writing a requisition reserves nothing, so two requisitions can each ask for the same packs.
+- **Should a request remember its catalog?** It doesn't. Reopened without `--catalog`, it's planned from the sample's made-up figures if its stock allows, and `w` replaces the real requisition. Only the agency's name shows that. And if the agency renames an item that the request has stock of, the form won't open until request.json is mended by hand. It could save the agency's name and refuse another, and let the officer edit such a row.
+- **Is "best found" good enough?** With 15 items or more the search mostly stops early, and with 30 an order can be 5% heavier than the best. The page of mixes says so, and the requisition doesn't. A longer search would slow down each entry.
+- **Should "Least surplus" mean the least at any weight?** Here it doesn't, as the other rules say, so another mix can show a little less.
+- **How long are real names?** At 80 columns, the tables cut a name off at about 20 characters, so two packs can look alike, and the requisition's page wraps a long row, which takes its figures from under their headings. A wider terminal and the written file show it all. The screen could scroll sideways instead.
 
 ## Rules that must always hold
 1. I order only whole kits and cartons, and never more than the warehouse has.
@@ -24,6 +28,7 @@
 - Weights are shown rounded up to 0.1 kg, so the lines of an order can add up to a little more than its total.
 - `w` is refused until there are households. It replaces the folder's requisition, and the form says when that's out of date, or may be because a write failed.
 - Undo goes back through this sitting's entries and deletions, and leaves the choice of mix alone.
+- A key that comes within 50 ms of Esc is read as Alt with that key, and leaves an entry open.
 - Only one form at a time can have a folder open.
 - A save that fails is shown and tried again. If it still fails at the end, the request is printed, and the exit code is 1.
 - A saved request that's damaged, or has stock of an item that the catalog lacks, is refused and left as it is.

@@ -60,13 +60,14 @@ An item without `every_days` is handed out once. An item's `grams` is for one un
 - After an entry, a deletion or an undo, the plan is still for the same planning table and warehouse.
 - A saved request never reads back as a different one.
 - Once the screen has closed without an error, a request that isn't yet saved is written to its file, or else printed.
+- After trying to write the requisition, the form takes the file's contents as known only if that write succeeded.
 
 These proofs stop at the figures. They don't cover putting those on the screen or in the requisition, or what each key does.
 
 ## What's only tested
-- That each mix is the best for its aim. All four are compared with trying every order, in small warehouses. The search stops after a fixed amount of work, and the screen then says "best found".
+- That each mix is the best for its aim. All four are compared with trying every order, in small warehouses, and so is the search for the lightest order where a pack holds anything from one unit to a million. The search stops after a fixed amount of work, and the screen then says "best found".
 - The requisition's text. On drawn requests, its order, weights, "needed by" dates and each item's rows are compared with a plain model, and so is the stock page's table. The figures on the page of mixes, such as the weight of the surplus, are compared with the requisition.
-- The screen and its keys, reading what's typed, and reading the catalog.
+- The screen and its keys, the warning that the requisition is out of date, reading what's typed, and reading the catalog.
 - That each change is saved as it's made, that a saved request is accepted when it's opened again, and that a kill, a power cut or a failing disk during a save loses no earlier entry.
 
 ## What's checked at run time
