@@ -1,13 +1,8 @@
 # Notes
 
 ## Open questions
-- **When is a supply needed?** SPEC.md doesn't say. Goods that last, such as blankets, are needed on the first day. Goods that get used up, such as soap, are handed out on the first day and then at the planning table's interval. A delivery counts toward the handouts on or after the day that it arrives, and never toward an earlier one.
-- **How long does the warehouse take?** The order is taken to arrive in time. The requisition gives the date by which each item in the order is needed, for the warehouse to judge. An item that's wholly short has no date.
-- **Is a kit worth sending for just one of its items?** Here it is: meeting the need comes before weight and surplus. The officer can choose "Cartons only", and accept the shortfall.
-- **Who keeps the planning table and the warehouse's stock?** The agency does, in a catalog file that the form only reads. Writing a requisition reserves nothing, so two requisitions can each ask for the same packs.
 - **Should a request remember its catalog?** It doesn't. Reopened without `--catalog`, it's planned from the sample's made-up figures if its stock allows, and `w` replaces the real requisition. Only the agency's name shows that. And if the agency renames an item that the request has stock of, the form won't open until request.json is mended by hand. It could save the agency's name and refuse another, and let the officer edit such a row.
 - **Is "best found" good enough?** With 15 items or more the search mostly stops early, and with 30 an order can be 5% heavier than the best. The page of mixes says so, and the requisition doesn't. A longer search would slow down each entry.
-- **Should "Least surplus" mean the least at any weight?** Here it doesn't, as the other rules say, so another mix can show a little less.
 - **How long are real names?** At 80 columns, the tables cut a name off at about 20 characters, so two packs can look alike, and the requisition's page wraps a long row, which takes its figures from under their headings. A wider terminal and the written file show it all. The screen could scroll sideways instead.
 
 ## Rules that must always hold
@@ -18,12 +13,17 @@
 5. No pack is shipped that the order could do without.
 6. Rounding never gives people less than the planning table allows them.
 7. What I've entered isn't lost.
+8. Every handout before an item's "Short from" day can be given in full, and that day's can't.
 
 ## Other rules
 - The period includes its first day. A new request starts today, and lasts 30 days.
+- Goods that last, such as blankets, are needed on the first day. Goods that get used up, such as soap, are handed out on the first day and then at the planning table's interval. A delivery counts toward the handouts on or after the day that it arrives, and never toward an earlier one.
 - A last handout that covers only part of an interval gets that share of the allowance, rounded up.
 - A delivery dated on or before the first day counts in full. The form doesn't ask whether it really came.
 - Supplies that cover no handout are "too late" if the item still has to be requested, and otherwise they're surplus.
+- The order is taken to arrive in time. The requisition gives the date by which each item in the order is needed, for the warehouse to judge.
+- "Short from" is the day of the first handout that can't be given in full from the stock on hand, the deliveries that have arrived by that day and the whole order, which is taken to be there from the first day. Earlier handouts are served first.
+- Meeting the need comes before weight and surplus, even if a kit goes for just one of its items. The officer can choose "Cartons only", and accept the shortfall.
 - Surplus of different items is compared by weight. "Least surplus" won't ship a kilogram more to save less than a gram of it, so a much heavier mix can have slightly less. "Kits first" counts a carton's weight twice.
 - Weights are shown rounded up to 0.1 kg, so the lines of an order can add up to a little more than its total.
 - `w` is refused until there are households. It replaces the folder's requisition, and the form says when that's out of date, or may be because a write failed.
@@ -32,5 +32,6 @@
 - Only one form at a time can have a folder open.
 - A save that fails is shown and tried again. If it still fails at the end, the request is printed, and the exit code is 1.
 - A saved request that's damaged, or has stock of an item that the catalog lacks, is refused and left as it is.
+- The agency keeps the catalog, which the form only reads. Writing a requisition reserves nothing, so two requisitions can each ask for the same packs.
 - A catalog is refused if it repeats a name, has an unknown field, or has a pack that's empty, holds an unknown item or weighs less than its contents.
 - To keep the arithmetic exact, a request has at most 100,000,000 people, 3,650 days and 1,000,000,000 units in a supply. A catalog has at most 10,000 units in an allowance, 1,000,000 of a pack, 1,000,000 units of an item in a pack, and 10 tonnes for a weight.
