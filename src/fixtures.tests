@@ -23,3 +23,18 @@ pub fn riverside() -> Request {
     ],
   }
 }
+
+// The catalog in README.md.
+pub const delta_json = """
+  \{
+    "agency": "Delta Aid",
+    "items": [
+      \{ "name": "Soap", "unit": "bars", "grams": 225, "allowance": 2, "per": "person", "every_days": 30 },
+      \{ "name": "Buckets", "unit": "pieces", "grams": 750, "allowance": 1, "per": "household" }
+    ],
+    "packs": [
+      \{ "name": "Hygiene kit", "grams": 3600, "stock": 300, "contents": \{ "Soap": 12, "Buckets": 1 } },
+      \{ "name": "Soap carton", "grams": 5900, "stock": 30, "contents": \{ "Soap": 24 } }
+    ]
+  }
+  """

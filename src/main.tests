@@ -4,7 +4,7 @@ import server/scenarios {
   HostProcess, becomes_true, main_host, power_loss, read_file, run_command, start_command,
   write_file,
 }
-import ./fixtures { date, riverside }
+import ./fixtures { date, delta_json, riverside }
 import ./mixes { Aim }
 import ./request { Group }
 
@@ -232,5 +232,54 @@ test "a write that fails after it replaced the file isn't forgotten" with scenar
       expect screen(form).contains("requisition.txt may be out of date")
       press(form, "q", "requisition.txt may be out of date. Open the form")
     })
+  })
+}
+
+const with_delta = "camp --catalog delta.json"
+const with_river = "camp --catalog river.json"
+const add_hundred = "a\r100\r5\r"
+
+fn write_catalogs() {
+  write_file("delta.json", delta_json)
+  write_file("river.json", delta_json.replace("Delta Aid", "River Aid"))
+}
+
+fn quit(form: HostProcess) {
+  form.type_text("q")
+  expect form.wait_for_exit(5s) == 0
+}
+
+fn expect_refusal_without_catalog(agency: Str) {
+  before = (read_file("camp/request.json"), read_file("camp/requisition.txt"))
+  form = start_command("camp", has_terminal: true)
+  expect form.wait_for_exit(5s) == 1
+  expect form.terminal_output().contains(agency) and form.terminal_output().contains("--catalog")
+  expect (read_file("camp/request.json"), read_file("camp/requisition.txt")) == before
+}
+
+test "a request that was made with a catalog isn't opened without one" with scenarios {
+  scenarios.run(main, autostart: false, () => {
+    write_catalogs()
+    form = open_form(with_delta)
+    press(form, "{add_hundred}w", "Written to requisition.txt")
+    quit(form)
+    expect read_file("camp/requisition.txt") is some(text)
+      and text.contains("Hygiene kit  kit     100       300  360.0 kg")
+      and text.contains("Mix      Lightest: 100 kits and 0 cartons\n  Weight   360.0 kg")
+
+    expect_refusal_without_catalog("Delta Aid")
+    press(open_form(with_delta), "4", "Written to requisition.txt")
+  })
+}
+
+test "a request remembers the last agency that was named, with nothing entered" with scenarios {
+  scenarios.run(main, autostart: false, () => {
+    write_catalogs()
+    quit(open_form())
+    quit(open_form())
+    quit(open_form(with_delta))
+    expect_refusal_without_catalog("Delta Aid")
+    quit(open_form(with_river))
+    expect_refusal_without_catalog("River Aid")
   })
 }
