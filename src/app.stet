@@ -42,7 +42,7 @@ pub fn App.open(edit self, subject: Subject) {
 // Puts the open entry into the request. If it's refused it stays open, and this returns the field
 // that's at fault, if one is.
 pub fn App.submit(edit self) -> Field? {
-  claim identical(@plan.catalog, old @plan.catalog)
+  claim @plan.has_the_catalog_of(old @plan)
 
   // An entry is either applied, or left as it was typed.
   claim if old @entry is some(typed) and @entry is none {
@@ -94,7 +94,7 @@ fn App.change(edit self, request: Request) {
 
 pub fn App.remove(edit self, subject: Subject) {
   spec before = old @plan.request
-  claim identical(@plan.catalog, old @plan.catalog)
+  claim @plan.has_the_catalog_of(old @plan)
   claim @can_undo_to(old self)
   claim if subject is :group(row) {
     @plan.request == Request { ..before, groups: before.groups[..row] + before.groups[row + 1..] }
@@ -117,7 +117,7 @@ pub fn App.remove(edit self, subject: Subject) {
 
 // Takes back the last entry or removal. The choice of mix stays as it is.
 pub fn App.undo(edit self) {
-  claim identical(@plan.catalog, old @plan.catalog)
+  claim @plan.has_the_catalog_of(old @plan)
   claim if (old @earlier).last() is some(last) {
     @plan.request == Request { ..last, mix: old @plan.request.mix }
       and @earlier + [last] == old @earlier

@@ -58,6 +58,7 @@ spec fn changes_only(subject: Subject, before: Request, after: Request) -> Bool 
     :details => after.groups == before.groups
       and after.supplies == before.supplies
       and after.mix == before.mix
+      and after.agency == before.agency
     :group(row) => after == Request { ..before, groups: after.groups }
       and keeps_other_rows(before.groups, after.groups, row)
     :supply(row) => after == Request { ..before, supplies: after.supplies }

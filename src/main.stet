@@ -141,6 +141,19 @@ fn save_or_print(edit state: State) {
 fn run(options: Options) -> ui.Ending {
   claim after run_on_screen returned _ { save_or_print called }
 
+  // With no catalog named, the form only opens a request that remembers no agency. With one, it
+  // plans from that catalog, and the request has its agency.
+  claim before run_on_screen(opened) {
+    if options.catalog is none {
+      any Storage.open(_) returned found { found.saved?.agency is none }
+        and opened.app.plan.request.agency is none
+    } else {
+      any Catalog.from_json(_) returned named { identical(opened.app.plan.catalog, named) }
+        and Catalog.sample never called
+        and opened.app.plan.request.agency == opened.app.plan.catalog.agency
+    }
+  }
+
   catalog = load_catalog(options.catalog)
   _lock = lock_folder(options.folder.path())
   var state = load(options.folder.path(), catalog)

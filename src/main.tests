@@ -283,3 +283,43 @@ test "a request remembers the last agency that was named, with nothing entered" 
     expect_refusal_without_catalog("River Aid")
   })
 }
+
+data Sitting { catalog: NamedCatalog, keys: Keys, is_killed: Bool }
+type NamedCatalog = forgotten | delta | river
+type Keys = nothing | add | add_and_undo | add_and_write
+
+test "over any sittings, the sample is used only until a catalog is named" (sittings: [Sitting; 4])
+    with scenarios {
+  set_time_limit(120s)
+  scenarios.run(main, autostart: false, () => {
+    write_catalogs()
+    var remembered: Text? = none
+    for sitting in sittings {
+      match sitting.catalog {
+        :delta => remembered = "Delta Aid"
+        :river => remembered = "River Aid"
+        :forgotten => if remembered is some(agency) {
+          expect_refusal_without_catalog(agency)
+          continue
+        }
+      }
+
+      form = open_form(match sitting.catalog {
+        :forgotten => "camp"
+        :delta => with_delta
+        :river => with_river
+      })
+
+      keys = match sitting.keys {
+        :nothing => ""
+        :add => add_school
+        :add_and_undo => "{add_school}uu"
+        :add_and_write => "{add_school}w"
+      }
+
+      press(form, "{keys}4", "Agency   {remembered else "Sample agency"}")
+      form.signal(if sitting.is_killed { :kill } else { :term })
+      _ = form.wait_for_exit(10s)
+    }
+  })
+}

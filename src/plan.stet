@@ -62,6 +62,10 @@ fn need_for(item: Item, request: Request, population: Population) -> Need {
   Need(item, schedule, request.supplies)
 }
 
+pub spec fn Plan.has_the_catalog_of(self, other: Plan) -> Bool {
+  identical(@catalog, other.catalog) and @request.agency == other.request.agency
+}
+
 pub fn Plan.choose(edit self, aim: Aim) {
   claim identical(self, Plan { ..old self, request: Request { ..old @request, mix: aim } })
 

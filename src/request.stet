@@ -21,6 +21,8 @@ pub fn Group.people(self) -> Size { @households * @people_each }
 pub data Supply { item: Name, units: SupplyUnits, arrives: Date? = none }
 
 pub data Request {
+  // The agency of the last catalog that was named for this request, if one ever was.
+  agency: Name? = none,
   site: Line = "",
   officer: Line = "",
   first_day: Date,
