@@ -1,7 +1,7 @@
 # Notes
 
 ## Open questions
-- **Should a request remember its catalog?** It doesn't. Reopened without `--catalog`, it's planned from the sample's made-up figures if its stock allows, and `w` replaces the real requisition. Only the agency's name shows that. And if the agency renames an item that the request has stock of, the form won't open until request.json is mended by hand. It could save the agency's name and refuse another, and let the officer edit such a row.
+- **What if an item is renamed?** If the request has stock of it, the form won't open until request.json is mended by hand.
 - **Is "best found" good enough?** With 15 items or more the search mostly stops early, and with 30 an order can be 5% heavier than the best. The page of mixes says so, and the requisition doesn't. A longer search would slow down each entry.
 - **How long are real names?** At 80 columns, the tables cut a name off at about 20 characters, so two packs can look alike, and the requisition's page wraps a long row, which takes its figures from under their headings. A wider terminal and the written file show it all. The screen could scroll sideways instead.
 
@@ -14,6 +14,7 @@
 6. Rounding never gives people less than the planning table allows them.
 7. What I've entered isn't lost.
 8. Every handout before an item's "Short from" day can be given in full, and that day's can't.
+9. A request that remembers an agency is never planned from the sample's figures.
 
 ## Other rules
 - The period includes its first day. A new request starts today, and lasts 30 days.
@@ -27,7 +28,7 @@
 - Surplus of different items is compared by weight. "Least surplus" won't ship a kilogram more to save less than a gram of it, so a much heavier mix can have slightly less. "Kits first" counts a carton's weight twice.
 - Weights are shown rounded up to 0.1 kg, so the lines of an order can add up to a little more than its total.
 - `w` is refused until there are households. It replaces the folder's requisition, and the form says when that's out of date, or may be because a write failed.
-- Undo goes back through this sitting's entries and deletions, and leaves the choice of mix alone.
+- Undo goes back through this sitting's entries and deletions, and leaves the choice of mix and the agency alone.
 - A key that comes within 50 ms of Esc is read as Alt with that key, and leaves an entry open.
 - Only one form at a time can have a folder open.
 - A save that fails is shown and tried again. If it still fails at the end, the request is printed, and the exit code is 1.

@@ -36,6 +36,8 @@ The planning table and the warehouse's stock come from a catalog. The built-in o
 }
 ```
 
+A request remembers the agency of the last catalog that it was opened with, even if you entered nothing. From then on it's refused without `--catalog`, with exit code 1, and its files stay as they are. Any valid catalog that you name is accepted. A request that has only used the sample, or was saved before requests had an agency, opens either way.
+
 An item without `every_days` is handed out once. An item's `grams` is for one unit, and a pack's includes its packaging. A pack with several items is a kit, and one with a single item is a carton.
 
 ## What's proved
@@ -57,7 +59,8 @@ An item without `every_days` is handed out once. An item's `grams` is for one un
 
 **Entries.**
 - An entry or a deletion leaves every other row as it was, and undo takes it back. A refused entry leaves the request alone, and stays as it was typed.
-- After an entry, a deletion or an undo, the plan is still for the same planning table and warehouse.
+- Without `--catalog`, the form only opens a request that remembers no agency. With it, the plan is from the catalog that was read, and the request has that catalog's agency.
+- After an entry, a deletion or an undo, the plan is still for the same agency, planning table and warehouse.
 - A saved request never reads back as a different one.
 - Once the screen has closed without an error, a request that isn't yet saved is written to its file, or else printed.
 - After trying to write the requisition, the form takes the file's contents as known only if that write succeeded.

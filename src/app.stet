@@ -115,21 +115,21 @@ pub fn App.remove(edit self, subject: Subject) {
   @change(request) catch _ { panic("a request with one row fewer can still be planned") }
 }
 
-// Takes back the last entry or removal. The choice of mix stays as it is.
+// Takes back the last entry or removal. The choice of mix and the agency stay as they are.
 pub fn App.undo(edit self) {
   claim @plan.has_the_catalog_of(old @plan)
   claim if (old @earlier).last() is some(last) {
-    @plan.request == Request { ..last, mix: old @plan.request.mix }
+    @plan.request
+        == Request { ..last, mix: old @plan.request.mix, agency: old @plan.request.agency }
       and @earlier + [last] == old @earlier
   } else {
     identical(self, old self)
   }
 
-  request = @earlier.pop() else return
+  popped = @earlier.pop() else return
+  request = Request { ..popped, mix: @plan.request.mix, agency: @plan.request.agency }
   @writing = :idle
-  @plan = Plan(@plan.catalog, Request { ..request, mix: @plan.request.mix }) catch _ {
-    panic("that request was planned before")
-  }
+  @plan = Plan(@plan.catalog, request) catch _ { panic("that request was planned before") }
 }
 
 pub fn App.ask_to_write(edit self) {

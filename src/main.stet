@@ -33,8 +33,8 @@ const retry_interval = 2s
 type Failure { message: LogLine }
 type State { app: App, storage: Storage }
 
-fn load_catalog(file: cli.File?) -> Catalog {
-  path = file?.path() else return Catalog.sample()
+fn load_catalog(file: cli.File?) -> Catalog? {
+  path = try file?.path()
   Catalog.from_json(io.read(path)) catch e {
     fail Failure { message: "can't use the catalog: {e}" }
   }
@@ -62,12 +62,27 @@ fn lock_folder(folder: Path) -> io.Lock {
   }
 }
 
-fn load(folder: Path, catalog: Catalog) -> State {
+// Naming a catalog is a deliberate choice, so its agency becomes the request's. Naming none may be
+// an oversight.
+fn choose_catalog(named: Catalog?, edit request: Request) -> Catalog {
+  if named is some(catalog) {
+    request.agency = catalog.agency
+    return catalog
+  }
+
+  agency = request.agency else return Catalog.sample()
+  fail Failure {
+    message: "this request uses the catalog of {system.unquoted_line(agency)}. Name it with --catalog FILE.",
+  }
+}
+
+fn load(folder: Path, named: Catalog?) -> State {
   storage = Storage.open(folder) catch e {
     fail Failure { message: "can't read {request_file}: {e}" }
   }
 
-  request = storage.saved else Request { first_day: today() }
+  var request = copy storage.saved else Request { first_day: today() }
+  catalog = choose_catalog(named, edit request)
   plan = Plan(catalog, request) catch refusal {
     fail Failure { message: "can't use {request_file}: {system.unquoted_line(refusal.message())}" }
   }

@@ -323,3 +323,15 @@ test "over any sittings, the sample is used only until a catalog is named" (sitt
     }
   })
 }
+
+test "a request that was saved with no agency opens either way, and keeps its entries"
+    with scenarios {
+  is_named = each(false, true)
+  scenarios.run(main, autostart: false, () => {
+    write_catalogs()
+    write_file("camp/request.json", `{"first_day": "2027-02-01", "site": "Riverside"}`)
+    quit(open_form(if is_named { with_delta } else { "camp" }))
+    agency: catalog.Name? = if is_named { "Delta Aid" } else { none }
+    expect saved_request() == Request { agency, first_day: date("2027-02-01"), site: "Riverside" }
+  })
+}

@@ -35,7 +35,7 @@ spec fn recipients(item: Item, population: Population) -> Headcount {
   if item.per is :person { population.people } else { population.households }
 }
 
-pub fn Plan.new(catalog: Catalog, request: Request) -> Plan {
+pub fn Plan.new(take catalog: Catalog, request: Request) -> Plan {
   claim if succeeds {
     identical(result.catalog, catalog) and result.request == request
   }
