@@ -335,3 +335,36 @@ test "a request that was saved with no agency opens either way, and keeps its en
     expect saved_request() == Request { agency, first_day: date("2027-02-01"), site: "Riverside" }
   })
 }
+
+fn press_for_words(form: HostProcess, keys: Str, expected: Str) {
+  form.type_text(keys)
+  expect becomes_true(5s, () => screen(form).words().list().join(" ").contains(expected))
+}
+
+test "stock of an item that was renamed is kept, and can be mended in the form" with scenarios {
+  marked = "Soap on hand not in the planning table 400"
+  refusal = "Not written: there's stock of Soap,"
+  scenarios.run(main, autostart: false, () => {
+    write_catalogs()
+    first = open_form(with_delta)
+    press_for_words(first, "{add_hundred}2aSoap\r400\r\r", "Soap 1,000 400 0 600")
+    quit(first)
+    write_file("delta.json", delta_json.replace(`"Soap"`, `"Bath soap"`))
+
+    second = open_form(with_delta)
+    press_for_words(second, "2", marked)
+    press_for_words(second, "", "Bath soap 1,000 0 0 1,000")
+    press(second, "w", refusal)
+    quit(second)
+    expect read_file("camp/requisition.txt") is none
+
+    third = open_form(with_delta)
+    press_for_words(third, "2", marked)
+    press_for_words(third, "\r\x15Bath soap\r\r\r", "Bath soap 1,000 400 0 600")
+    press(third, "w", "Written to requisition.txt")
+    written = read_file("camp/requisition.txt")
+    press_for_words(third, "u2", marked)
+    press(third, "w", refusal)
+    expect read_file("camp/requisition.txt") == written
+  })
+}
