@@ -75,6 +75,11 @@ spec fn keeps_other_rows<T: Exact + Equal>(before: [T], after: [T], row: Int) ->
 pub fn Entry.applied_to(self, request: Request, catalog: Catalog) -> Request {
   claim if succeeds { changes_only(@subject, request, result) }
 
+  // Stock can only be entered for an item of the planning table.
+  claim if succeeds and @subject is :supply(row) {
+    any item in catalog.items { item.name == result.supplies[row].item }
+  }
+
   var changed = request
   match @subject {
     :details => {

@@ -30,6 +30,15 @@ Options is cli.Cli { folder as "FOLDER" }
 const time_to_stop = 5s
 const retry_interval = 2s
 
+// No requisition is written that leaves out stock that the officer entered.
+claim before write_requisition(state) {
+  every supply in state.app.plan.request.supplies {
+    any need in state.app.plan.needs { need.item.name == supply.item }
+  }
+}
+
+claim never uses Storage.write_requisition except [write_requisition]
+
 type Failure { message: LogLine }
 type State { app: App, storage: Storage }
 

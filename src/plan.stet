@@ -40,13 +40,11 @@ pub fn Plan.new(take catalog: Catalog, request: Request) -> Plan {
     identical(result.catalog, catalog) and result.request == request
   }
 
-  // A request is refused for these three reasons, and no other.
+  // A request is refused for these two reasons, and no other. Neither depends on the catalog, so no
+  // change to that can lock the officer out.
   claim succeeds
     == (request.groups.sum(group => group.households * group.people_each) <= 100_000_000
-      and request.first_day.plus_days(request.days - 1) is not none
-      and every supply in request.supplies {
-        any item in catalog.items { item.name == supply.item }
-      })
+      and request.first_day.plus_days(request.days - 1) is not none)
 
   request.check_items(catalog)
   population = request.population()
