@@ -1,7 +1,6 @@
 # Notes
 
 ## Open questions
-- **What if an item is renamed?** If the request has stock of it, the form won't open until request.json is mended by hand.
 - **Is "best found" good enough?** With 15 items or more the search mostly stops early, and with 30 an order can be 5% heavier than the best. The page of mixes says so, and the requisition doesn't. A longer search would slow down each entry.
 - **How long are real names?** At 80 columns, the tables cut a name off at about 20 characters, so two packs can look alike, and the requisition's page wraps a long row, which takes its figures from under their headings. A wider terminal and the written file show it all. The screen could scroll sideways instead.
 
@@ -15,6 +14,7 @@
 7. What I've entered isn't lost.
 8. Every handout before an item's "Short from" day can be given in full, and that day's can't.
 9. A request that remembers an agency is never planned from the sample's figures.
+10. No requisition is written that silently ignores stock that I entered.
 
 ## Other rules
 - The period includes its first day. A new request starts today, and lasts 30 days.
@@ -32,7 +32,8 @@
 - A key that comes within 50 ms of Esc is read as Alt with that key, and leaves an entry open.
 - Only one form at a time can have a folder open.
 - A save that fails is shown and tried again. If it still fails at the end, the request is printed, and the exit code is 1.
-- A saved request that's damaged, or has stock of an item that the catalog lacks, is refused and left as it is.
+- A saved request that's damaged is refused and left as it is.
+- Stock belongs to the item with exactly its name, so even a change of case marks its row. Editing a marked row picks the item as any entry does, so "Soap" becomes "Bath soap" if nothing else matches.
 - The agency keeps the catalog, which the form only reads. Writing a requisition reserves nothing, so two requisitions can each ask for the same packs.
 - A catalog is refused if it repeats a name, has an unknown field, or has a pack that's empty, holds an unknown item or weighs less than its contents.
 - To keep the arithmetic exact, a request has at most 100,000,000 people, 3,650 days and 1,000,000,000 units in a supply. A catalog has at most 10,000 units in an allowance, 1,000,000 of a pack, 1,000,000 units of an item in a pack, and 10 tonnes for a weight.

@@ -38,6 +38,8 @@ The planning table and the warehouse's stock come from a catalog. The built-in o
 
 A request remembers the agency of the last catalog that it was opened with, even if you entered nothing. From then on it's refused without `--catalog`, with exit code 1, and its files stay as they are. Any valid catalog that you name is accepted. A request that has only used the sample, or was saved before requests had an agency, opens either way.
 
+If the agency renames or drops an item that you have stock of, the Stock page marks that row "not in the planning table", and it counts toward nothing. `w` is refused until you edit the row to a known item, or delete it.
+
 An item without `every_days` is handed out once. An item's `grams` is for one unit, and a pack's includes its packaging. A pack with several items is a kit, and one with a single item is a carton.
 
 ## What's proved
@@ -47,7 +49,8 @@ An item without `every_days` is handed out once. An item's `grams` is for one un
 - A delivery after the period doesn't reduce the request, and nor does one of lasting goods after the first day. What's there by the first day reduces it unit for unit.
 - "On hand" is the stock that was entered without a date, up to the need. Every unit of a supply is counted once, as on hand, incoming, too late or spare.
 - "Needed by" is the first day on which the supplies fall behind the handouts. No more is called too late than arrives after that day, and no supply is spare while its item is requested.
-- A request whose entries are in range is refused only for too many people, a last day after the year 9999, or stock of an unknown item.
+- A request whose entries are in range is refused only for too many people or a last day after the year 9999, whatever the planning table holds.
+- No requisition is written while there's stock of an item that the planning table lacks, and no entry can add such stock.
 
 **Mixes.**
 - Every mix is of whole packs, never has more of one than the warehouse does, and weighs what its packs do.

@@ -113,6 +113,14 @@ fn autosave(edit state: State) {
   }
 }
 
+fn write_or_refuse(edit state: State) {
+  if state.app.reason_not_to_write() is some(reason) {
+    state.app.writing = :failed(reason)
+  } else {
+    write_requisition(edit state)
+  }
+}
+
 fn write_requisition(edit state: State) {
   // After a write, the form only vouches for the file if that write succeeded.
   claim state.app.written is :unknown
@@ -137,7 +145,7 @@ fn run_on_screen(edit state: State) -> ui.Ending {
     ui.run(edit state, options, (edit draft, edit provider) => with ui.View = edit provider {
       view.show(edit draft.app)
       autosave(edit draft)
-      if draft.app.writing is :asked { write_requisition(edit draft) }
+      if draft.app.writing is :asked { write_or_refuse(edit draft) }
     })
   }) catch e {
     fail Failure { message: "can't use the terminal: {e}" }
@@ -187,9 +195,13 @@ fn run(options: Options) -> ui.Ending {
   if state.app.writing is :failed(reason) {
     Log.line("requisition: not written: {system.unquoted_line(reason)}")
   } else if state.app.staleness() is some(staleness) {
-    Log.line(
-      "requisition: {requisition_file} {system.unquoted_line(staleness)}. Open the form and press w."
-    )
+    advice = if state.app.stock_problem() is some(problem) {
+      "It can't be replaced yet: {problem}"
+    } else {
+      "Open the form and press w"
+    }
+
+    Log.line("requisition: {requisition_file} {system.unquoted_line("{staleness}. {advice}")}.")
   }
 
   ending

@@ -112,7 +112,7 @@ test "a second form can't open the same request" with scenarios {
 test "a request that can't be used is left alone" with scenarios {
   (contents, reason) = each(
     ("shopping list", "can't read request.json"),
-    (riverside().to_json().replace("Soap", "Tents"), "Tents, which isn't in the planning table"),
+    (riverside().to_json().replace("120", "100000000"), "at most 100,000,000 people"),
   )
   scenarios.run(main, autostart: false, () => {
     write_file("camp/request.json", contents)
@@ -366,5 +366,23 @@ test "stock of an item that was renamed is kept, and can be mended in the form" 
     press_for_words(third, "u2", marked)
     press(third, "w", refusal)
     expect read_file("camp/requisition.txt") == written
+  })
+}
+
+test "nothing advises w while there's stock of an unknown item" with scenarios {
+  (is_written, keys) = (each(false, true), each("", "dd"))
+  scenarios.run(main, autostart: false, () => {
+    var request = riverside()
+    request.supplies[0].item = "Tents"
+    write_file("camp/request.json", request.to_json())
+    if is_written { write_file("camp/requisition.txt", "earlier") }
+    form = open_form()
+    press(form, "{keys}4", "This can't be written yet: there's stock of Tents,")
+    expect not screen(form).contains("w write")
+    expect screen(form).contains("requisition.txt is out of date") == is_written
+    quit(form)
+    expect not form.terminal_output().lower_ascii().contains("press w")
+    expect form.terminal_output().contains("can't be replaced yet: there's stock of Tents")
+      == is_written
   })
 }

@@ -1,6 +1,6 @@
 // A request together with all that follows from it.
 import time { Date }
-import ./catalog { Catalog, Item }
+import ./catalog { Catalog, Item, Name }
 import ./handouts
 import ./mixes { Aim, Mix }
 import ./needs { Need }
@@ -13,6 +13,8 @@ pub type Plan {
   pub readonly last_day: Date,
   pub readonly needs: List<Need>,
   pub readonly mixes: List<Mix>,
+  // Items that the request has stock of and the planning table lacks, as after one is renamed.
+  pub readonly unknown_items: List<Name>,
 }
   // No item of the planning table is left out of any mix.
   claim @needs.size == @catalog.items.size
@@ -23,6 +25,12 @@ pub type Plan {
   claim every mix in @mixes { mix.is_for(@needs) and mix.keeps_the_rules(@catalog.packs) }
   claim @mixes.size == Aim.all.size and every at, mix in @mixes { mix.aim == Aim.all[at] }
   claim mixes.lightest_is_lightest(@mixes, @catalog.packs)
+  claim every supply in @request.supplies {
+    @unknown_items.has(supply.item) == every item in @catalog.items { item.name != supply.item }
+  }
+  claim every name in @unknown_items {
+    any supply in @request.supplies { supply.item == name }
+  }
 
 // The need is worked out from this request's own headcount, period and supplies.
 spec fn follows_from_request(need: Need, request: Request, population: Population) -> Bool {
@@ -46,11 +54,12 @@ pub fn Plan.new(take catalog: Catalog, request: Request) -> Plan {
     == (request.groups.sum(group => group.households * group.people_each) <= 100_000_000
       and request.first_day.plus_days(request.days - 1) is not none)
 
-  request.check_items(catalog)
+  unknown_items = request.unknown_items(catalog)
   population = request.population()
   last_day = request.last_day()
   needs = catalog.items.map(item => need_for(item, request, population))
-  Plan { catalog, request, population, last_day, needs, mixes: mixes.compare(catalog, needs) }
+  compared = mixes.compare(catalog, needs)
+  Plan { catalog, request, population, last_day, needs, mixes: compared, unknown_items }
 }
 
 fn need_for(item: Item, request: Request, population: Population) -> Need {

@@ -45,13 +45,12 @@ pub fn Request.to_json(self) -> Text {
 pub fn Request.from_json(bytes: [u8]) -> Request { json.decode_strict<Request>(bytes) }
 
 // Why a request can't be planned, though each of its entries is in range.
-pub type Refusal = too_many_people | ends_too_late | unknown_item(Text)
+pub type Refusal = too_many_people | ends_too_late
 
 pub fn Refusal.message(self) -> Text {
   match self {
     :too_many_people => "A request can serve at most {max_people.with_commas()} people."
     :ends_too_late => "The last day would be after the year 9999."
-    :unknown_item(name) => "There's stock of {name}, which isn't in the planning table."
   }
 }
 
@@ -85,8 +84,11 @@ pub fn Request.last_day(self) -> Date {
   @first_day.plus_days(@days - 1) else fail Refusal.ends_too_late
 }
 
-pub fn Request.check_items(self, catalog: Catalog) {
+pub fn Request.unknown_items(self, catalog: Catalog) -> List<Name> {
+  var names = List<Name>()
   for supply in @supplies {
-    if not catalog.has_item(supply.item) { fail Refusal.unknown_item(supply.item) }
+    if not catalog.has_item(supply.item) { names.push_unique(supply.item) }
   }
+
+  names
 }

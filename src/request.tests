@@ -21,11 +21,11 @@ test "groups can't add up to more than the most people" {
   expect request.population() fails :too_many_people
 }
 
-test "stock of an item that the planning table lacks is refused" {
+test "each item that the planning table lacks is named once" {
   var request = riverside()
-  request.check_items(Catalog.sample())
-  request.supplies.push(Supply { item: "Tents", units: 1 })
-  expect request.check_items(Catalog.sample()) fails Refusal.unknown_item("Tents")
+  expect request.unknown_items(Catalog.sample()).is_empty()
+  for item in ["Tents", "soap", "Tents"] { request.supplies.push(Supply { item, units: 1 }) }
+  expect request.unknown_items(Catalog.sample()) == ["Tents", "soap"]
 }
 
 test "a request is the same after it's saved and read back" (request: Request) {

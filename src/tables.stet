@@ -76,12 +76,20 @@ fn allowance(item: Item) -> Text {
   "{item.unit}: {item.allowance.with_commas()} per {item.per.name}, {often}"
 }
 
-pub fn supplies(request: Request) -> Table {
-  tabulate(request.supplies, [words("Item"), words("Arrives"), number("Quantity")], supply => [
+pub fn supplies(plan: Plan) -> Table {
+  columns: List<Column> = [
+    words("Item"),
+    words("Arrives"),
+    words("Note", share: 2),
+    number("Quantity"),
+  ]
+  noted = tabulate(plan.request.supplies, columns, supply => [
     supply.item,
     if supply.arrives is some(date) { "{date}" } else { "on hand" },
+    if plan.unknown_items.has(supply.item) { "not in the planning table" } else { "" },
     supply.units.with_commas(),
   ])
+  if plan.unknown_items.is_empty() { noted.only(["Item", "Arrives", "Quantity"]) } else { noted }
 }
 
 pub fn netting(plan: Plan) -> Table {

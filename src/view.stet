@@ -32,7 +32,10 @@ pub fn show(edit app: App) {
   }))
 
   if not app.earlier.is_empty() and ui.is_pressed(:char('u'), help: "undo") { app.undo() }
-  if ui.is_pressed(:char('w'), help: "write") { app.ask_to_write() }
+
+  // While stock stands in the way, w only says why, so it isn't listed.
+  write_help = if app.stock_problem() is none { "write" } else { "" }
+  if ui.is_pressed(:char('w'), help: write_help) { app.ask_to_write() }
   if ui.is_pressed(:char('q'), help: "quit") { ui.quit() }
   if app.save_failure is some(failure) { ui.text(failure, style: alarming) }
   ui.key_help()
@@ -81,7 +84,7 @@ fn households_page(edit app: App) {
 
 fn stock_page(edit app: App) {
   ui.panel("Stock on hand or on its way", padding: (1, 0), () => {
-    supplies = tables.supplies(app.plan.request)
+    supplies = tables.supplies(app.plan)
     app.supply_row =
       widgets.rows(supplies, app.supply_row, "Press a to add stock, if there is any.")
     if not supplies.rows.is_empty() { row_keys(edit app, :supply(app.supply_row)) }
@@ -126,8 +129,20 @@ fn requisition_page(app: App) {
   ui.separator()
   ui.scroll_list("requisition", lines.size, at => ui.text(lines[at]))
   ui.separator()
+
+  // A long list of unknown items mustn't crowd out the requisition.
+  ui.column(height: :at_most(6), () => file_status(app))
+}
+
+fn file_status(app: App) {
   if app.writing is :failed(reason) {
     ui.text("Not written: {reason}.", style: alarming)
+  } else if app.stock_problem() is some(problem) {
+    if app.staleness() is some(staleness) {
+      ui.text("{requisition_file} {staleness}.", style: alarming)
+    }
+
+    ui.text("This can't be written yet: {problem}.", style: alarming)
   } else if app.written is :nothing {
     ui.text("Press w to write this to {requisition_file}.", style: strong)
   } else if app.staleness() is some(staleness) {

@@ -2,7 +2,7 @@
 import ./catalog { Catalog, Item }
 import ./fixtures { riverside }
 import ./plan { Plan }
-import ./request { Group, Request }
+import ./request { Group, Request, Supply }
 
 const up = "\x1b[A"
 const down = "\x1b[B"
@@ -16,8 +16,8 @@ fn Desk.draw(edit self) {
   @screen = frame.text()
 }
 
-fn after(keys: Str) -> Desk {
-  app = App { plan: Plan(Catalog.sample(), riverside()) }
+fn after(keys: Str, request: Request = riverside(), catalog: Catalog = Catalog.sample()) -> Desk {
+  app = App { plan: Plan(catalog, request) }
   var desk = Desk { app, session: ui.Session.new((80, 24), theme) }
   desk.session.send_keys(keys)
   desk.draw()
@@ -25,7 +25,9 @@ fn after(keys: Str) -> Desk {
 }
 
 // Returns the screen's words, with one space between them.
-fn screen_after(keys: Str) -> Text { after(keys).screen.words().list().join(" ") }
+fn Desk.words(self) -> Text { @screen.words().list().join(" ") }
+
+fn screen_after(keys: Str) -> Text { after(keys).words() }
 
 test "the first page shows the households and every need" {
   screen = screen_after("")
@@ -165,4 +167,41 @@ test "a key that needs no selected row does the same whichever table has the foc
   expect tabbed.app.plan.request == plain.app.plan.request
   expect tabbed.app.writing == plain.app.writing
   expect tabbed.session.has_quit() == plain.session.has_quit()
+}
+
+// The first row of stock is of an item that the sample lacks.
+fn with_tents() -> Request {
+  var request = riverside()
+  request.supplies[0].item = "Tents"
+  request
+}
+
+test "only stock of an unknown item is marked, and it counts toward nothing" {
+  marked = after("2", with_tents())
+  expect marked.words().contains("Tents on hand not in the planning table 140")
+  expect marked.screen.count("not in the planning table") == 1
+
+  deleted = after("2d", with_tents())
+  expect not deleted.screen.contains("planning table") and deleted.screen.contains("w write")
+  expect marked.app.plan.mixes == deleted.app.plan.mixes
+  expect deleted.app.reason_not_to_write() is none
+  expect after("2du", with_tents()).screen.contains("not in the planning table")
+}
+
+test "beside stock of an unknown item, entries work, and an unknown item is still refused" {
+  expect after("aCamp\r10\r6\r", with_tents()).words().contains("210 households")
+  expect after("2atarp\r50\r\r", with_tents()).words().contains("Tarpaulins 200 50 0 150 0 0")
+  refused = after(each("2\r\r\r\r", "2aTents\r5\r\r"), with_tents())
+  expect refused.screen.contains("That item isn't in the planning table")
+  expect refused.app.plan.request == with_tents()
+}
+
+test "every unknown item is named, and many of them don't hide the requisition" {
+  var request = with_tents()
+  request.supplies[1].item = "Stoves"
+  expect after("4", request).words().contains("stock of Tents, Stoves, which aren't")
+  for n in 0..500 { request.supplies.push(Supply { item: "Item {n}", units: 1 }) }
+  screen = after("4", request).words()
+  expect screen.contains("Site Riverside") and screen.contains("stock of Tents, Stoves, Item 0")
+  expect screen.contains("q quit")
 }
