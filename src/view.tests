@@ -1,6 +1,6 @@
 // A Session runs the view with no terminal.
 import ./catalog { Catalog, Item }
-import ./fixtures { riverside }
+import ./fixtures { date, riverside }
 import ./plan { Plan }
 import ./request { Group, Request, Supply }
 
@@ -204,4 +204,50 @@ test "every unknown item is named, and many of them don't hide the requisition" 
   screen = after("4", request).words()
   expect screen.contains("Site Riverside") and screen.contains("stock of Tents, Stoves, Item 0")
   expect screen.contains("q quit")
+}
+
+fn Desk.press(edit self, keys: Str) {
+  @session.send_keys(keys)
+  @draw()
+}
+
+const long_kit = "Blankets, synthetic, high thermal, with mats"
+const long_carton = "Blankets, synthetic, high thermal, bale of 12"
+
+fn with_long_packs(keys: Str) -> Desk {
+  var catalog = Catalog.sample()
+  for edit pack in catalog.packs {
+    if pack.name == "Shelter kit" { pack.name = long_kit }
+    if pack.name == "Blanket carton" { pack.name = long_carton }
+  }
+
+  group = Group { name: "", households: 275, people_each: 5 }
+  after(keys, Request { first_day: date("2027-03-01"), groups: [group] }, catalog)
+}
+
+test "packs whose names begin alike can be told apart in the order" {
+  var desk = with_long_packs("3\t"), seen = ""
+  for _ in desk.app.plan.catalog.packs {
+    seen.add(desk.words())
+    desk.press(down)
+  }
+
+  expect seen.contains("{long_kit} Order: 72 ") and seen.contains("{long_carton} Order: 11 ")
+}
+
+// The screen's first line that has this text, up to the end of the text.
+fn Desk.line_up_to(self, text: Str) -> Str {
+  line = @screen.lines().first_where(shown => shown.contains(text)) else panic("no {text}")
+  line[..line.cut_text(text).0.size + text.size]
+}
+
+test "a long row of the requisition takes one line, and its figures stay under their headings" {
+  var desk = with_long_packs("4{down.repeat(9)}")
+  lines = desk.screen.lines()
+  at = lines.find_where(line => line.contains(long_kit)) else panic("the row isn't shown")
+  expect lines[at + 1].contains("carton") and desk.words().contains("> right")
+
+  desk.press(">")
+  expect desk.line_up_to("1,972.8 kg").char_count() == desk.line_up_to("Weight").char_count()
+  expect desk.app.page == :requisition and desk.words().contains("< left")
 }
