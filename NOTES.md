@@ -2,7 +2,6 @@
 
 ## Open questions
 - **Is "best found" good enough?** With 15 items or more the search mostly stops early, and with 30 an order can be 5% heavier than the best. The page of mixes says so, and the requisition doesn't. A longer search would slow down each entry.
-- **How long are real names?** At 80 columns, the tables cut a name off at about 20 characters, so two packs can look alike, and the requisition's page wraps a long row, which takes its figures from under their headings. A wider terminal and the written file show it all. The screen could scroll sideways instead.
 
 ## Rules that must always hold
 1. I order only whole kits and cartons, and never more than the warehouse has.

@@ -17,6 +17,8 @@ That opens the request in the folder `riverside`, or starts one there. Each chan
 
 Enter edits a row, `d` deletes it, `u` undoes and `q` quits. Left and Right also turn the pages, and Tab moves to the next table, to scroll it.
 
+If a table cuts a name, Tab to that table and select the row, and the whole row is shown at the foot of the page. `<` and `>` scroll the requisition sideways, and also scroll a row that takes more than four lines at the foot. The screen names those keys when there's more to see.
+
 ## Your agency's catalog
 The planning table and the warehouse's stock come from a catalog. The built-in one, [src/sample_catalog.json](src/sample_catalog.json), has made-up figures. For real use, write your own as `ours.json`, and name it each time:
 
@@ -73,6 +75,7 @@ These proofs stop at the figures. They don't cover putting those on the screen o
 ## What's only tested
 - That each mix is the best for its aim. All four are compared with trying every order, in small warehouses, and so is the search for the lightest order where a pack holds anything from one unit to a million. The search stops after a fixed amount of work, and the screen then says "best found".
 - The requisition's text. On drawn requests, its order, weights, "needed by" dates and each item's rows are compared with a plain model, and so is the stock page's table. The figures on the page of mixes, such as the weight of the surplus, are compared with the requisition.
+- That every name in a table can be read on its page, and that the requisition's rows stay in line on the screen. Both are tried on drawn names.
 - The screen and its keys, the warning that the requisition is out of date, reading what's typed, and reading the catalog.
 - That each change is saved as it's made, that a saved request is accepted when it's opened again, and that a kill, a power cut or a failing disk during a save loses no earlier entry.
 

@@ -35,6 +35,16 @@ pub fn Table.lines(self) -> List<Text> {
   unicode.format_table(rows, alignments).lines().map(line => "{line}")
 }
 
+// One row on its own. Each cell but the first comes after its column's title.
+pub fn Table.row_text(self, row: Size) -> Text {
+  var text = @rows[row][0]
+  for at in 1..@columns.size {
+    if not @rows[row][at].is_empty() { text.add("   {@columns[at].title}: {@rows[row][at]}") }
+  }
+
+  text
+}
+
 // Rounds up to a tenth, so that a load is never understated and a small surplus isn't shown as
 // none.
 pub fn kilograms(grams: i128) -> Text {

@@ -23,13 +23,16 @@ pub fn show(edit app: App) {
   })
 
   page_bar(edit app)
+  var cut_row = ""
   ui.column(height: :fill, () => ui.component(app.page.name, () => match app.page {
-    :households => households_page(edit app)
-    :stock => stock_page(edit app)
-    :mixes => mixes_page(edit app)
+    :households => households_page(edit app, edit cut_row)
+    :stock => stock_page(edit app, edit cut_row)
+    :mixes => mixes_page(edit app, edit cut_row)
     :requisition => requisition_page(app)
-    :warehouse => warehouse_page(edit app)
+    :warehouse => warehouse_page(edit app, edit cut_row)
   }))
+
+  widgets.footnote(cut_row)
 
   if not app.earlier.is_empty() and ui.is_pressed(:char('u'), help: "undo") { app.undo() }
 
@@ -63,7 +66,7 @@ fn page_bar(edit app: App) {
   if Page.all.get(Int(app.page) + 1) is some(next) and ui.is_pressed(:right) { app.page = next }
 }
 
-fn households_page(edit app: App) {
+fn households_page(edit app: App, edit cut_row: Text) {
   ui.row(gap: 2, padding: (1, 0), () => {
     site = app.plan.request.site
     ui.label(if site.is_empty() { "No site yet" } else { site }, width: :fill)
@@ -74,24 +77,30 @@ fn households_page(edit app: App) {
 
   ui.panel(requisition.served(app.plan), padding: (1, 0), () => {
     groups = tables.households(app.plan.request)
-    app.group_row = widgets.rows(groups, app.group_row, "Press a to add the households to serve.")
+    app.group_row =
+      widgets.rows(groups, app.group_row, "Press a to add the households to serve.", edit cut_row)
     if not groups.rows.is_empty() { row_keys(edit app, :group(app.group_row)) }
   })
 
   add_key(edit app, :group(app.plan.request.groups.size))
-  widgets.table_panel("Needs", tables.needs(app.plan), lower_height)
+  widgets.table_panel("Needs", tables.needs(app.plan), edit cut_row, lower_height)
 }
 
-fn stock_page(edit app: App) {
+fn stock_page(edit app: App, edit cut_row: Text) {
   ui.panel("Stock on hand or on its way", padding: (1, 0), () => {
     supplies = tables.supplies(app.plan)
     app.supply_row =
-      widgets.rows(supplies, app.supply_row, "Press a to add stock, if there is any.")
+      widgets.rows(supplies, app.supply_row, "Press a to add stock, if there is any.", edit cut_row)
     if not supplies.rows.is_empty() { row_keys(edit app, :supply(app.supply_row)) }
   })
 
   add_key(edit app, :supply(app.plan.request.supplies.size))
-  widgets.table_panel("What's left to request", tables.netting(app.plan), lower_height)
+  widgets.table_panel(
+    "What's left to request",
+    tables.netting(app.plan),
+    edit cut_row,
+    lower_height,
+  )
 }
 
 // These go inside the table's panel, so that they work only while its selection can be seen.
@@ -104,14 +113,14 @@ fn add_key(edit app: App, new_row: Subject) {
   if ui.is_pressed(:char('a'), help: "add") { app.open(new_row) }
 }
 
-fn mixes_page(edit app: App) {
+fn mixes_page(edit app: App, edit cut_row: Text) {
   // The panel's other rows are its borders, the table's heading and the summary.
   ui.panel(
     "Choose a mix with Up and Down",
     height: :fixed(Aim.all.size + 4),
     padding: (1, 0),
     () => {
-      row = widgets.rows(tables.comparison(app.plan), Int(app.plan.request.mix), "")
+      row = widgets.rows(tables.comparison(app.plan), Int(app.plan.request.mix), "", edit cut_row)
       app.plan.choose(Aim.all[row])
       mix = app.plan.chosen()
       caveat = if mix.is_exhaustive { "" } else { " (best found)" }
@@ -119,15 +128,18 @@ fn mixes_page(edit app: App) {
     },
   )
   ui.row(() => {
-    widgets.table_panel("Order", tables.order(app.plan).only(["Pack", "Order", "In stock"]))
-    widgets.table_panel("Outcome", tables.outcome(app.plan))
+    widgets.table_panel(
+      "Order",
+      tables.order(app.plan).only(["Pack", "Order", "In stock"]),
+      edit cut_row,
+    )
+    widgets.table_panel("Outcome", tables.outcome(app.plan), edit cut_row)
   })
 }
 
 fn requisition_page(app: App) {
-  lines = requisition.text(app.plan).lines()
   ui.separator()
-  ui.scroll_list("requisition", lines.size, at => ui.text(lines[at]))
+  widgets.document(requisition.text(app.plan).lines())
   ui.separator()
 
   // A long list of unknown items mustn't crowd out the requisition.
@@ -152,12 +164,18 @@ fn file_status(app: App) {
   }
 }
 
-fn warehouse_page(edit app: App) {
+fn warehouse_page(edit app: App, edit cut_row: Text) {
   ui.panel("Kits and cartons", padding: (1, 0), () => {
-    app.pack_row = widgets.rows(tables.warehouse(app.plan), app.pack_row, "The catalog has none.")
+    app.pack_row =
+      widgets.rows(tables.warehouse(app.plan), app.pack_row, "The catalog has none.", edit cut_row)
   })
 
   if app.plan.catalog.packs.get(app.pack_row) is some(pack) {
-    widgets.table_panel("In each {pack.name}", tables.contents(app.plan, pack), :percent(45))
+    widgets.table_panel(
+      "In each {pack.name}",
+      tables.contents(app.plan, pack),
+      edit cut_row,
+      :percent(45),
+    )
   }
 }

@@ -14,8 +14,9 @@ fn alignment(column: Column) -> ui.Align {
   if column.is_number { :right } else { :left }
 }
 
-// Figures get all the room that they need, and words share the rest. Returns the selected row.
-pub fn rows(contents: Table, selected: Size, when_empty: Str) -> Size {
+// Figures get all the room that they need, and words share the rest. Returns the selected row. If
+// the table has the focus and cuts a word of that row, `cut_row` gets the whole of it.
+pub fn rows(contents: Table, selected: Size, when_empty: Str, edit cut_row: Text) -> Size {
   titles =
     contents.columns.map(column => if column.is_number { " {column.title}" } else { column.title })
   var columns = List<ui.TableColumn>()
@@ -24,19 +25,90 @@ pub fn rows(contents: Table, selected: Size, when_empty: Str) -> Size {
     columns.push(ui.TableColumn { title: titles[at], width, align: alignment(column) })
   }
 
+  var room: List<Size?> = contents.columns.map(_ => none)
   row = ui.table_list("rows", columns, contents.rows.size, selected, (shown, column) => {
-    ui.label(contents.rows[shown][column], align: alignment(contents.columns[column]))
+    cell = contents.rows[shown][column]
+    if contents.columns[column].is_number {
+      ui.label(cell, align: :right)
+    } else {
+      ui.with_size(height: :fixed(1), (width, _) => {
+        room[column] = width
+        ui.label(cell)
+      })
+    }
   })
 
-  if contents.rows.is_empty() { ui.label(when_empty, style: muted) }
+  if contents.rows.is_empty() {
+    ui.label(when_empty, style: muted)
+  } else if ui.has_focus("rows") {
+    for at, cell in contents.rows[row] {
+      if room[at] is some(width) and tui.display_width(cell) > width {
+        cut_row = contents.row_text(row)
+      }
+    }
+  }
+
   row
+}
+
+const footnote_height = 4
+
+// Wraps the text across the page, and scrolls it if it's very long.
+pub fn footnote(text: Str) {
+  if text.is_empty() { return }
+  ui.component(text, () => ui.with_size(height: :fit, (width, _) => {
+    // The scrollbar takes a column.
+    lines = tui.wrap([tui.Run { text }], max(width - 1, 1))
+    height = min(lines.size, footnote_height)
+    ui.scroll_list("footnote", lines.size, takes_focus: false, height: :fixed(height), at => {
+      ui.styled_text(lines[at], wraps: false)
+    })
+
+    (first, end) = ui.visible_items("footnote")
+    if first > 0 and ui.is_pressed(:char('<'), help: "back") { ui.scroll_by("footnote", -height) }
+    if end < lines.size and ui.is_pressed(:char('>'), help: "more") {
+      ui.scroll_by("footnote", height)
+    }
+  }))
+}
+
+type Sideways { first_column: Size = 0 }
+Sideways is Bytes { is_saved = false }
+
+const sideways_step = 16
+
+// Lines that never wrap, and scroll sideways together, so that their columns stay in line.
+pub fn document(lines: [Str]) {
+  widest = lines.map(line => tui.display_width(line)).max() else 0
+  ui.with_size(
+    (width, _) => ui.with_state(
+      "document",
+      "",
+      Sideways {},
+      bytes.try_decode<Sideways>,
+      bytes.encode_to<Sideways>,
+      (edit sideways) => {
+        // The scrollbar takes a column.
+        hidden = max(widest - (width - 1), 0)
+        first = min(sideways.first_column, hidden)
+        ui.scroll_list("lines", lines.size, at => ui.label(lines[at], first_column: first))
+        if first > 0 and ui.is_pressed(:char('<'), help: "left") {
+          sideways.first_column = max(first - sideways_step, 0)
+        }
+
+        if first < hidden and ui.is_pressed(:char('>'), help: "right") {
+          sideways.first_column = first + sideways_step
+        }
+      },
+    )
+  )
 }
 
 type Position { row: Size = 0 }
 Position is Bytes { is_saved = false }
 
 // A table that's only read. Its selection is just for scrolling.
-pub fn table_panel(title: Str, contents: Table, height: ui.Length = :fill) {
+pub fn table_panel(title: Str, contents: Table, edit cut_row: Text, height: ui.Length = :fill) {
   ui.panel(title, width: :fill, height: height, padding: (1, 0), () => {
     ui.with_state(
       "table",
@@ -44,7 +116,9 @@ pub fn table_panel(title: Str, contents: Table, height: ui.Length = :fill) {
       Position {},
       bytes.try_decode<Position>,
       bytes.encode_to<Position>,
-      (edit position) => { position.row = rows(contents, position.row, "None.") },
+      (edit position) => {
+        position.row = rows(contents, position.row, "None.", edit cut_row)
+      },
     )
   })
 }
