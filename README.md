@@ -1,6 +1,6 @@
 # Relief Supply Requisition
 
-A full-screen form that turns household counts into needs for soap, blankets and other goods, compares mixes of kits and loose cartons by weight and surplus, and writes a requisition that shows how each need is met and what's still short.
+A full-screen form that turns household counts into needs for soap, blankets and other goods, compares mixes of kits and loose cartons by weight and surplus, and writes a requisition that shows how each need is met and what's still short, from which day.
 
     stet build
     tmp/main riverside
@@ -58,6 +58,7 @@ An item without `every_days` is handed out once. An item's `grams` is for one un
 - Every mix is of whole packs, never has more of one than the warehouse does, and weighs what its packs do.
 - For every item in every mix, the need equals what's on hand, incoming and ordered, plus the shortfall. What's ordered and its surplus add up to exactly what the packs hold, and no item has both a shortfall and a surplus from the order.
 - "Cartons only" has no kits. Apart from those kits, an item is short only if the mix takes every pack that holds it.
+- An item has a "Short from" day exactly when it's short. It's the day of a handout. Given the stock on hand, the deliveries so far and all that the order's packs hold, every earlier handout can be given in full, and that one can't.
 - No pack could be left out of a mix without making an item short, or shorter.
 - There's one mix for each aim, and the chosen one has the aim that the request names.
 - "Lightest" never weighs more than "Least surplus" or "Kits first", even if its search stopped early. "Cartons only" weighs less only if it's short of an item that a kit in stock holds.
@@ -74,7 +75,7 @@ These proofs stop at the figures. They don't cover putting those on the screen o
 
 ## What's only tested
 - That each mix is the best for its aim. All four are compared with trying every order, in small warehouses, and so is the search for the lightest order where a pack holds anything from one unit to a million. The search stops after a fixed amount of work, and the screen then says "best found".
-- The requisition's text. On drawn requests, its order, weights, "needed by" dates and each item's rows are compared with a plain model, and so is the stock page's table. The figures on the page of mixes, such as the weight of the surplus, are compared with the requisition.
+- The requisition's text. On drawn requests, its order, weights, "needed by" and "short from" dates and each item's rows are compared with a plain model, and so is the stock page's table. The figures on the page of mixes, such as the weight of the surplus, are compared with the requisition.
 - That every name in a table can be read on its page, and that the requisition's rows stay in line on the screen. Both are tried on drawn names.
 - The screen and its keys, the warning that the requisition is out of date, reading what's typed, and reading the catalog.
 - That each change is saved as it's made, that a saved request is accepted when it's opened again, and that a kill, a power cut or a failing disk during a save loses no earlier entry.

@@ -1,4 +1,5 @@
 // The mixes of kits and cartons that the form compares, and how each one meets the needs.
+import time { Date }
 import ./catalog { Catalog, Pack, PackCount }
 import ./needs { Need }
 import ./orders { Demand }
@@ -51,6 +52,12 @@ fn Balance.new(need: Need, shipped: Size) -> Balance {
 
   ordered = min(shipped, need.to_request)
   Balance { need, ordered, short: need.to_request - ordered, surplus: shipped - ordered }
+}
+
+pub fn Balance.short_from(self) -> Date? {
+  claim (result is none) == (@short == 0)
+
+  @need.short_from(@ordered + @surplus)
 }
 
 // `counts` follows the catalog's packs, and `balances` its items.

@@ -16,7 +16,10 @@ pub type Need {
   pub readonly unused: Size,
   // The first handout that the supplies don't cover.
   pub readonly needed_by: Date?,
+  // What the supplies leave of each handout. Every mix has a copy of the need, so this is shared.
+  unmet: Frozen<List<Handout>>,
 }
+  claim are_in_order(@unmet.value) and total(@unmet.value) == @to_request
   claim @units == @on_hand + @incoming + @to_request
   claim (@needed_by is none) == (@to_request == 0)
 
@@ -33,6 +36,29 @@ pub fn Need.spare(self) -> Size {
   claim result == if @to_request == 0 { @unused } else { 0 }
 
   @unused - @too_late()
+}
+
+// The day of the first handout that can't be given in full, if `shipped` more units are there from
+// the start.
+pub fn Need.short_from(self, shipped: Size) -> Date? {
+  claim (result is none) == (shipped >= @to_request)
+  claim if result is some(date) {
+    (any left in @unmet.value { left.day == date.day_number() and left.units > 0 })
+      and due_by(@unmet.value, date.day_number()) > shipped
+      and every day: Int {
+        if day < date.day_number() { due_by(@unmet.value, day) <= shipped }
+      }
+  }
+
+  var missing = 0
+  for at, handout in @unmet.value {
+    invariant missing == total(@unmet.value[..at]) and missing <= shipped
+
+    missing += handout.units
+    if missing > shipped { return Date.from_day_number(handout.day) }
+  }
+
+  none
 }
 
 // `unmet` is what's left of `handouts` once some supplies have been used.
@@ -78,6 +104,7 @@ pub spec fn Need.follows_from(self, handouts: [Handout], supplies: [Supply]) -> 
   @units == total(handouts)
     and @requests_the_worst_deficit(handouts, supplies)
     and @is_needed_at_the_first_deficit(handouts, supplies)
+    and @leaves_the_deficits_unmet(handouts, supplies)
     // Stock on hand counts before any delivery, and no delivery is passed off as on hand.
     and @on_hand == min(already_there(supplies, @item.name), @units)
     // Every unit of the item's supplies is accounted for, once.
@@ -104,6 +131,35 @@ spec fn Need.is_needed_at_the_first_deficit(self, handouts: [Handout], supplies:
   deficit(handouts, supplies, @item.name, date.day_number()) > 0 and every day: Int {
     if day < date.day_number() { deficit(handouts, supplies, @item.name, day) <= 0 }
   }
+}
+
+spec fn Need.leaves_the_deficits_unmet(self, handouts: [Handout], supplies: [Supply]) -> Bool {
+  is_part_of(@unmet.value, handouts)
+    and (every day: Int {
+      due_by(@unmet.value, day) >= deficit(handouts, supplies, @item.name, day)
+    })
+    and every left in @unmet.value {
+      left.units == 0
+        or due_by(@unmet.value, left.day) == deficit(handouts, supplies, @item.name, left.day)
+    }
+}
+
+// With `shipped` more units, every handout before this day can be given in full, and that day's
+// can't.
+pub spec fn runs_out_on(
+  day: Int,
+  handouts: [Handout],
+  supplies: [Supply],
+  item: Str,
+  shipped: Int,
+) -> Bool {
+  (any handout in handouts { handout.day == day })
+    and due_by(handouts, day) > there_by(supplies, item, day) + shipped
+    and every earlier: Int {
+      if earlier < day {
+        due_by(handouts, earlier) <= there_by(supplies, item, earlier) + shipped
+      }
+    }
 }
 
 pub fn Need.new(item: Item, handouts: [Handout], supplies: [Supply]) -> Need {
@@ -142,6 +198,7 @@ pub fn Need.new(item: Item, handouts: [Handout], supplies: [Supply]) -> Need {
     needed_by: unmet
       .first_where(handout => handout.units > 0)
       .map(handout => Date.from_day_number(handout.day)),
+    unmet: Frozen.of(unmet),
   }
 }
 

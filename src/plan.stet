@@ -2,8 +2,9 @@
 import time { Date }
 import ./catalog { Catalog, Item, Name }
 import ./handouts
-import ./mixes { Aim, Mix }
+import ./mixes { Aim, Balance, Mix }
 import ./needs { Need }
+import ./orders
 import ./request { Headcount, Population, Request, Supply }
 
 pub type Plan {
@@ -98,6 +99,24 @@ pub proof fn nobody_waits_for_a_delivery(plan: Plan, need: Need, elapsed: Int) {
     recipients(need.item, plan.population),
     elapsed + 1,
   )
+}
+
+// Given the stock on hand, the deliveries so far and all that the mix's packs hold, every handout
+// before an item's "Short from" day can be given in full, and that day's can't.
+pub proof fn short_from_is_the_first_handout_that_fails(plan: Plan, mix: Mix, balance: Balance) {
+  require plan.mixes.has(mix) and mix.balances.has(balance)
+
+  spec item = balance.need.item
+  spec request = plan.request
+  claim if balance.short_from() is some(date) {
+    needs.runs_out_on(
+      date.day_number(),
+      handouts.schedule(item, recipients(item, plan.population), request.first_day, request.days),
+      request.supplies,
+      item.name,
+      orders.units_in(plan.catalog.packs, mix.counts, item.name),
+    )
+  }
 }
 
 spec fn adds_supply(before: Plan, after: Plan, supply: Supply) -> Bool {

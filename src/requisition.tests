@@ -1,6 +1,6 @@
 import random
 import ./catalog { Catalog, Item, Pack }
-import ./fixtures { riverside }
+import ./fixtures { date, delta_json, riverside }
 import ./mixes { Aim }
 import ./request { Group, Request, Supply }
 
@@ -107,9 +107,48 @@ test "a shortfall comes with its reason" {
   catalog.packs.retain(pack => not pack.contents.has("Water tablets"))
   written = text(Plan(catalog, Request { ..riverside(), mix: :cartons_only }))
   expect joined_rows("STILL SHORT", written) == [
-    "Water tablets|strips|1,800|The warehouse has no more.",
-    "Blankets|pieces|300|The warehouse has more only in kits.",
-    "Tarpaulins|sheets|80|The warehouse has more only in kits.",
+    "Water tablets|strips|1,800|2027-02-01|The warehouse has no more.",
+    "Blankets|pieces|300|2027-02-01|The warehouse has more only in kits.",
+    "Tarpaulins|sheets|80|2027-02-01|The warehouse has more only in kits.",
+  ]
+}
+
+fn households_of_five(households: Int, days: Int, supplies: List<Supply> = []) -> Request {
+  group = Group { name: "", households, people_each: 5 }
+  Request { first_day: date("2027-03-01"), days, groups: [group], supplies }
+}
+
+fn delta() -> Catalog {
+  Catalog.from_json(delta_json) catch _ { panic("it's valid") }
+}
+
+test "a shortfall is dated by the first handout that the order and the deliveries leave short" {
+  (arrives, soap) = each(
+    ("", "7,680|2027-03-31"),
+    ("2027-03-31", "3,680|2027-04-30"),
+    ("2027-04-01", "3,680|2027-03-31"),
+  )
+  var request = households_of_five(400, 90)
+  if arrives != "" {
+    request.supplies.push(Supply { item: "Soap", units: 4000, arrives: date(arrives) })
+  }
+
+  written = text(Plan(delta(), request))
+  expect written.contains("STILL SHORT\n  Item     Unit    Short  Short from  Why\n")
+  expect joined_rows("STILL SHORT", written) == [
+    "Soap|bars|{soap}|The warehouse has no more.",
+    "Buckets|pieces|100|2027-03-01|The warehouse has no more.",
+  ]
+}
+
+test "a shortfall has a date when nothing is ordered" {
+  var catalog = delta()
+  for edit pack in catalog.packs { pack.stock = 0 }
+  written = text(Plan(catalog, households_of_five(100, 60, [Supply { item: "Soap", units: 1000 }])))
+  expect written.contains("ORDER\n  None.")
+  expect joined_rows("STILL SHORT", written) == [
+    "Soap|bars|1,000|2027-03-31|The warehouse has no more.",
+    "Buckets|pieces|100|2027-03-01|The warehouse has no more.",
   ]
 }
 
@@ -217,7 +256,7 @@ fn live_through(request: Request, item: Item) -> Storeroom {
   for elapsed in 0..request.days {
     if elapsed % interval != 0 { continue }
     today = request.first_day.plus_days(elapsed) else panic("the period has ended by 9999")
-    delivered = supplies.sum(supply => if supply.arrives is some(date) and date <= today {
+    delivered = supplies.sum(supply => if supply.arrives is some(day) and day <= today {
       Int(supply.units)
     } else {
       0
@@ -273,6 +312,25 @@ test "each item's rows agree with living through the period" (seed: u64) {
   expect joined_rows("WHAT THE ORDER HOLDS", written) == held
 }
 
+test "a site that has the whole order from the first day runs out on the day that's written" (
+  seed: u64,
+) {
+  plan = random_plan(seed)
+  written = text(plan)
+  var stocked = copy plan.request
+  for (pack, count) in written_order(plan.catalog, written) {
+    for item, units in pack.contents {
+      stocked.supplies.push(Supply { item, units: count * units })
+    }
+  }
+
+  expect rows_under("STILL SHORT", written).map(row => "{row[0]} {row[3]}")
+    == plan.catalog.items.filter_map(item => {
+      room = live_through(stocked, item)
+      if room.missing > 0 { "{item.name} {room.runs_out}" } else { none }
+    })
+}
+
 fn item_row(item: Item, figures: [Int]) -> Text {
   "{item.name}|{item.unit}|{figures.map(units => units.with_commas()).join("|")}"
 }
@@ -283,7 +341,7 @@ test "the reason that's given for a shortfall is true" (seed: u64) {
     is_in_a_kit = plan.catalog.packs.any(
       pack => pack.name.contains("kit") and pack.stock > 0 and pack.contents.has(row[0])
     )
-    expect row[3]
+    expect row[4]
       == if plan.request.mix is :cartons_only and is_in_a_kit {
         "The warehouse has more only in kits."
       } else {

@@ -237,10 +237,18 @@ pub fn sources(plan: Plan) -> Table {
 
 pub fn shortfalls(plan: Plan) -> Table {
   short = plan.chosen().balances.filter(balance => balance.short > 0)
-  tabulate(short, [words("Item"), words("Unit"), number("Short"), words("Why")], balance => [
+  columns: List<Column> = [
+    words("Item"),
+    words("Unit"),
+    number("Short"),
+    words("Short from"),
+    words("Why"),
+  ]
+  tabulate(short, columns, balance => [
     balance.need.item.name,
     balance.need.item.unit,
     balance.short.with_commas(),
+    "{balance.short_from() else panic("a shortfall has a date")}",
     why_short(plan, balance.need.item),
   ])
 }

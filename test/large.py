@@ -10,6 +10,7 @@ import select
 import struct
 import subprocess
 import termios
+from datetime import date, timedelta
 from pathlib import Path
 
 HOUSEHOLDS, PEOPLE, DAYS = 20_000_000, 100_000_000, 3650
@@ -80,6 +81,19 @@ counts = {row[0]: int(row[2]) for row in rows_under("ORDER")}
 surplus = {row[0]: int(row[2]) for row in rows_under("SURPLUS")}
 balances = {row[0]: map(int, row[2:]) for row in rows_under("HOW EACH")}
 assert all(counts.get(pack["name"], 0) <= pack["stock"] for pack in packs)
+short_from = {row[0]: row[3] for row in rows_under("STILL SHORT")}
+
+
+def first_short_day(item, recipients, shipped):
+    supplies = [supply for supply in request["supplies"] if supply["item"] == item["name"]]
+    for elapsed in range(DAYS if item["every_days"] else 1):
+        day = str(date.fromisoformat(request["first_day"]) + timedelta(elapsed))
+        arrived = sum(supply["units"] for supply in supplies if supply["arrives"] <= day)
+        if recipients * (elapsed + 1) > arrived + shipped:
+            return day
+    return None
+
+
 for item in items:
     name = item["name"]
     need, on_hand, incoming, ordered, short = balances[name]
@@ -88,3 +102,4 @@ for item in items:
     assert need == recipients * (DAYS if item["every_days"] else 1), name
     assert need == on_hand + incoming + ordered + short, name
     assert shipped == ordered + surplus.get(name, 0), name
+    assert short_from.get(name) == first_short_day(item, recipients, shipped), name
