@@ -38,3 +38,8 @@ pub const delta_json = """
     ]
   }
   """
+
+pub fn households_of_five(households: Int, days: Int, supplies: List<Supply> = []) -> Request {
+  group = Group { name: "", households, people_each: 5 }
+  Request { first_day: date("2027-03-01"), days, groups: [group], supplies }
+}

@@ -1,6 +1,6 @@
 import random
 import ./catalog { Catalog, Item, Pack }
-import ./fixtures { date, delta_json, riverside }
+import ./fixtures { date, delta_json, households_of_five, riverside }
 import ./mixes { Aim }
 import ./request { Group, Request, Supply }
 
@@ -111,11 +111,6 @@ test "a shortfall comes with its reason" {
     "Blankets|pieces|300|2027-02-01|The warehouse has more only in kits.",
     "Tarpaulins|sheets|80|2027-02-01|The warehouse has more only in kits.",
   ]
-}
-
-fn households_of_five(households: Int, days: Int, supplies: List<Supply> = []) -> Request {
-  group = Group { name: "", households, people_each: 5 }
-  Request { first_day: date("2027-03-01"), days, groups: [group], supplies }
 }
 
 fn delta() -> Catalog {

@@ -2,7 +2,7 @@
 import random
 import extra/tui
 import ./catalog { Catalog, Item, Pack }
-import ./fixtures { date, riverside }
+import ./fixtures { date, households_of_five, riverside }
 import ./plan { Plan }
 import ./request { Group, Request, Supply }
 
@@ -223,8 +223,7 @@ fn with_long_packs(keys: Str) -> Desk {
     if pack.name == "Blanket carton" { pack.name = long_carton }
   }
 
-  group = Group { name: "", households: 275, people_each: 5 }
-  after(keys, Request { first_day: date("2027-03-01"), groups: [group] }, catalog)
+  after(keys, households_of_five(275, 30), catalog)
 }
 
 test "packs whose names begin alike can be told apart in the order" {
@@ -367,4 +366,34 @@ test "the requisition's lines stay one to a row and in line, and all of each can
   expect first + 79 >= widest
   desk.press("<".repeat(widest.ceil_div(16)))
   expect desk.screen.lines()[3].starts_with("RELIEF SUPPLY REQUISITION")
+}
+
+// Each kit holds its own item and the next two, which makes the search long.
+fn ring_of_kits(size: Size) -> Catalog {
+  items = List.filled_by(size, at => Item {
+    name: "Item {at + 1}",
+    unit: "units",
+    grams: 100,
+    allowance: 1,
+    per: :person,
+  })
+
+  packs = List.filled_by(size, at => Pack {
+    name: "Kit {at + 1}",
+    grams: 2000 + 10 * (at + 1),
+    stock: 1000,
+    contents: Map.of_pairs([
+      ("Item {at + 1}", 7),
+      ("Item {(at + 1) % size + 1}", 5),
+      ("Item {(at + 2) % size + 1}", 3),
+    ]),
+  })
+
+  Catalog { agency: "Test", items, packs }
+}
+
+test "the requisition says when the search stopped early" {
+  var desk = after("3", households_of_five(100, 30), ring_of_kits(20))
+  expect desk.screen.contains("(best found)")
+  expect requisition.text(desk.app.plan).contains("\n  Mix      Lightest (best found): ")
 }
