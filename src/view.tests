@@ -397,3 +397,21 @@ test "the requisition says when the search stopped early" {
   expect desk.screen.contains("(best found)")
   expect requisition.text(desk.app.plan).contains("\n  Mix      Lightest (best found): ")
 }
+
+type RingSize = Int where 3 <= it <= 24
+type Households = Int where 1 <= it <= 500
+
+test "the requisition and the page of mixes agree on \"best found\" for every mix" (
+  size: RingSize,
+  households: Households,
+) {
+  set_time_limit(120s)
+  var desk = after("3", households_of_five(households, 30), ring_of_kits(size))
+  for at, aim in Aim.all {
+    is_cut_short = not desk.app.plan.mixes[at].is_exhaustive
+    expect desk.screen.contains("(best found)") == is_cut_short
+    name = if is_cut_short { "{aim.title} (best found)" } else { "{aim.title}" }
+    expect requisition.text(desk.app.plan).contains("\n  Mix      {name}: ")
+    desk.press(down)
+  }
+}
