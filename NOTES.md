@@ -1,7 +1,7 @@
 # Notes
 
 ## Open questions
-- **Is "best found" good enough?** With 15 items or more the search mostly stops early, and with 30 an order can be 5% heavier than the best. The page of mixes says so, and the requisition doesn't. A longer search would slow down each entry.
+None.
 
 ## Rules that must always hold
 1. I order only whole kits and cartons, and never more than the warehouse has.
@@ -25,6 +25,7 @@
 - "Short from" is the day of the first handout that can't be given in full from the stock on hand, the deliveries that have arrived by that day and the whole order, which is taken to be there from the first day. Earlier handouts are served first.
 - Meeting the need comes before weight and surplus, even if a kit goes for just one of its items. The officer can choose "Cartons only", and accept the shortfall.
 - Surplus of different items is compared by weight. "Least surplus" won't ship a kilogram more to save less than a gram of it, so a much heavier mix can have slightly less. "Kits first" counts a carton's weight twice.
+- With 15 items or more the search mostly stops early, so that each entry stays quick. With 30, an order that's marked "(best found)" can be 5% heavier than the best.
 - Weights are shown rounded up to 0.1 kg, so the lines of an order can add up to a little more than its total.
 - `w` is refused until there are households. It replaces the folder's requisition, and the form says when that's out of date, or may be because a write failed.
 - Undo goes back through this sitting's entries and deletions, and leaves the choice of mix and the agency alone.

@@ -22,13 +22,14 @@ fn heading(plan: Plan) -> Text {
   request = plan.request
   mix = plan.chosen()
   (kits, cartons) = tables.kits_and_cartons(plan.catalog.packs, mix)
+  packs = "{kits.with_noun("kit", "kits")} and {cartons.with_noun("carton", "cartons")}"
   under("RELIEF SUPPLY REQUISITION", [
     "Agency   {plan.catalog.agency}",
     "Site     {request.site}",
     "Officer  {request.officer}",
     "Period   {period(plan)}",
     "Serves   {served(plan)}",
-    "Mix      {mix.aim.title}: {kits.with_noun("kit", "kits")} and {cartons.with_noun("carton", "cartons")}",
+    "Mix      {mix.aim.title}{tables.caveat(mix)}: {packs}",
     "Weight   {tables.kilograms(mix.grams)}",
   ])
 }

@@ -137,6 +137,11 @@ pub fn kits_and_cartons(packs: [Pack], mix: Mix) -> (Int, Int) {
   (kits, lines.sum(line => line.count) - kits)
 }
 
+// This follows whatever calls a mix the best for its aim.
+pub fn caveat(mix: Mix) -> Text {
+  if mix.is_exhaustive { "" } else { " (best found)" }
+}
+
 pub fn comparison(plan: Plan) -> Table {
   columns: List<Column> = [
     words("Mix"),

@@ -123,8 +123,7 @@ fn mixes_page(edit app: App, edit cut_row: Text) {
       row = widgets.rows(tables.comparison(app.plan), Int(app.plan.request.mix), "", edit cut_row)
       app.plan.choose(Aim.all[row])
       mix = app.plan.chosen()
-      caveat = if mix.is_exhaustive { "" } else { " (best found)" }
-      ui.label("{mix.aim.summary}{caveat}", style: muted)
+      ui.label("{mix.aim.summary}{tables.caveat(mix)}", style: muted)
     },
   )
   ui.row(() => {
