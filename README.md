@@ -76,6 +76,8 @@ These proofs stop at the figures. They don't cover putting those on the screen o
 ## What's only tested
 - That each mix is the best for its aim. All four are compared with trying every order, in small warehouses, and so is the search for the lightest order where a pack holds anything from one unit to a million. The search stops after a fixed amount of work, and the page of mixes and the requisition's Mix line then say "(best found)".
 - The requisition's text. On drawn requests, its order, weights, "needed by" and "short from" dates and each item's rows are compared with a plain model, and so is the stock page's table. The figures on the page of mixes, such as the weight of the surplus, are compared with the requisition.
+- That the agency is saved as soon as the form opens, and that a refusal names it and changes no file. These are tried on drawn sittings.
+- That stock of an unknown item is marked, that nothing then advises `w`, and that `w` works again once the row is mended.
 - That every name in a table can be read on its page, and that the requisition's rows stay in line on the screen. Both are tried on drawn names.
 - The screen and its keys, the warning that the requisition is out of date, reading what's typed, and reading the catalog.
 - That each change is saved as it's made, that a saved request is accepted when it's opened again, and that a kill, a power cut or a failing disk during a save loses no earlier entry.
