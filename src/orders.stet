@@ -63,6 +63,7 @@ pub fn settle(packs: [Pack], proposal: [PackCount], demands: [Demand]) -> List<P
   }
 
   for at in 0..packs.size {
+    // Only spare packs are dropped, so no demand loses its cover.
     invariant every demand in demands { does_all_it_can(packs, counts, demand) }
 
     // Dropping a later pack only lowers the surplus, so an earlier one that's needed stays needed.
