@@ -11,9 +11,13 @@ None.
 5. No pack is shipped that the order could do without.
 6. Rounding never gives people less than the planning table allows them.
 7. What I've entered isn't lost.
-8. Every handout before an item's "Short from" day can be given in full, and that day's can't.
+8. With the whole order there from the first day, every handout before an item's "Short from" day can be given in full, and that day's can't.
 9. A request that remembers an agency is never planned from the sample's figures.
 10. No requisition is written that silently ignores stock that I entered.
+11. Every ordered pack is whole on exactly one truck, or listed as having none, and no truck is overloaded.
+12. No pack goes on a later truck, or on none, while an earlier truck is left with room for it.
+13. With trucks, every handout before both an item's "From" and "Short from" days (all of them, if it has neither) can be given in full from the stock, deliveries and trucks that have arrived by then. The handout on its "From" day can't.
+14. Trucks change no need, order, shortfall or surplus.
 
 ## Other rules
 - The period includes its first day. A new request starts today, and lasts 30 days.
@@ -21,13 +25,16 @@ None.
 - A last handout that covers only part of an interval gets that share of the allowance, rounded up.
 - A delivery dated on or before the first day counts in full. The form doesn't ask whether it really came.
 - Supplies that cover no handout are "too late" if the item still has to be requested, and otherwise they're surplus.
-- The order is taken to arrive in time. The requisition gives the date by which each item in the order is needed, for the warehouse to judge.
+- The order is chosen as if it arrives in time, and with no trucks nothing is called delayed. The requisition gives the date by which each item in the order is needed, for the warehouse to judge.
 - "Short from" is the day of the first handout that can't be given in full from the stock on hand, the deliveries that have arrived by that day and the whole order, which is taken to be there from the first day. Earlier handouts are served first.
+- A truck arrives on any date, even outside the period, and carries 1 to 1,000,000 whole kilograms. Trucks are numbered by date, with ties in the order entered. Editing a truck doesn't change when it was entered.
+- To find when packs are due, they're lined up with kits before cartons, and otherwise in the catalog's order. What the stock and deliveries leave of each handout draws on the line from its front, earliest handout first. A pack is due on the first day that any handout draws on it.
+- An item's units from the order serve its uncovered handouts as they arrive, earliest handout first. A unit is delayed if its truck arrives after its handout's day, or it has no truck. Surplus and shortfall are never delayed.
 - Meeting the need comes before weight and surplus, even if a kit goes for just one of its items. The officer can choose "Cartons only", and accept the shortfall.
 - Surplus of different items is compared by weight. "Least surplus" won't ship a kilogram more to save less than a gram of it, so a much heavier mix can have slightly less. "Kits first" counts a carton's weight twice.
 - With 15 items or more the search mostly stops early, so that each entry stays quick. With 30, an order that's marked "(best found)" can be 5% heavier than the best.
-- Weights are shown rounded up to 0.1 kg, so the lines of an order can add up to a little more than its total.
-- `w` is refused until there are households. It replaces the folder's requisition, and the form says when that's out of date, or may be because a write failed.
+- Weights are shown rounded up to 0.1 kg, so the lines of an order or a load can add up to a little more than its total.
+- `w` is refused until there are households, and the Requisition page asks for them instead of advising it. Delays and packs with no truck don't stop it. It replaces the folder's requisition, and the form says when that's out of date, or may be because a write failed.
 - Undo goes back through this sitting's entries and deletions, and leaves the choice of mix and the agency alone.
 - A key that comes within 50 ms of Esc is read as Alt with that key, and leaves an entry open.
 - Only one form at a time can have a folder open.
