@@ -98,6 +98,18 @@ test "the whole requisition can be read before it's written" {
   expect screen_after("4\x1b[F").contains("Bucket carton 1 x 20 20")
 }
 
+test "with no households, the requisition's page asks for them and doesn't advise w" {
+  var desk = after("dd4")
+  desk.app.written = each(:nothing, :known("earlier"), :unknown)
+  desk.draw()
+  expect desk.screen.contains("This can't be written yet: add the households first.")
+  expect not desk.screen.contains("Press w") and not desk.screen.contains("w write")
+  expect desk.screen.contains("out of date") == (desk.app.written is not :nothing)
+
+  desk.press("u")
+  expect desk.screen.contains("Press w") and desk.screen.contains("w write")
+}
+
 test "the warehouse's page shows what the selected pack holds" {
   screen = screen_after("5{down}")
   expect screen.contains("Hygiene kit 300 4.1 kg") and screen.contains("Soap bars 12")
