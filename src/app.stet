@@ -11,6 +11,7 @@ pub table Page | key: Char | title: Str {
   mixes        | '3'       | "Mixes"
   requisition  | '4'       | "Requisition"
   warehouse    | '5'       | "Warehouse"
+  trucks       | '6'       | "Trucks"
 }
 
 // The view asks for the requisition to be written, and main does it.
@@ -26,6 +27,8 @@ pub data App {
   group_row: Size = 0,
   supply_row: Size = 0,
   pack_row: Size = 0,
+  // A position in the list by date.
+  truck_row: Size = 0,
   entry: Entry? = none,
   // Why the open entry was refused.
   complaint: Text = "",
@@ -70,6 +73,9 @@ pub fn App.submit(edit self) -> Field? {
     :details => {}
     :group(row) => @group_row = row
     :supply(row) => @supply_row = row
+    :truck(row) => {
+      @truck_row = @plan.request.truck_order().find(row) else panic("every truck is listed")
+    }
   }
 
   @entry = none
@@ -105,11 +111,16 @@ pub fn App.remove(edit self, subject: Subject) {
       == Request { ..before, supplies: before.supplies[..row] + before.supplies[row + 1..] }
   }
 
+  claim if subject is :truck(row) {
+    @plan.request == Request { ..before, trucks: before.trucks[..row] + before.trucks[row + 1..] }
+  }
+
   var request = copy @plan.request
   match subject {
     :details => panic("only a row can be removed")
     :group(row) => _ = request.groups.remove(row)
     :supply(row) => _ = request.supplies.remove(row)
+    :truck(row) => _ = request.trucks.remove(row)
   }
 
   @change(request) catch _ { panic("a request with one row fewer can still be planned") }

@@ -2,7 +2,9 @@
 import time { Date }
 import unicode
 import ./catalog { Catalog, Item, Line, max_days }
-import ./request { Group, Request, Supply, max_people, max_supply_units }
+import ./request {
+  Group, Request, Supply, Truck, max_people, max_supply_units, max_truck_kilograms,
+}
 
 pub table Field | label: Str    | hint: Str {
   site          | "Site"        | "where the goods are going"
@@ -15,10 +17,12 @@ pub table Field | label: Str    | hint: Str {
   item          | "Item"        | "its first letters will do"
   units         | "Quantity"    | "in units, not cartons"
   arrives       | "Arrives"     | "YYYY-MM-DD, or blank if it's on hand"
+  truck_arrives | "Arrives"     | "YYYY-MM-DD"
+  carries       | "Carries"     | "in whole kilograms"
 }
 
 // A row just past the end of its list is a new one.
-pub type Subject = details | group(row: Size) | supply(row: Size)
+pub type Subject = details | group(row: Size) | supply(row: Size) | truck(row: Size)
 
 pub data Entry { subject: Subject, typed: Map<Field, Text> }
 pub data Invalid { field: Field, message: Text }
@@ -44,6 +48,11 @@ pub fn Entry.new(subject: Subject, request: Request) -> Entry {
       typed[:units] = text_or_blank(supply?.units)
       typed[:arrives] = text_or_blank(supply?.arrives)
     }
+    :truck(row) => {
+      truck = request.trucks.get(row)
+      typed[:truck_arrives] = text_or_blank(truck?.arrives)
+      typed[:carries] = text_or_blank(truck?.kilograms)
+    }
   }
 
   Entry { subject, typed }
@@ -57,12 +66,15 @@ spec fn changes_only(subject: Subject, before: Request, after: Request) -> Bool 
   match subject {
     :details => after.groups == before.groups
       and after.supplies == before.supplies
+      and after.trucks == before.trucks
       and after.mix == before.mix
       and after.agency == before.agency
     :group(row) => after == Request { ..before, groups: after.groups }
       and keeps_other_rows(before.groups, after.groups, row)
     :supply(row) => after == Request { ..before, supplies: after.supplies }
       and keeps_other_rows(before.supplies, after.supplies, row)
+    :truck(row) => after == Request { ..before, trucks: after.trucks }
+      and keeps_other_rows(before.trucks, after.trucks, row)
   }
 }
 
@@ -97,6 +109,10 @@ pub fn Entry.applied_to(self, request: Request, catalog: Catalog) -> Request {
       item: @item(catalog).name,
       units: @count(:units, max_supply_units),
       arrives: if @trimmed(:arrives).is_empty() { none } else { @date(:arrives) },
+    })
+    :truck(row) => put(edit changed.trucks, row, Truck {
+      arrives: @date(:truck_arrives),
+      kilograms: @count(:carries, max_truck_kilograms),
     })
   }
 

@@ -69,3 +69,21 @@ test "any details that are typed are the ones that are stored" (drawn: Request) 
   expect stored.site == unicode.trim(drawn.site) and stored.officer == unicode.trim(drawn.officer)
   expect stored.first_day == drawn.first_day and stored.days == drawn.days
 }
+
+test "a truck needs a real date, and whole kilograms from 1 to 1,000,000" {
+  expect entered(:truck(0), ["2027-03-01", each("", "0", "2.5", "1,000,001")]) fails Invalid {
+    field: :carries,
+    ..,
+  }
+
+  expect entered(:truck(0), [each("", "2027-02-30"), "360"]) fails Invalid {
+    field: :truck_arrives,
+    ..,
+  }
+
+  expect entered(:truck(0), ["2027-03-01", each("1", "1,000,000")]).trucks.size == 1
+}
+
+test "any truck that's typed is the one that's stored" (truck: Truck) {
+  expect entered(:truck(0), ["{truck.arrives}", "{truck.kilograms}"]).trucks == [truck]
+}

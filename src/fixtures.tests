@@ -1,6 +1,7 @@
 // Values that several modules' tests share.
 import time { Date }
-import ./request { Group, Request, Supply }
+import ./catalog { Catalog }
+import ./request { Group, Request, Supply, Truck }
 
 pub fn date(text: Str) -> Date { Date.parse(text) else panic("{text} isn't a date") }
 
@@ -39,7 +40,19 @@ pub const delta_json = """
   }
   """
 
+pub fn delta() -> Catalog {
+  Catalog.from_json(delta_json) catch _ { panic("it's valid") }
+}
+
 pub fn households_of_five(households: Int, days: Int, supplies: List<Supply> = []) -> Request {
   group = Group { name: "", households, people_each: 5 }
   Request { first_day: date("2027-03-01"), days, groups: [group], supplies }
+}
+
+// `day` is a month and a day of 2027.
+pub fn truck(day: Str, kilograms: Int) -> Truck { Truck { arrives: date("2027-{day}"), kilograms } }
+
+// With Delta's catalog, this orders 107 kits and 30 cartons.
+pub fn hundred_with(trucks: List<Truck>) -> Request {
+  Request { ..households_of_five(100, 60), trucks }
 }

@@ -197,7 +197,7 @@ test "Alt-D in an entry doesn't delete the row that's being edited" with scenari
 }
 
 test "no key that's pressed with Alt closes an entry, or acts as a command" with scenarios {
-  key = each("abcdefghijklmnopqrstuvwxyz12345\x7f".char_list())
+  key = each("abcdefghijklmnopqrstuvwxyz123456\x7f".char_list())
   scenarios.run(main, autostart: false, () => {
     write_file("camp/request.json", riverside().to_json())
     form = open_form()

@@ -1,4 +1,5 @@
-// What the relief officer enters: who is to be served, for how long, and what they have already.
+// What the relief officer enters: who is to be served, for how long, what they have already, and
+// the trucks that will bring the rest.
 import json { Json }
 import time { Date }
 import ./catalog { Catalog, Days, Line, Name, Recipient }
@@ -20,6 +21,13 @@ pub fn Group.people(self) -> Size { @households * @people_each }
 // Stock that's on its way, or already on hand if it has no date.
 pub data Supply { item: Name, units: SupplyUnits, arrives: Date? = none }
 
+pub const max_truck_kilograms = 1_000_000
+
+pub type TruckKilograms = Int where 1 <= it <= max_truck_kilograms
+
+// `kilograms` is the most that it carries.
+pub data Truck { arrives: Date, kilograms: TruckKilograms }
+
 pub data Request {
   // The agency of the last catalog that was named for this request, if one ever was.
   agency: Name? = none,
@@ -29,6 +37,8 @@ pub data Request {
   days: Days = 30,
   groups: List<Group> = [],
   supplies: List<Supply> = [],
+  // These are in the order entered, which settles a tie of dates.
+  trucks: List<Truck> = [],
   mix: Aim = :lightest,
 }
 
@@ -83,6 +93,14 @@ pub fn Request.population(self) -> Population {
 pub fn Request.last_day(self) -> Date {
   @first_day.plus_days(@days - 1) else fail Refusal.ends_too_late
 }
+
+// The positions in `trucks`, in the order that they're listed, numbered and loaded.
+pub fn Request.truck_order(self) -> List<Size> {
+  rows: List<Size> = List.filled_by(@trucks.size, row => row)
+  rows.sorted_by(row => @trucks[row].arrives.day_number())
+}
+
+pub fn Request.trucks_by_date(self) -> List<Truck> { @truck_order().map(row => @trucks[row]) }
 
 pub fn Request.unknown_items(self, catalog: Catalog) -> List<Name> {
   var names = List<Name>()

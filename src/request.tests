@@ -38,7 +38,7 @@ test "a misspelled date field doesn't turn a delivery into stock on hand" {
   }
 }
 
-test "a request that was saved earlier is read, and saved again the same" {
+test "a request that was saved earlier is read, and saved again the same but for its trucks" {
   saved = """
     \{
       "site": "Río \\"Alto\\"",
@@ -79,5 +79,6 @@ test "a request that was saved earlier is read, and saved again the same" {
     mix: :least_surplus,
   }
 
-  expect Request.from_json(saved) == request and request.to_json() == saved + "\n"
+  expect Request.from_json(saved) == request and request.trucks.is_empty()
+  expect request.to_json() == saved.replace(`"mix"`, "\"trucks\": [],\n  \"mix\"") + "\n"
 }

@@ -1,6 +1,6 @@
 import random
 import ./catalog { Catalog, Item, Pack }
-import ./fixtures { date, delta_json, households_of_five, riverside }
+import ./fixtures { date, delta, households_of_five, riverside }
 import ./mixes { Aim }
 import ./request { Group, Request, Supply }
 
@@ -111,10 +111,6 @@ test "a shortfall comes with its reason" {
     "Blankets|pieces|300|2027-02-01|The warehouse has more only in kits.",
     "Tarpaulins|sheets|80|2027-02-01|The warehouse has more only in kits.",
   ]
-}
-
-fn delta() -> Catalog {
-  Catalog.from_json(delta_json) catch _ { panic("it's valid") }
 }
 
 test "a shortfall is dated by the first handout that the order and the deliveries leave short" {

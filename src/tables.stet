@@ -293,6 +293,15 @@ pub fn too_late(plan: Plan) -> Table {
   ])
 }
 
+pub fn trucks(plan: Plan) -> Table {
+  var rows = List<List<Text>>()
+  for at, truck in plan.request.trucks_by_date() {
+    rows.push(["{at + 1}", "{truck.arrives}", "{truck.kilograms.with_commas()} kg"])
+  }
+
+  Table { columns: [number("Truck"), words("Arrives"), number("Carries")], rows }
+}
+
 pub fn warehouse(plan: Plan) -> Table {
   tabulate(plan.catalog.packs, [words("Pack"), number("In stock"), number("Weight each")], pack => [
     pack.name,

@@ -30,6 +30,7 @@ pub fn show(edit app: App) {
     :mixes => mixes_page(edit app, edit cut_row)
     :requisition => requisition_page(app)
     :warehouse => warehouse_page(edit app, edit cut_row)
+    :trucks => trucks_page(edit app, edit cut_row)
   }))
 
   widgets.footnote(cut_row)
@@ -48,16 +49,17 @@ pub fn show(edit app: App) {
 }
 
 fn page_bar(edit app: App) {
-  ui.row(gap: 1, () => {
+  // The pages and the hint take all of 80 columns.
+  ui.row(gap: 1, padding: (1, 0), () => {
     for page in Page.all {
       ui.label(
-        " {page.key} {page.title} ",
+        "{page.key} {page.title}",
         style: if page == app.page { current_page } else { Style {} },
       )
       if ui.is_pressed(:char(page.key)) { app.page = page }
     }
 
-    hint = if app.page is :requisition { "↑↓ scroll " } else { "tab next table " }
+    hint = if app.page is :requisition { "↑↓ scroll" } else { "tab next table" }
     ui.label(hint, style: muted, align: :right, width: :fill)
   })
 
@@ -179,4 +181,16 @@ fn warehouse_page(edit app: App, edit cut_row: Text) {
       :percent(45),
     )
   }
+}
+
+fn trucks_page(edit app: App, edit cut_row: Text) {
+  ui.panel("Trucks", padding: (1, 0), () => {
+    app.truck_row =
+      widgets.rows(tables.trucks(app.plan), app.truck_row, "Press a to add a truck.", edit cut_row)
+    if app.plan.request.truck_order().get(app.truck_row) is some(row) {
+      row_keys(edit app, :truck(row))
+    }
+  })
+
+  add_key(edit app, :truck(app.plan.request.trucks.size))
 }

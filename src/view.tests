@@ -2,9 +2,9 @@
 import random
 import extra/tui
 import ./catalog { Catalog, Item, Pack }
-import ./fixtures { date, households_of_five, riverside }
+import ./fixtures { date, delta, households_of_five, hundred_with, riverside, truck }
 import ./plan { Plan }
-import ./request { Group, Request, Supply }
+import ./request { Group, Request, Supply, Truck }
 
 const up = "\x1b[A"
 const down = "\x1b[B"
@@ -174,7 +174,7 @@ test "a adds the households, as the screen says, after Tab too" {
 
 test "a key that needs no selected row does the same whichever table has the focus" {
   page = each(Page.all)
-  key = each("asuwq12345".char_list())
+  key = each("asuwq123456".char_list())
   tabs = "\t".repeat(each(1..=2))
   (plain, tabbed) = (after("d{page.key}{key}"), after("d{page.key}{tabs}{key}"))
   expect tabbed.app.page == plain.app.page and tabbed.app.entry == plain.app.entry
@@ -321,7 +321,7 @@ fn names_on(page: Page, plan: Plan) -> List<Text> {
     :stock => items + plan.request.supplies.map(supply => "{supply.item}")
     :mixes => items + packs
     :warehouse => items + units + packs
-    :requisition => []
+    :requisition | :trucks => []
   }
 }
 
@@ -425,5 +425,35 @@ test "the requisition and the page of mixes agree on \"best found\" for every mi
     name = if is_cut_short { "{aim.title} (best found)" } else { "{aim.title}" }
     expect requisition.text(desk.app.plan).contains("\n  Mix      {name}: ")
     desk.press(down)
+  }
+}
+
+test "every page is named at 80 columns, beside the hint" {
+  expect screen_after("").contains("4 Requisition 5 Warehouse 6 Trucks tab next table")
+  expect after("5\x1b[C").app.page == :trucks
+}
+
+test "trucks are numbered by date, and the keys act on the one that's selected" {
+  var desk = after("6a2027-03-31\r250\ra2027-03-01\r360\r", hundred_with([]), delta())
+  expect desk.words().contains("1 2027-03-01 360 kg")
+    and desk.words().contains("2 2027-03-31 250 kg")
+
+  // The selection follows a truck that moves down the list.
+  desk.press("\r{clear}2027-04-01\r\r")
+  expect desk.words().contains("1 2027-03-31 250 kg")
+    and desk.words().contains("2 2027-04-01 360 kg")
+  desk.press("d")
+  expect desk.app.plan.request.trucks == [truck("03-31", 250)]
+  desk.press("d")
+  expect desk.screen.contains("Press a to add a truck.")
+  desk.press("uuu")
+  expect desk.app.plan.request.trucks == [truck("03-31", 250), truck("03-01", 360)]
+}
+
+test "trucks of one day are in the order entered, even if an edit brought them together" {
+  trucks: List<Truck> = [truck("03-05", 20), truck("03-01", 30), truck("03-01", 10)]
+  screen = after("6{down}{down}\r{clear}2027-03-01\r\r", hundred_with(trucks), delta()).words()
+  for at, entered in trucks {
+    expect screen.contains("{at + 1} 2027-03-01 {entered.kilograms} kg")
   }
 }

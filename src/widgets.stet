@@ -127,6 +127,7 @@ table entry_title(subject: Subject) -> Str {
   :details   => "Site and period"
   :group(_)  => "Households to serve"
   :supply(_) => "Stock on hand or on its way"
+  :truck(_)  => "Truck"
 }
 
 pub fn entry_dialog(edit app: App) {
