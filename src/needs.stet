@@ -17,7 +17,7 @@ pub type Need {
   // The first handout that the supplies don't cover.
   pub readonly needed_by: Date?,
   // What the supplies leave of each handout. Every mix has a copy of the need, so this is shared.
-  unmet: Frozen<List<Handout>>,
+  pub readonly unmet: Frozen<List<Handout>>,
 }
   claim are_in_order(@unmet.value) and total(@unmet.value) == @to_request
   claim @units == @on_hand + @incoming + @to_request

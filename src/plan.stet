@@ -6,6 +6,7 @@ import ./mixes { Aim, Balance, Mix }
 import ./needs { Need }
 import ./orders
 import ./request { Headcount, Population, Request, Supply }
+import ./shipments { Shipment }
 
 pub type Plan {
   pub readonly catalog: Catalog,
@@ -14,6 +15,8 @@ pub type Plan {
   pub readonly last_day: Date,
   pub readonly needs: List<Need>,
   pub readonly mixes: List<Mix>,
+  // These follow `mixes`. They can be large, and the plan is copied at each key, so they're shared.
+  shipments: Frozen<List<Shipment>>,
   // Items that the request has stock of and the planning table lacks, as after one is renamed.
   pub readonly unknown_items: List<Name>,
 }
@@ -60,7 +63,8 @@ pub fn Plan.new(take catalog: Catalog, request: Request) -> Plan {
   last_day = request.last_day()
   needs = catalog.items.map(item => need_for(item, request, population))
   compared = mixes.compare(catalog, needs)
-  Plan { catalog, request, population, last_day, needs, mixes: compared, unknown_items }
+  shipments = Frozen.of(compared.map(mix => Shipment(catalog.packs, mix)))
+  Plan { catalog, request, population, last_day, needs, mixes: compared, shipments, unknown_items }
 }
 
 fn need_for(item: Item, request: Request, population: Population) -> Need {
@@ -86,6 +90,8 @@ pub fn Plan.chosen(self) -> read Mix {
 
   @mixes[Int(@request.mix)]
 }
+
+pub fn Plan.shipment(self) -> read Shipment { @shipments.value[Int(@request.mix)] }
 
 // On each day of the period, what's requested and what has arrived by then give everyone their
 // allowance for the days so far.

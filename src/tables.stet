@@ -1,5 +1,6 @@
 // The tables of a plan, as text. The screen and the written requisition both use these, so their
 // figures agree.
+import time { Date }
 import unicode
 import ./catalog { Item, Pack }
 import ./mixes { Balance, Mix }
@@ -290,6 +291,13 @@ pub fn too_late(plan: Plan) -> Table {
     need.item.name,
     need.item.unit,
     need.too_late().with_commas(),
+  ])
+}
+
+pub fn weights_due(plan: Plan) -> Table {
+  tabulate(plan.shipment().weights_due, [words("Due"), number("Weight")], weight => [
+    "{Date.from_day_number(weight.day)}",
+    kilograms(weight.grams),
   ])
 }
 

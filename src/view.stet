@@ -184,6 +184,15 @@ fn warehouse_page(edit app: App, edit cut_row: Text) {
 }
 
 fn trucks_page(edit app: App, edit cut_row: Text) {
+  ui.row(() => {
+    ui.column(width: :percent(62), () => trucks_panel(edit app, edit cut_row))
+    widgets.table_panel("Weight due", tables.weights_due(app.plan), edit cut_row)
+  })
+
+  add_key(edit app, :truck(app.plan.request.trucks.size))
+}
+
+fn trucks_panel(edit app: App, edit cut_row: Text) {
   ui.panel("Trucks", padding: (1, 0), () => {
     app.truck_row =
       widgets.rows(tables.trucks(app.plan), app.truck_row, "Press a to add a truck.", edit cut_row)
@@ -191,6 +200,4 @@ fn trucks_page(edit app: App, edit cut_row: Text) {
       row_keys(edit app, :truck(row))
     }
   })
-
-  add_key(edit app, :truck(app.plan.request.trucks.size))
 }

@@ -457,3 +457,12 @@ test "trucks of one day are in the order entered, even if an edit brought them t
     expect screen.contains("{at + 1} 2027-03-01 {entered.kilograms} kg")
   }
 }
+
+test "with no trucks, their page shows the chosen mix's weight that's due on each day" {
+  var desk = after("6", hundred_with([]), delta())
+  expect desk.words().contains("2027-03-01 360.0 kg") and desk.screen.count("2027-") == 2
+  expect desk.words().contains("2027-03-31 202.2 kg")
+
+  desk.press("3{down.repeat(3)}6")
+  expect desk.words().contains("2027-03-01 177.0 kg") and desk.screen.count("2027-") == 1
+}

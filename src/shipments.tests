@@ -1,0 +1,124 @@
+// These tests compare the tables with a plain model, which takes one pack and one unit at a time.
+import random
+import time { Date }
+import ./catalog { Catalog, Item }
+import ./fixtures { date }
+import ./mixes { Aim }
+import ./plan { Plan }
+import ./request { Group, Request, Supply }
+import ./tables { Table, kilograms }
+
+// The ranges are narrow, so that dates and weights often tie.
+fn drawn_plan(seed: u64) -> Plan {
+  var rng = random.new(seed)
+  items = List.filled_by(1 + rng.below(4), at => Item {
+    name: "Item {at}",
+    unit: "unit {at}",
+    grams: 10,
+    allowance: 1 + rng.below(3),
+    per: :household,
+    every_days: if rng.below(4) == 0 { none } else { 1 + rng.below(5) },
+  })
+
+  packs = List.filled_by(1 + rng.below(6), at => {
+    var pack = Pack {
+      name: "Pack {at}",
+      grams: [250, 500, 501, 1000, 3000][rng.below(5)],
+      stock: rng.below(16),
+      contents: Map(),
+    }
+
+    for _ in 0..=rng.below(3) {
+      pack.contents[items[rng.below(items.size)].name] = 1 + rng.below(6)
+    }
+
+    pack
+  })
+
+  request = Request {
+    first_day: date("2027-03-01"),
+    days: 1 + rng.below(12),
+    groups: [Group { name: "", households: 1 + rng.below(5), people_each: 1 }],
+    supplies: List.filled_by(rng.below(5), _ => Supply {
+      item: items[rng.below(items.size)].name,
+      units: 1 + rng.below(12),
+      arrives: if rng.below(4) == 0 { none } else { drawn_date(edit rng) },
+    }),
+    mix: Aim.all[rng.below(Aim.all.size)],
+  }
+
+  Plan(Catalog { agency: "Test", items, packs }, request)
+}
+
+fn drawn_date(edit rng: random.Rng) -> Date {
+  date("2027-02-27").plus_days(rng.below(16)) else panic("it's in 2027")
+}
+
+// The day of each unit of an item that's handed out.
+fn handed_out(request: Request, item: Item) -> List<Date> {
+  interval = item.every_days else request.days
+  var days = List<Date>()
+  for elapsed in 0..request.days {
+    if elapsed % interval != 0 { continue }
+    share = request.groups[0].households * item.allowance * min(interval, request.days - elapsed)
+    today = request.first_day.plus_days(elapsed) else panic("it's in 2027")
+    days.grow_by(share.ceil_div(interval), today)
+  }
+
+  days
+}
+
+fn supplied_by(request: Request, item: Item, today: Date) -> Int {
+  request.supplies
+    .filter(supply => supply.item == item.name and (supply.arrives else today) <= today)
+    .sum(supply => Int(supply.units))
+}
+
+// The day of each unit that the stock and the deliveries leave uncovered.
+fn uncovered(request: Request, item: Item) -> List<Date> {
+  var days = List<Date>(), used = 0
+  for today in handed_out(request, item) {
+    if used < supplied_by(request, item, today) { used += 1 } else { days.push(today) }
+  }
+
+  days
+}
+
+data Single { due: Date, grams: Int, pack: Int }
+
+fn singles(plan: Plan) -> List<Single> {
+  packs = plan.catalog.packs
+  var line = List<Int>()
+  for kits in [true, false] {
+    for at, pack in packs {
+      if (pack.contents.size > 1) == kits { line.grow_by(plan.chosen().counts[at], at) }
+    }
+  }
+
+  var draws = line.map(_ => List<Date>())
+  for item in plan.catalog.items {
+    var holders = List<Int>()
+    for place, at in line { holders.grow_by(packs[at].units_of(item.name), place) }
+    for unit, day in uncovered(plan.request, item) {
+      if holders.get(unit) is some(place) { draws[place].push(day) }
+    }
+  }
+
+  List.filled_by(line.size, place => Single {
+    due: draws[place].min() else panic("no handout draws on a pack"),
+    grams: packs[line[place]].grams,
+    pack: line[place],
+  })
+}
+
+fn weight_of(packs: [Single]) -> Text { kilograms(packs.sum(single => single.grams)) }
+
+fn joined(contents: Table) -> List<Text> { contents.rows.map(row => row.join("|")) }
+
+test "the weight that's due on each day is the model's" (seed: u64) {
+  plan = drawn_plan(seed)
+  packs = singles(plan)
+  days = Set.of(packs.map(single => single.due)).keys().sorted()
+  expect joined(tables.weights_due(plan))
+    == days.map(day => "{day}|{weight_of(packs.filter(single => single.due == day))}")
+}
