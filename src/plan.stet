@@ -63,7 +63,8 @@ pub fn Plan.new(take catalog: Catalog, request: Request) -> Plan {
   last_day = request.last_day()
   needs = catalog.items.map(item => need_for(item, request, population))
   compared = mixes.compare(catalog, needs)
-  shipments = Frozen.of(compared.map(mix => Shipment(catalog.packs, mix)))
+  trucks = request.trucks_by_date()
+  shipments = Frozen.of(compared.map(mix => Shipment(catalog.packs, mix, trucks)))
   Plan { catalog, request, population, last_day, needs, mixes: compared, shipments, unknown_items }
 }
 

@@ -5,7 +5,7 @@ import ./catalog { Catalog, Item }
 import ./fixtures { date }
 import ./mixes { Aim }
 import ./plan { Plan }
-import ./request { Group, Request, Supply }
+import ./request { Group, Request, Supply, Truck }
 import ./tables { Table, kilograms }
 
 // The ranges are narrow, so that dates and weights often tie.
@@ -43,6 +43,10 @@ fn drawn_plan(seed: u64) -> Plan {
       item: items[rng.below(items.size)].name,
       units: 1 + rng.below(12),
       arrives: if rng.below(4) == 0 { none } else { drawn_date(edit rng) },
+    }),
+    trucks: List.filled_by(rng.below(6), _ => Truck {
+      arrives: drawn_date(edit rng),
+      kilograms: 1 + rng.below(8),
     }),
     mix: Aim.all[rng.below(Aim.all.size)],
   }
@@ -121,4 +125,39 @@ test "the weight that's due on each day is the model's" (seed: u64) {
   days = Set.of(packs.map(single => single.due)).keys().sorted()
   expect joined(tables.weights_due(plan))
     == days.map(day => "{day}|{weight_of(packs.filter(single => single.due == day))}")
+}
+
+data Trip { truck: Truck, packs: List<Single> = [] }
+
+// Returns the loaded trucks, and the packs that remain.
+fn load_singly(plan: Plan) -> (List<Trip>, List<Single>) {
+  var queue = singles(plan).sorted_by(single => (single.due, single.grams, single.pack))
+  var trips = plan.request.trucks.sorted_by(truck => truck.arrives).map(truck => Trip { truck })
+  for edit trip in trips {
+    for single in replace(edit queue, []) {
+      fits = trip.packs.sum(aboard => aboard.grams) + single.grams <= trip.truck.kilograms * 1000
+      if fits { trip.packs.push(single) } else { queue.push(single) }
+    }
+  }
+
+  (trips, queue)
+}
+
+fn by_kind(packs: [Single]) -> List<List<Single>> {
+  packs.sorted_by(single => single.pack).group_by(single => single.pack).values()
+}
+
+fn pack_row(kind: [Single]) -> Text { "Pack {kind[0].pack}|{kind.size}|{weight_of(kind)}" }
+
+test "each truck's load is the model's" (seed: u64) {
+  plan = drawn_plan(seed)
+  (trips, remaining) = load_singly(plan)
+  var listed = List<Text>()
+  for at, trip in trips {
+    listed.push("{at + 1}|{trip.truck.arrives}|{trip.truck.kilograms} kg|{weight_of(trip.packs)}")
+    expect joined(tables.truck_load(plan, at)) == by_kind(trip.packs).map(kind => pack_row(kind))
+  }
+
+  expect joined(tables.trucks(plan)) == listed
+  expect tables.weight_with_no_truck(plan) == weight_of(remaining)
 }

@@ -2,7 +2,7 @@
 // figures agree.
 import time { Date }
 import unicode
-import ./catalog { Item, Pack }
+import ./catalog { Item, Pack, PackCount }
 import ./mixes { Balance, Mix }
 import ./plan { Plan }
 import ./request { Request }
@@ -126,14 +126,14 @@ pub fn netting(plan: Plan) -> Table {
 
 data OrderLine { pack: Pack, count: Size }
 
-fn order_lines(packs: [Pack], mix: Mix) -> List<OrderLine> {
+fn order_lines(packs: [Pack], counts: [PackCount]) -> List<OrderLine> {
   List
-    .filled_by(packs.size, at => OrderLine { pack: packs[at], count: mix.counts[at] })
+    .filled_by(packs.size, at => OrderLine { pack: packs[at], count: counts[at] })
     .filter(line => line.count > 0)
 }
 
 pub fn kits_and_cartons(packs: [Pack], mix: Mix) -> (Int, Int) {
-  lines = order_lines(packs, mix)
+  lines = order_lines(packs, mix.counts)
   kits = lines.sum(line => if line.pack.is_kit() { line.count } else { 0 })
   (kits, lines.sum(line => line.count) - kits)
 }
@@ -181,7 +181,7 @@ pub fn order(plan: Plan) -> Table {
     number("In stock"),
     number("Weight"),
   ]
-  tabulate(order_lines(plan.catalog.packs, plan.chosen()), columns, line => [
+  tabulate(order_lines(plan.catalog.packs, plan.chosen().counts), columns, line => [
     line.pack.name,
     if line.pack.is_kit() { "kit" } else { "carton" },
     line.count.with_commas(),
@@ -213,7 +213,7 @@ pub fn balances(plan: Plan) -> Table {
 
 // Which packs each item comes in.
 pub fn sources(plan: Plan) -> Table {
-  lines = order_lines(plan.catalog.packs, plan.chosen())
+  lines = order_lines(plan.catalog.packs, plan.chosen().counts)
   var rows = List<List<Text>>()
   for need in plan.needs {
     needed_by = if need.needed_by is some(date) { "{date}" } else { "not needed" }
@@ -303,11 +303,34 @@ pub fn weights_due(plan: Plan) -> Table {
 
 pub fn trucks(plan: Plan) -> Table {
   var rows = List<List<Text>>()
-  for at, truck in plan.request.trucks_by_date() {
-    rows.push(["{at + 1}", "{truck.arrives}", "{truck.kilograms.with_commas()} kg"])
+  for at, load in plan.shipment().loading.loads {
+    rows.push([
+      truck_number(at),
+      "{load.truck.arrives}",
+      "{load.truck.kilograms.with_commas()} kg",
+      kilograms(load.grams),
+    ])
   }
 
-  Table { columns: [number("Truck"), words("Arrives"), number("Carries")], rows }
+  Table { columns: [number("Truck"), words("Arrives"), number("Carries"), number("Load")], rows }
+}
+
+pub fn truck_number(at: Size) -> Text { (at + 1).with_commas() }
+
+// The packs on the truck at this position in the list by date.
+pub fn truck_load(plan: Plan, at: Size) -> Table {
+  lines = order_lines(plan.catalog.packs, plan.shipment().loading.loads[at].counts)
+  tabulate(lines, pack_columns(), pack_cells)
+}
+
+fn pack_columns() -> List<Column> { [words("Pack"), number("Count"), number("Weight")] }
+
+fn pack_cells(line: OrderLine) -> List<Text> {
+  [line.pack.name, line.count.with_commas(), kilograms(line.count * line.pack.grams)]
+}
+
+pub fn weight_with_no_truck(plan: Plan) -> Text {
+  kilograms(plan.chosen().grams - plan.shipment().loading.loads.sum(load => load.grams))
 }
 
 pub fn warehouse(plan: Plan) -> Table {

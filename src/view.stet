@@ -16,6 +16,9 @@ const current_page = Style { color: :cyan, bold: true, reverse: true }
 // The lower table's part of a page, which at 24 rows has room for eight items.
 const lower_height = ui.Length.percent(58)
 
+// At 80 columns, this just has room for the largest truck's row.
+const trucks_width = ui.Length.percent(63)
+
 pub fn show(edit app: App) {
   ui.row(gap: 2, padding: (1, 0), () => {
     ui.label("Relief Supply Requisition", style: strong)
@@ -185,7 +188,17 @@ fn warehouse_page(edit app: App, edit cut_row: Text) {
 
 fn trucks_page(edit app: App, edit cut_row: Text) {
   ui.row(() => {
-    ui.column(width: :percent(62), () => trucks_panel(edit app, edit cut_row))
+    ui.column(width: trucks_width, () => {
+      trucks_panel(edit app, edit cut_row)
+      if app.truck_row < app.plan.request.trucks.size {
+        widgets.table_panel(
+          "On truck {tables.truck_number(app.truck_row)}",
+          tables.truck_load(app.plan, app.truck_row),
+          edit cut_row,
+        )
+      }
+    })
+
     widgets.table_panel("Weight due", tables.weights_due(app.plan), edit cut_row)
   })
 
@@ -199,5 +212,7 @@ fn trucks_panel(edit app: App, edit cut_row: Text) {
     if app.plan.request.truck_order().get(app.truck_row) is some(row) {
       row_keys(edit app, :truck(row))
     }
+
+    ui.label("No truck yet: {tables.weight_with_no_truck(app.plan)}", style: strong)
   })
 }

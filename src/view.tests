@@ -273,7 +273,7 @@ fn drawn_name(edit rng: random.Rng, tag: Str) -> Text {
 
 // Two items that are short, two kits, and a row of each kind, all with drawn names. The largest
 // figures leave a table no room for its names.
-fn with_drawn_names(seed: u64, keys: Str) -> Desk {
+fn with_drawn_names(seed: u64, keys: Str, trucks: List<Truck>) -> Desk {
   var rng = random.new(seed)
   is_huge = rng.below(3) == 0
   items = ["a", "b"].map(tag => Item {
@@ -303,6 +303,7 @@ fn with_drawn_names(seed: u64, keys: Str) -> Desk {
       },
     ],
     supplies: [Supply { item: drawn_name(edit rng, "s"), units: 1 }],
+    trucks,
   }
 
   var desk = after(keys, request, Catalog { agency: "Test", items, packs })
@@ -321,13 +322,16 @@ fn names_on(page: Page, plan: Plan) -> List<Text> {
     :stock => items + plan.request.supplies.map(supply => "{supply.item}")
     :mixes => items + packs
     :warehouse => items + units + packs
-    :requisition | :trucks => []
+    :trucks => packs
+    :requisition => []
   }
 }
 
 test "every name in a page's tables can be read whole on that page" (seed: u64) {
-  page = each(Page.households, Page.stock, Page.mixes, Page.warehouse)
-  var desk = with_drawn_names(seed, "{page.key}"), seen = ""
+  page = each(Page.households, Page.stock, Page.mixes, Page.warehouse, Page.trucks)
+  has_truck = page is :trucks or (page is :mixes and each(false, true))
+  trucks: List<Truck> = if has_truck { [truck("03-02", 1)] } else { [] }
+  var desk = with_drawn_names(seed, "{page.key}", trucks), seen = ""
   for key in ["", down, up, "\t", down, "\t", down] {
     desk.press(key)
     seen.add(desk.screen)
@@ -352,7 +356,7 @@ fn cells(line: Str) -> List<Char> {
 test "the requisition's lines stay one to a row and in line, and all of each can be reached" (
   seed: u64,
 ) {
-  var desk = with_drawn_names(seed, "4")
+  var desk = with_drawn_names(seed, "4", [])
   desk.session.resize((80, 60))
   desk.draw()
   lines = requisition.text(desk.app.plan).lines().map(line => cells(line))
@@ -465,4 +469,30 @@ test "with no trucks, their page shows the chosen mix's weight that's due on eac
 
   desk.press("3{down.repeat(3)}6")
   expect desk.words().contains("2027-03-01 177.0 kg") and desk.screen.count("2027-") == 1
+}
+
+test "the page of trucks shows each load, the selected truck's packs and what has no truck" {
+  var desk = after("6", hundred_with([truck("03-31", 250), truck("03-01", 360)]), delta())
+  expect desk.words().contains("1 2027-03-01 360 kg 360.0 kg")
+  expect desk.words().contains("2 2027-03-31 250 kg 202.2 kg")
+  expect desk.words().contains("Hygiene kit 100 360.0 kg") and not desk.screen.contains("carton")
+  expect desk.screen.contains("No truck yet: 0.0 kg")
+
+  desk.press(down)
+  expect desk.screen.contains("On truck 2") and desk.words().contains("Hygiene kit 7 25.2 kg")
+  expect desk.words().contains("Soap carton 30 177.0 kg")
+
+  desk.press("d")
+  expect desk.screen.contains("On truck 1") and desk.screen.contains("No truck yet: 202.2 kg")
+  desk.press("d")
+  expect not desk.screen.contains("On truck") and desk.screen.contains("No truck yet: 562.2 kg")
+}
+
+test "the largest truck's row is whole at 80 columns" {
+  var catalog = delta()
+  catalog.packs[0] = Pack { ..catalog.packs[0], grams: 10_000_000, stock: 1_000_000 }
+  trucks = List.filled(50, truck("03-02", 1_000_000))
+  screen = after("6", Request { ..households_of_five(1_000_000, 30), trucks }, catalog).words()
+  expect screen.contains("1 2027-03-02 1,000,000 kg 1,000,000.0 kg")
+  expect screen.contains("No truck yet: 9,950,000,000.0 kg")
 }
