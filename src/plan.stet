@@ -16,7 +16,7 @@ pub type Plan {
   pub readonly needs: List<Need>,
   pub readonly mixes: List<Mix>,
   // These follow `mixes`. They can be large, and the plan is copied at each key, so they're shared.
-  shipments: Frozen<List<Shipment>>,
+  pub readonly shipments: Frozen<List<Shipment>>,
   // Items that the request has stock of and the planning table lacks, as after one is renamed.
   pub readonly unknown_items: List<Name>,
 }

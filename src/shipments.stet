@@ -1,14 +1,36 @@
 // How a mix gets to the site.
 import ./catalog { Pack }
+import ./delays { Arrival, Delay }
 import ./due { DayWeight }
-import ./loading { Loading }
+import ./loading { Load, Loading }
 import ./mixes { Mix }
 import ./request { Truck }
 
-pub type Shipment { pub readonly weights_due: List<DayWeight>, pub readonly loading: Loading }
+pub type Shipment {
+  pub readonly weights_due: List<DayWeight>,
+  pub readonly loading: Loading,
+  // This follows the planning table's items. It's only shown if there are trucks.
+  pub readonly delays: List<Delay?>,
+}
 
 pub fn Shipment.new(packs: [Pack], mix: Mix, trucks: [Truck]) -> Shipment {
   batches = due.batches(packs, mix)
   weights_due = due.weights_by_day(packs, batches)
-  Shipment { weights_due, loading: Loading(packs, batches, trucks) }
+  loaded = Loading(packs, batches, trucks)
+  found = mix.balances.map(
+    balance => delays.find(balance, arrivals(packs, loaded.loads, balance.need.item.name))
+  )
+  Shipment { weights_due, loading: loaded, delays: found }
 }
+
+fn arrivals(packs: [Pack], loads: [Load], item: Str) -> List<Arrival> {
+  // Looking the item up again for each truck would be slow.
+  in_each = packs.map(pack => pack.units_of(item))
+  loads.map(load => {
+    var units = 0
+    for at, count in load.counts { units += count * in_each[at] }
+    Arrival { date: load.truck.arrives, units }
+  })
+}
+
+pub fn Shipment.items_delayed(self) -> Size { @delays.count(delay => delay is not none) }

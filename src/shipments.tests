@@ -161,3 +161,44 @@ test "each truck's load is the model's" (seed: u64) {
   expect joined(tables.trucks(plan)) == listed
   expect tables.weight_with_no_truck(plan) == weight_of(remaining)
 }
+
+fn units_on(plan: Plan, packs: [Single], item: Item) -> Int {
+  packs.sum(single => plan.catalog.packs[single.pack].units_of(item.name))
+}
+
+fn delay_row(plan: Plan, item: Item) -> Text? {
+  (trips, remaining) = load_singly(plan)
+  var coming = List<Date?>(), late = List<(Date, Text)>()
+  for trip in trips {
+    coming.grow_by(units_on(plan, trip.packs, item), trip.truck.arrives)
+  }
+
+  coming.grow_by(units_on(plan, remaining, item), none)
+  for unit, day in uncovered(plan.request, item).first_items(coming.size) {
+    if coming[unit] is some(arrives) {
+      if arrives > day { late.push((day, "{arrives}")) }
+    } else {
+      late.push((day, "no truck"))
+    }
+  }
+
+  "{item.name}|{item.unit}|{late.size}|{(try late.first()).0}|{(try late.last()).1}"
+}
+
+test "each mix's delays are the model's" (seed: u64) {
+  var plan = drawn_plan(seed)
+  compared = tables.comparison(plan)
+  for at, aim in Aim.all {
+    plan.choose(aim)
+    rows = plan.catalog.items.filter_map(item => delay_row(plan, item))
+    expect joined(tables.delayed(plan)) == rows
+    counted = if plan.request.trucks.is_empty() { "" } else { "{rows.size}" }
+    expect compared.rows[at][6..].join("|") == counted
+  }
+}
+
+test "trucks change no need, order, shortfall or surplus" (seed: u64) {
+  plan = drawn_plan(seed)
+  without = Plan(plan.catalog, Request { ..plan.request, trucks: [] })
+  expect plan.needs == without.needs and plan.mixes == without.mixes
+}

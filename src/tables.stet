@@ -152,7 +152,7 @@ pub fn comparison(plan: Plan) -> Table {
     number("Surplus"),
     number("Items short"),
   ]
-  tabulate(plan.mixes, columns, mix => {
+  var compared = tabulate(plan.mixes, columns, mix => {
     (kits, cartons) = kits_and_cartons(plan.catalog.packs, mix)
     [
       mix.aim.title,
@@ -163,6 +163,15 @@ pub fn comparison(plan: Plan) -> Table {
       mix.items_short().with_commas(),
     ]
   })
+
+  if not plan.request.trucks.is_empty() {
+    compared.columns.push(number("Items delayed"))
+    for at, shipment in plan.shipments.value {
+      compared.rows[at].push(shipment.items_delayed().with_commas())
+    }
+  }
+
+  compared
 }
 
 pub fn outcome(plan: Plan) -> Table {
@@ -331,6 +340,20 @@ fn pack_cells(line: OrderLine) -> List<Text> {
 
 pub fn weight_with_no_truck(plan: Plan) -> Text {
   kilograms(plan.chosen().grams - plan.shipment().loading.loads.sum(load => load.grams))
+}
+
+pub fn delayed(plan: Plan) -> Table {
+  var rows = List<List<Text>>()
+  for at, item in plan.catalog.items {
+    delay = plan.shipment().delays[at] else continue
+    until = if delay.until is some(date) { "{date}" } else { "no truck" }
+    rows.push([item.name, item.unit, delay.units.with_commas(), "{delay.from}", until])
+  }
+
+  Table {
+    columns: [words("Item"), words("Unit"), number("Delayed"), words("From"), words("Until")],
+    rows,
+  }
 }
 
 pub fn warehouse(plan: Plan) -> Table {

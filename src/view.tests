@@ -496,3 +496,15 @@ test "the largest truck's row is whole at 80 columns" {
   expect screen.contains("1 2027-03-02 1,000,000 kg 1,000,000.0 kg")
   expect screen.contains("No truck yet: 9,950,000,000.0 kg")
 }
+
+test "with trucks, the page of mixes counts each mix's delayed items" {
+  expect not after("3", hundred_with([]), delta()).screen.contains("delayed")
+
+  var desk = after("3", hundred_with([truck("03-31", 250), truck("03-01", 360)]), delta())
+  expect desk.words().contains("Items short Items delayed")
+  expect desk.words().contains("Lightest 107 30 562.2 kg 6.2 kg 0 0")
+
+  desk.press("6\r\r{clear}359\r3")
+  expect desk.words().contains("Lightest 107 30 562.2 kg 6.2 kg 0 1")
+  expect desk.words().contains("Cartons only 0 30 177.0 kg 0.0 kg 2 0")
+}
