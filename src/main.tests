@@ -4,7 +4,7 @@ import server/scenarios {
   HostProcess, becomes_true, main_host, power_loss, read_file, run_command, start_command,
   write_file,
 }
-import ./fixtures { date, delta_json, riverside }
+import ./fixtures { date, delta_json, hundred_with, riverside }
 import ./mixes { Aim }
 import ./request { Group }
 
@@ -384,5 +384,32 @@ test "nothing advises w while there's stock of an unknown item" with scenarios {
     expect not form.terminal_output().lower_ascii().contains("press w")
     expect form.terminal_output().contains("can't be replaced yet: there's stock of Tents")
       == is_written
+  })
+}
+
+test "trucks make the requisition out of date, and are undone and saved like stock" with scenarios {
+  scenarios.run(main, autostart: false, () => {
+    write_catalogs()
+    write_file("camp/request.json", hundred_with([]).to_json())
+    form = open_form(with_delta)
+    press(form, "w", "Written to requisition.txt")
+    press(form, "6a2027-03-31\r250\ra2027-03-01\r360\r4", "is out of date")
+    press(form, "6dd4", "Written to requisition.txt")
+    press(form, "uu", "is out of date")
+    quit(form)
+
+    reopened = open_form(with_delta)
+    press_for_words(reopened, "6", "1 2027-03-01 360 kg 360.0 kg")
+    press_for_words(reopened, "", "2 2027-03-31 250 kg 202.2 kg")
+  })
+}
+
+test "delays and packs with no truck don't stop w" with scenarios {
+  scenarios.run(main, autostart: false, () => {
+    write_catalogs()
+    write_file("camp/request.json", hundred_with([]).to_json())
+    press(open_form(with_delta), "6a2027-02-27\r400\rw", "Written to requisition.txt")
+    expect read_file("camp/requisition.txt") is some(text)
+      and text.contains("668  2027-03-31  no truck")
   })
 }

@@ -6,7 +6,7 @@ pub fn text(plan: Plan) -> Text {
   [
     heading(plan),
     section("HOUSEHOLDS", tables.households(plan.request)),
-    section("ORDER", tables.order(plan)),
+    section("ORDER", tables.order(plan)) + transport(plan),
     section(
       "HOW EACH NEED IS MET (need = on hand + incoming + ordered + short)",
       tables.balances(plan),
@@ -18,12 +18,24 @@ pub fn text(plan: Plan) -> Text {
   ].join("\n")
 }
 
+// Each section comes after a blank line.
+fn transport(plan: Plan) -> Text {
+  if plan.request.trucks.is_empty() { return "" }
+  "\n"
+    + [
+      section("TRUCKS", tables.trucks(plan)),
+      section("LOADS", tables.loads(plan)),
+      section("NO TRUCK YET", tables.no_truck(plan)),
+      section("DELAYED", tables.delayed(plan)),
+    ].join("\n")
+}
+
 fn heading(plan: Plan) -> Text {
   request = plan.request
   mix = plan.chosen()
   (kits, cartons) = tables.kits_and_cartons(plan.catalog.packs, mix)
   packs = "{kits.with_noun("kit", "kits")} and {cartons.with_noun("carton", "cartons")}"
-  under("RELIEF SUPPLY REQUISITION", [
+  var lines: List<Text> = [
     "Agency   {plan.catalog.agency}",
     "Site     {request.site}",
     "Officer  {request.officer}",
@@ -31,7 +43,14 @@ fn heading(plan: Plan) -> Text {
     "Serves   {served(plan)}",
     "Mix      {mix.aim.title}{tables.caveat(mix)}: {packs}",
     "Weight   {tables.kilograms(mix.grams)}",
-  ])
+  ]
+
+  if not request.trucks.is_empty() {
+    delayed = plan.shipment().items_delayed().with_noun("item", "items")
+    lines.push("Trucks   {request.trucks.size.with_noun("truck", "trucks")}, {delayed} delayed")
+  }
+
+  under("RELIEF SUPPLY REQUISITION", lines)
 }
 
 pub fn period(plan: Plan) -> Text {

@@ -1,8 +1,8 @@
 import random
 import ./catalog { Catalog, Item, Pack }
-import ./fixtures { date, delta, households_of_five, riverside }
+import ./fixtures { date, delta, households_of_five, hundred_with, riverside, truck }
 import ./mixes { Aim }
-import ./request { Group, Request, Supply }
+import ./request { Group, Request, Supply, Truck }
 
 test "a whole requisition" {
   expected = """
@@ -375,4 +375,158 @@ test "the stock page agrees with living through the period" (seed: u64) {
     expect rows[at][1..].map(cell => figure(cell))
       == [room.need, room.on_hand, room.incoming, room.missing, late, spare]
   }
+}
+
+fn weights_due(plan: Plan) -> List<Text> { tables.weights_due(plan).rows.map(row => row.join("|")) }
+
+test "trucks add a line after the weight and four sections after the order, and nothing else" {
+  sections = """
+    TRUCKS
+      Truck  Arrives     Carries      Load
+          1  2027-03-01   360 kg  360.0 kg
+          2  2027-03-31   250 kg  202.2 kg
+
+    LOADS
+      Truck  Pack         Count    Weight
+          1  Hygiene kit    100  360.0 kg
+          2  Hygiene kit      7   25.2 kg
+          2  Soap carton     30  177.0 kg
+
+    NO TRUCK YET
+      None.
+
+    DELAYED
+      None.
+    """
+  expect text(Plan(delta(), hundred_with([truck("03-31", 250), truck("03-01", 360)])))
+    == text(Plan(delta(), hundred_with([])))
+      .replace("Weight   562.2 kg\n", "Weight   562.2 kg\n  Trucks   2 trucks, 0 items delayed\n")
+      .replace("HOW EACH", "{sections}\n\nHOW EACH")
+}
+
+test "kits are drawn on first, even if the catalog lists a carton first" {
+  var catalog = delta()
+  catalog.packs.reverse()
+  written = text(Plan(catalog, hundred_with([truck("03-31", 250), truck("03-01", 360)])))
+  expect joined_rows("LOADS", written)
+    == ["1|Hygiene kit|100|360.0 kg", "2|Soap carton|30|177.0 kg", "2|Hygiene kit|7|25.2 kg"]
+}
+
+test "a kit that misses its truck delays only the item that can't do without it" {
+  written = text(Plan(delta(), hundred_with([truck("03-31", 250), truck("03-01", 359)])))
+  expect joined_rows("TRUCKS", written)
+    == ["1|2027-03-01|359 kg|356.4 kg", "2|2027-03-31|250 kg|205.8 kg"]
+  expect joined_rows("LOADS", written)
+    == ["1|Hygiene kit|99|356.4 kg", "2|Hygiene kit|8|28.8 kg", "2|Soap carton|30|177.0 kg"]
+  expect joined_rows("DELAYED", written) == ["Buckets|pieces|1|2027-03-01|2027-03-31"]
+  expect written.contains("Trucks   2 trucks, 1 item delayed\n")
+  expect written.contains("STILL SHORT\n  None.")
+}
+
+test "packs with no truck are listed, and their surplus isn't delayed" {
+  written = text(Plan(delta(), hundred_with([truck("02-27", 400)])))
+  expect written.contains("Trucks   1 truck, 1 item delayed\n")
+  expect joined_rows("TRUCKS", written) == ["1|2027-02-27|400 kg|397.0 kg"]
+  expect joined_rows("LOADS", written) == ["1|Hygiene kit|107|385.2 kg", "1|Soap carton|2|11.8 kg"]
+  sections = """
+    NO TRUCK YET
+      Pack         Count    Weight  Due
+      Soap carton     28  165.2 kg  2027-03-31
+
+    DELAYED
+      Item  Unit  Delayed  From        Until
+      Soap  bars      668  2027-03-31  no truck
+    """
+  expect written.contains("{sections}\n\n")
+}
+
+test "an empty truck is listed, and one after the period is still loaded" {
+  trucks: List<Truck> = [truck("02-27", 400), truck("02-27", 5), truck("05-10", 1000)]
+  written = text(Plan(delta(), hundred_with(trucks)))
+  expect joined_rows("TRUCKS", written)[1..]
+    == ["2|2027-02-27|5 kg|0.0 kg", "3|2027-05-10|1,000 kg|165.2 kg"]
+  expect joined_rows("LOADS", written)[2..] == ["3|Soap carton|28|165.2 kg"]
+  expect joined_rows("DELAYED", written) == ["Soap|bars|668|2027-03-31|2027-05-10"]
+}
+
+test "a delivery puts off the order's due day only if it's in time" {
+  is_in_time = each(true, false)
+  supplies: List<Supply> = [
+    Supply { item: "Buckets", units: 100 },
+    Supply {
+      item: "Soap",
+      units: 1000,
+      arrives: date(if is_in_time { "2027-03-01" } else { "2027-03-02" }),
+    },
+  ]
+  plan = Plan(delta(), Request { ..hundred_with([truck("03-31", 300)]), supplies })
+  expect text(plan).contains("24 kits and 30 cartons")
+  if is_in_time {
+    expect weights_due(plan) == ["2027-03-31|263.4 kg"] and text(plan).contains("DELAYED\n  None.")
+  } else {
+    expect weights_due(plan) == ["2027-03-01|263.4 kg"]
+    expect joined_rows("DELAYED", text(plan)) == ["Soap|bars|1,000|2027-03-01|2027-03-31"]
+  }
+}
+
+test "a shortfall isn't delayed, and a late truck doesn't move its date" {
+  plan = Plan(delta(), Request { ..households_of_five(400, 90), trucks: [truck("03-03", 2000)] })
+  written = text(plan)
+  expect written.contains("300 kits and 30 cartons") and written.contains("NO TRUCK YET\n  None.")
+  expect weights_due(plan) == ["2027-03-01|1,180.3 kg", "2027-03-31|76.7 kg"]
+  expect joined_rows("DELAYED", written)
+    == ["Soap|bars|4,000|2027-03-01|2027-03-03", "Buckets|pieces|300|2027-03-01|2027-03-03"]
+  expect rows_under("STILL SHORT", written).map(row => row[..4].join("|"))
+    == ["Soap|bars|7,680|2027-03-31", "Buckets|pieces|100|2027-03-01"]
+}
+
+test "a truck passes over packs that don't fit, and fills up with later ones" {
+  var catalog = delta()
+  catalog.items[1] = Item {
+    name: "Tents",
+    unit: "tents",
+    grams: 40_000,
+    allowance: 1,
+    per: :household,
+  }
+
+  catalog.packs[0] = Pack {
+    name: "Tent bag",
+    grams: 40_000,
+    stock: 50,
+    contents: Map.of_pairs([("Tents", 1)]),
+  }
+
+  trucks: List<Truck> = [truck("03-01", 250), truck("03-02", 250)]
+  plan = Plan(catalog, Request { ..households_of_five(10, 60), trucks })
+  written = text(plan)
+  expect weights_due(plan) == ["2027-03-01|429.5 kg", "2027-03-31|23.6 kg"]
+  expect rows_under("TRUCKS", written).map(row => row[3]) == ["247.2 kg", "205.9 kg"]
+  expect rows_under("LOADS", written).map(row => row[..3].join("|"))
+    == ["1|Tent bag|5", "1|Soap carton|8", "2|Tent bag|5", "2|Soap carton|1"]
+  expect joined_rows("DELAYED", written) == ["Tents|tents|5|2027-03-01|2027-03-02"]
+}
+
+test "the sample's order for 180 households goes on two trucks" {
+  trucks: List<Truck> = [truck("03-01", 2000), truck("03-04", 2500)]
+  plan = Plan(Catalog.sample(), Request { ..households_of_five(180, 90), trucks })
+  written = text(plan)
+  expect written.contains("Weight   4,245.2 kg") and weights_due(plan)[0] == "2027-03-01|3,271.3 kg"
+  expect rows_under("TRUCKS", written).map(row => row[3]) == ["1,997.5 kg", "2,247.7 kg"]
+  expect rows_under("LOADS", written).filter(row => row[0] == "1").map(row => "{row[2]} {row[1]}")
+    == [
+      "10 Family kit",
+      "172 Hygiene kit",
+      "33 Shelter kit",
+      "3 Tablet carton",
+      "5 Blanket carton",
+      "1 Mat carton",
+      "2 Tarpaulin carton",
+      "7 Jerrycan carton",
+    ]
+  expect joined_rows("DELAYED", written) == [
+    "Blankets|pieces|470|2027-03-01|2027-03-04",
+    "Sleeping mats|pieces|183|2027-03-01|2027-03-04",
+    "Tarpaulins|sheets|94|2027-03-01|2027-03-04",
+  ]
 }

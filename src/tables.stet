@@ -332,6 +332,26 @@ pub fn truck_load(plan: Plan, at: Size) -> Table {
   tabulate(lines, pack_columns(), pack_cells)
 }
 
+pub fn loads(plan: Plan) -> Table {
+  var rows = List<List<Text>>()
+  for at in 0..plan.request.trucks.size {
+    for cells in truck_load(plan, at).rows { rows.push([truck_number(at)] + cells) }
+  }
+
+  Table { columns: [number("Truck")] + pack_columns(), rows }
+}
+
+pub fn no_truck(plan: Plan) -> Table {
+  var rows = List<List<Text>>()
+  for at, left in plan.shipment().loading.leftovers {
+    due = left.due else continue
+    line = OrderLine { pack: plan.catalog.packs[at], count: left.count }
+    rows.push(pack_cells(line) + ["{Date.from_day_number(due)}"])
+  }
+
+  Table { columns: pack_columns() + [words("Due")], rows }
+}
+
 fn pack_columns() -> List<Column> { [words("Pack"), number("Count"), number("Weight")] }
 
 fn pack_cells(line: OrderLine) -> List<Text> {
