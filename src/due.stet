@@ -87,9 +87,9 @@ pub fn batches(packs: [Pack], mix: Mix) -> List<Batch> {
 pub data DayWeight { day: DayNumber, grams: i128 }
 
 // The weight that's due on each day that has any, earliest first.
-pub fn weights_by_day(packs: [Pack], due: [Batch]) -> List<DayWeight> {
+pub fn weights_by_day(packs: [Pack], mix: Mix) -> List<DayWeight> {
   var totals = Map<DayNumber, i128>()
-  for batch in due {
+  for batch in batches(packs, mix) {
     totals.get_or_insert(batch.due, 0) += batch.count * packs[batch.pack].grams
   }
 

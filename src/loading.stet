@@ -16,11 +16,10 @@ pub data Loading { loads: List<Load>, leftovers: List<Leftover> }
 pub fn Loading.new(packs: [Pack], take batches: List<Batch>, trucks: [Truck]) -> Loading {
   var queue = batches, loads = List<Load>()
 
-  // Sorting a long queue is most of the work, and only a truck needs it.
-  if not trucks.is_empty() {
-    queue.sort_by(batch => (batch.due, packs[batch.pack].grams, batch.pack))
-  }
-
+  // Each sort keeps ties in order, so the last key counts most. One sort by all three is slower.
+  queue.sort_by_int(batch => batch.pack)
+  queue.sort_by_int(batch => packs[batch.pack].grams)
+  queue.sort_by_int(batch => batch.due)
   for truck in trucks { loads.push(fill(truck, packs, edit queue)) }
   Loading { loads, leftovers: leftovers(packs, queue) }
 }

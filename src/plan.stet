@@ -1,7 +1,9 @@
 // A request together with all that follows from it.
 import time { Date }
-import ./catalog { Catalog, Item, Name }
+import ./catalog { Catalog, Item, Name, Pack }
+import ./delays { Delay }
 import ./handouts
+import ./loading { Load }
 import ./mixes { Aim, Balance, Mix }
 import ./needs { Need }
 import ./orders
@@ -15,7 +17,8 @@ pub type Plan {
   pub readonly last_day: Date,
   pub readonly needs: List<Need>,
   pub readonly mixes: List<Mix>,
-  // These follow `mixes`. They can be large, and the plan is copied at each key, so they're shared.
+  // With trucks, these follow `mixes`. They can be large, and the plan is copied at each key, so
+  // they're shared.
   pub readonly shipments: Frozen<List<Shipment>>,
   // Items that the request has stock of and the planning table lacks, as after one is renamed.
   pub readonly unknown_items: List<Name>,
@@ -63,9 +66,14 @@ pub fn Plan.new(take catalog: Catalog, request: Request) -> Plan {
   last_day = request.last_day()
   needs = catalog.items.map(item => need_for(item, request, population))
   compared = mixes.compare(catalog, needs)
-  trucks = request.trucks_by_date()
-  shipments = Frozen.of(compared.map(mix => Shipment(catalog.packs, mix, trucks)))
+  shipments = Frozen.of(ship_each(catalog.packs, compared, request))
   Plan { catalog, request, population, last_day, needs, mixes: compared, shipments, unknown_items }
+}
+
+fn ship_each(packs: [Pack], compared: [Mix], request: Request) -> List<Shipment> {
+  if request.trucks.is_empty() { return [] }
+  trucks = request.trucks_by_date()
+  compared.map(mix => Shipment(packs, mix, trucks))
 }
 
 fn need_for(item: Item, request: Request, population: Population) -> Need {
@@ -92,7 +100,20 @@ pub fn Plan.chosen(self) -> read Mix {
   @mixes[Int(@request.mix)]
 }
 
-pub fn Plan.shipment(self) -> read Shipment { @shipments.value[Int(@request.mix)] }
+pub fn Plan.shipment(self) -> read Shipment {
+  require not @request.trucks.is_empty()
+
+  @shipments.value[Int(@request.mix)]
+}
+
+pub fn Plan.loads(self) -> [Load] {
+  if @request.trucks.is_empty() { [] } else { @shipment().loading.loads }
+}
+
+// With no trucks, nothing is called delayed.
+pub fn Plan.delays(self) -> [Delay?] {
+  if @request.trucks.is_empty() { [] } else { @shipment().delays }
+}
 
 // On each day of the period, what's requested and what has arrived by then give everyone their
 // allowance for the days so far.

@@ -1,26 +1,23 @@
 // How a mix gets to the site.
 import ./catalog { Pack }
 import ./delays { Arrival, Delay }
-import ./due { DayWeight }
+import ./due
 import ./loading { Load, Loading }
 import ./mixes { Mix }
 import ./request { Truck }
 
 pub type Shipment {
-  pub readonly weights_due: List<DayWeight>,
   pub readonly loading: Loading,
-  // This follows the planning table's items. It's only shown if there are trucks.
+  // This follows the planning table's items.
   pub readonly delays: List<Delay?>,
 }
 
 pub fn Shipment.new(packs: [Pack], mix: Mix, trucks: [Truck]) -> Shipment {
-  batches = due.batches(packs, mix)
-  weights_due = due.weights_by_day(packs, batches)
-  loaded = Loading(packs, batches, trucks)
+  loaded = Loading(packs, due.batches(packs, mix), trucks)
   found = mix.balances.map(
     balance => delays.find(balance, arrivals(packs, loaded.loads, balance.need.item.name))
   )
-  Shipment { weights_due, loading: loaded, delays: found }
+  Shipment { loading: loaded, delays: found }
 }
 
 fn arrivals(packs: [Pack], loads: [Load], item: Str) -> List<Arrival> {

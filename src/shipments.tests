@@ -168,6 +168,7 @@ fn units_on(plan: Plan, packs: [Single], item: Item) -> Int {
 
 fn delay_row(plan: Plan, item: Item) -> Text? {
   (trips, remaining) = load_singly(plan)
+  if trips.is_empty() { return none }
   var coming = List<Date?>(), late = List<(Date, Text)>()
   for trip in trips {
     coming.grow_by(units_on(plan, trip.packs, item), trip.truck.arrives)

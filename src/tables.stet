@@ -3,6 +3,7 @@
 import time { Date }
 import unicode
 import ./catalog { Item, Pack, PackCount }
+import ./due
 import ./mixes { Balance, Mix }
 import ./plan { Plan }
 import ./request { Request }
@@ -304,7 +305,8 @@ pub fn too_late(plan: Plan) -> Table {
 }
 
 pub fn weights_due(plan: Plan) -> Table {
-  tabulate(plan.shipment().weights_due, [words("Due"), number("Weight")], weight => [
+  weights = due.weights_by_day(plan.catalog.packs, plan.chosen())
+  tabulate(weights, [words("Due"), number("Weight")], weight => [
     "{Date.from_day_number(weight.day)}",
     kilograms(weight.grams),
   ])
@@ -312,7 +314,7 @@ pub fn weights_due(plan: Plan) -> Table {
 
 pub fn trucks(plan: Plan) -> Table {
   var rows = List<List<Text>>()
-  for at, load in plan.shipment().loading.loads {
+  for at, load in plan.loads() {
     rows.push([
       truck_number(at),
       "{load.truck.arrives}",
@@ -328,7 +330,7 @@ pub fn truck_number(at: Size) -> Text { (at + 1).with_commas() }
 
 // The packs on the truck at this position in the list by date.
 pub fn truck_load(plan: Plan, at: Size) -> Table {
-  lines = order_lines(plan.catalog.packs, plan.shipment().loading.loads[at].counts)
+  lines = order_lines(plan.catalog.packs, plan.loads()[at].counts)
   tabulate(lines, pack_columns(), pack_cells)
 }
 
@@ -344,9 +346,9 @@ pub fn loads(plan: Plan) -> Table {
 pub fn no_truck(plan: Plan) -> Table {
   var rows = List<List<Text>>()
   for at, left in plan.shipment().loading.leftovers {
-    due = left.due else continue
+    day = left.due else continue
     line = OrderLine { pack: plan.catalog.packs[at], count: left.count }
-    rows.push(pack_cells(line) + ["{Date.from_day_number(due)}"])
+    rows.push(pack_cells(line) + ["{Date.from_day_number(day)}"])
   }
 
   Table { columns: pack_columns() + [words("Due")], rows }
@@ -359,13 +361,14 @@ fn pack_cells(line: OrderLine) -> List<Text> {
 }
 
 pub fn weight_with_no_truck(plan: Plan) -> Text {
-  kilograms(plan.chosen().grams - plan.shipment().loading.loads.sum(load => load.grams))
+  kilograms(plan.chosen().grams - plan.loads().sum(load => load.grams))
 }
 
 pub fn delayed(plan: Plan) -> Table {
   var rows = List<List<Text>>()
-  for at, item in plan.catalog.items {
-    delay = plan.shipment().delays[at] else continue
+  for at, found in plan.delays() {
+    delay = found else continue
+    item = plan.catalog.items[at]
     until = if delay.until is some(date) { "{date}" } else { "no truck" }
     rows.push([item.name, item.unit, delay.units.with_commas(), "{delay.from}", until])
   }
