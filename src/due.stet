@@ -8,6 +8,10 @@ import ./mixes { Mix }
 // millions. `pack` is a position in the catalog.
 pub data Batch { pack: Size, due: DayNumber, count: PackCount }
 
+pub spec fn count_in(batches: [Batch], pack: Int) -> Int {
+  batches.sum(batch => if batch.pack == pack { batch.count } else { 0 })
+}
+
 // An item's uncovered handouts, as they draw on the line of packs. Those before `next` have all
 // their units, and that one has `drawn` of them.
 type Backlog { handouts: [Handout], next: Size = 0, drawn: Size = 0 }
@@ -61,18 +65,35 @@ fn next_due(shares: [Share], backlogs: [Backlog]) -> (Int, Size) {
 
 // The positions of the catalog's packs, with kits before cartons.
 fn line_up(packs: [Pack]) -> List<Size> {
+  claim every at in 0..packs.size { result.count_of(at) == 1 }
+
   positions: List<Size> = List.filled_by(packs.size, at => at)
   positions.sorted_by(at => not packs[at].is_kit())
 }
 
 pub fn batches(packs: [Pack], mix: Mix) -> List<Batch> {
+  require mix.counts.size == packs.size
+
+  claim every pack in 0..packs.size { count_in(result, pack) == mix.counts[pack] }
+
   var backlogs = mix.balances.map(balance => Backlog(balance.need.unmet.value))
   var found = List<Batch>()
-  for pack in line_up(packs) {
+  line = line_up(packs)
+  for place, pack in line {
+    invariant every at in 0..packs.size {
+      count_in(found, at) == if line[..place].has(at) { mix.counts[at] } else { 0 }
+    }
+
     var left = mix.counts[pack]
     if left == 0 { continue }
     shares = shares_in(packs[pack], mix)
+    spec before = found
     while left > 0 {
+      invariant every at in 0..packs.size {
+        count_in(found, at)
+          == count_in(before, at) + if at == pack { mix.counts[pack] - left } else { 0 }
+      }
+
       (due, wanted) = next_due(shares, backlogs)
       count = min(wanted, left)
       found.push(Batch { pack, due, count })

@@ -7,7 +7,7 @@ import ./loading { Load }
 import ./mixes { Aim, Balance, Mix }
 import ./needs { Need }
 import ./orders
-import ./request { Headcount, Population, Request, Supply }
+import ./request { Headcount, Population, Request, Supply, Truck }
 import ./shipments { Shipment }
 
 pub type Plan {
@@ -32,6 +32,7 @@ pub type Plan {
   claim every mix in @mixes { mix.is_for(@needs) and mix.keeps_the_rules(@catalog.packs) }
   claim @mixes.size == Aim.all.size and every at, mix in @mixes { mix.aim == Aim.all[at] }
   claim mixes.lightest_is_lightest(@mixes, @catalog.packs)
+  claim are_shipped(@shipments.value, @catalog.packs, @mixes, @request.trucks_by_date())
   claim every supply in @request.supplies {
     @unknown_items.has(supply.item) == every item in @catalog.items { item.name != supply.item }
   }
@@ -44,6 +45,16 @@ spec fn follows_from_request(need: Need, request: Request, population: Populatio
   schedule =
     handouts.schedule(need.item, recipients(need.item, population), request.first_day, request.days)
   need.follows_from(schedule, request.supplies)
+}
+
+spec fn are_shipped(
+  shipments: [Shipment],
+  packs: [Pack],
+  compared: [Mix],
+  trucks: [Truck],
+) -> Bool {
+  shipments.size == (if trucks.is_empty() { 0 } else { compared.size })
+    and every at, shipment in shipments { shipment.keeps_the_rules(packs, compared[at], trucks) }
 }
 
 spec fn recipients(item: Item, population: Population) -> Headcount {
@@ -66,13 +77,14 @@ pub fn Plan.new(take catalog: Catalog, request: Request) -> Plan {
   last_day = request.last_day()
   needs = catalog.items.map(item => need_for(item, request, population))
   compared = mixes.compare(catalog, needs)
-  shipments = Frozen.of(ship_each(catalog.packs, compared, request))
+  shipments = Frozen.of(ship_each(catalog.packs, compared, request.trucks_by_date()))
   Plan { catalog, request, population, last_day, needs, mixes: compared, shipments, unknown_items }
 }
 
-fn ship_each(packs: [Pack], compared: [Mix], request: Request) -> List<Shipment> {
-  if request.trucks.is_empty() { return [] }
-  trucks = request.trucks_by_date()
+fn ship_each(packs: [Pack], compared: [Mix], trucks: [Truck]) -> List<Shipment> {
+  claim are_shipped(result, packs, compared, trucks)
+
+  if trucks.is_empty() { return [] }
   compared.map(mix => Shipment(packs, mix, trucks))
 }
 

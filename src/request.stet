@@ -95,12 +95,34 @@ pub fn Request.last_day(self) -> Date {
 }
 
 // The positions in `trucks`, in the order that they're listed, numbered and loaded.
-pub fn Request.truck_order(self) -> List<Size> {
-  rows: List<Size> = List.filled_by(@trucks.size, row => row)
-  rows.sorted_by(row => @trucks[row].arrives.day_number())
+pub fn Request.truck_order(self) -> List<Size> { @rows_by_date().map(listed => listed.row) }
+
+data TruckRow { row: Size, truck: Truck }
+
+fn Request.rows_by_date(self) -> List<TruckRow> {
+  claim is_permutation(result.map(listed => listed.truck), @trucks)
+
+  var rows = List.filled_by(@trucks.size, row => TruckRow { row, truck: @trucks[row] })
+  spec entered = rows
+  prove entered.map(listed => listed.truck) == @trucks
+  rows.sort_by(listed => listed.truck.arrives.day_number())
+  proof permutation_map(rows, entered, listed => listed.truck)
+  rows
 }
 
-pub fn Request.trucks_by_date(self) -> List<Truck> { @truck_order().map(row => @trucks[row]) }
+pub fn Request.trucks_by_date(self) -> List<Truck> {
+  claim is_permutation(result, @trucks) and are_by_date(result)
+
+  @rows_by_date().map(listed => listed.truck)
+}
+
+pub spec fn are_by_date(trucks: [Truck]) -> Bool {
+  every later in 0..trucks.size {
+    every earlier in 0..later {
+      trucks[earlier].arrives.day_number() <= trucks[later].arrives.day_number()
+    }
+  }
+}
 
 pub fn Request.unknown_items(self, catalog: Catalog) -> List<Name> {
   var names = List<Name>()

@@ -12,7 +12,14 @@ pub type Shipment {
   pub readonly delays: List<Delay?>,
 }
 
+pub spec fn Shipment.keeps_the_rules(self, packs: [Pack], mix: Mix, trucks: [Truck]) -> Bool {
+  @loading.keeps_the_rules(packs, trucks)
+    and every pack, count in mix.counts { @loading.count_of(pack) == count }
+}
+
 pub fn Shipment.new(packs: [Pack], mix: Mix, trucks: [Truck]) -> Shipment {
+  claim result.keeps_the_rules(packs, mix, trucks)
+
   loaded = Loading(packs, due.batches(packs, mix), trucks)
   found = mix.balances.map(
     balance => delays.find(balance, arrivals(packs, loaded.loads, balance.need.item.name))

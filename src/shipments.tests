@@ -152,14 +152,20 @@ fn pack_row(kind: [Single]) -> Text { "Pack {kind[0].pack}|{kind.size}|{weight_o
 test "each truck's load is the model's" (seed: u64) {
   plan = drawn_plan(seed)
   (trips, remaining) = load_singly(plan)
-  var listed = List<Text>()
+  var listed = List<Text>(), carried = List<Text>()
   for at, trip in trips {
     listed.push("{at + 1}|{trip.truck.arrives}|{trip.truck.kilograms} kg|{weight_of(trip.packs)}")
     expect joined(tables.truck_load(plan, at)) == by_kind(trip.packs).map(kind => pack_row(kind))
+    for kind in by_kind(trip.packs) { carried.push("{at + 1}|{pack_row(kind)}") }
   }
 
   expect joined(tables.trucks(plan)) == listed
   expect tables.weight_with_no_truck(plan) == weight_of(remaining)
+  if not trips.is_empty() {
+    expect joined(tables.loads(plan)) == carried
+    expect joined(tables.no_truck(plan))
+      == by_kind(remaining).map(kind => "{pack_row(kind)}|{kind[0].due}")
+  }
 }
 
 fn units_on(plan: Plan, packs: [Single], item: Item) -> Int {
