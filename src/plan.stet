@@ -1,7 +1,7 @@
 // A request together with all that follows from it.
-import time { Date }
+import time { Date, DayNumber }
 import ./catalog { Catalog, Item, Name, Pack }
-import ./delays { Delay }
+import ./delays { Delay, is_before }
 import ./handouts
 import ./loading { Load }
 import ./mixes { Aim, Balance, Mix }
@@ -82,6 +82,8 @@ pub fn Plan.new(take catalog: Catalog, request: Request) -> Plan {
 }
 
 fn ship_each(packs: [Pack], compared: [Mix], trucks: [Truck]) -> List<Shipment> {
+  proved require request.are_by_date(trucks)
+
   claim are_shipped(result, packs, compared, trucks)
 
   if trucks.is_empty() { return [] }
@@ -156,6 +158,48 @@ pub proof fn short_from_is_the_first_handout_that_fails(plan: Plan, mix: Mix, ba
       item.name,
       orders.units_in(plan.catalog.packs, mix.counts, item.name),
     )
+  }
+}
+
+// With trucks, every handout before both an item's "From" and "Short from" days can be given in
+// full from the stock, deliveries and trucks that have arrived by then, and that of its "From" day
+// can't. `mix` and `item` are positions in the plan's lists.
+pub proof fn from_is_the_first_handout_that_waits(
+  plan: Plan,
+  mix: Size,
+  item: Size,
+  day: DayNumber,
+) {
+  require plan.request.trucks.size > 0 and mix < plan.mixes.size and item < plan.needs.size
+
+  spec request = plan.request
+  spec row = plan.catalog.items[item]
+  spec schedule =
+    handouts.schedule(row, recipients(row, plan.population), request.first_day, request.days)
+  spec shipment = plan.shipments.value[mix]
+  spec from = shipment.delays[item]?.from
+  spec arrived = needs.there_by(request.supplies, row.name, day)
+    + shipments.brought_by(plan.catalog.packs, shipment.loading.loads, row.name, day)
+
+  claim if plan.mixes[mix].balances[item].short_from() returns short_from {
+    if is_before(day, from) and is_before(day, short_from) {
+      handouts.due_by(schedule, day) <= arrived
+    }
+  }
+
+  claim if from is some(date) and date.day_number() == day {
+    handouts.due_by(schedule, day) > arrived and any handout in schedule { handout.day == day }
+  }
+
+  balance = plan.mixes[mix].balances[item]
+  prove balance.need == plan.needs[item] and balance.need.item == row
+  prove balance.need.follows_from(schedule, request.supplies)
+  prove shipments.is_delayed_from(from, balance, plan.catalog.packs, shipment.loading.loads)
+  prove handouts.due_by(balance.need.unmet.value, day) <= balance.need.to_request
+  prove balance.ordered == min(balance.ordered + balance.surplus, balance.need.to_request)
+  prove if is_before(day, from)
+      and handouts.due_by(balance.need.unmet.value, day) <= balance.ordered + balance.surplus {
+    handouts.due_by(schedule, day) <= arrived
   }
 }
 
