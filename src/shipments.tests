@@ -194,13 +194,16 @@ fn delay_row(plan: Plan, item: Item) -> Text? {
 
 test "each mix's delays are the model's" (seed: u64) {
   var plan = drawn_plan(seed)
-  compared = tables.comparison(plan)
+  counts = joined(tables.items_delayed(plan))
   for at, aim in Aim.all {
     plan.choose(aim)
     rows = plan.catalog.items.filter_map(item => delay_row(plan, item))
     expect joined(tables.delayed(plan)) == rows
-    counted = if plan.request.trucks.is_empty() { "" } else { "{rows.size}" }
-    expect compared.rows[at][6..].join("|") == counted
+    if plan.request.trucks.is_empty() {
+      expect counts.is_empty()
+    } else {
+      expect counts[at] == "{rows.size}"
+    }
   }
 }
 

@@ -29,6 +29,13 @@ pub fn Table.only(self, titles: [Str]) -> Table {
   Table { columns: kept.map(at => @columns[at]), rows: @rows.map(row => kept.map(at => row[at])) }
 }
 
+pub fn Table.beside(self, right: Table) -> Table {
+  require right.rows.size == @rows.size
+
+  rows = List.filled_by(@rows.size, at => @rows[at] + right.rows[at])
+  Table { columns: @columns + right.columns, rows }
+}
+
 pub fn Table.lines(self) -> List<Text> {
   alignments =
     @columns.map(column => if column.is_number { unicode.Align.right } else { unicode.Align.left })
@@ -153,7 +160,7 @@ pub fn comparison(plan: Plan) -> Table {
     number("Surplus"),
     number("Items short"),
   ]
-  var compared = tabulate(plan.mixes, columns, mix => {
+  tabulate(plan.mixes, columns, mix => {
     (kits, cartons) = kits_and_cartons(plan.catalog.packs, mix)
     [
       mix.aim.title,
@@ -164,15 +171,13 @@ pub fn comparison(plan: Plan) -> Table {
       mix.items_short().with_commas(),
     ]
   })
+}
 
-  if not plan.request.trucks.is_empty() {
-    compared.columns.push(number("Items delayed"))
-    for at, shipment in plan.shipments.value {
-      compared.rows[at].push(shipment.items_delayed().with_commas())
-    }
-  }
-
-  compared
+// This has no rows if there are no trucks.
+pub fn items_delayed(plan: Plan) -> Table {
+  tabulate(plan.shipments.value, [number("Items delayed")], shipment => [
+    shipment.items_delayed().with_commas(),
+  ])
 }
 
 pub fn outcome(plan: Plan) -> Table {

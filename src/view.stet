@@ -121,18 +121,7 @@ fn add_key(edit app: App, new_row: Subject) {
 }
 
 fn mixes_page(edit app: App, edit cut_row: Text) {
-  // The panel's other rows are its borders, the table's heading and the summary.
-  ui.panel(
-    "Choose a mix with Up and Down",
-    height: :fixed(Aim.all.size + 4),
-    padding: (1, 0),
-    () => {
-      row = widgets.rows(tables.comparison(app.plan), Int(app.plan.request.mix), "", edit cut_row)
-      app.plan.choose(Aim.all[row])
-      mix = app.plan.chosen()
-      ui.label("{mix.aim.summary}{tables.caveat(mix)}", style: muted)
-    },
-  )
+  ui.with_size(height: :fit, (width, _) => choice_of_mix(edit app, width, edit cut_row))
   ui.row(() => {
     widgets.table_panel(
       "Order",
@@ -141,6 +130,38 @@ fn mixes_page(edit app: App, edit cut_row: Text) {
     )
     widgets.table_panel("Outcome", tables.outcome(app.plan), edit cut_row)
   })
+}
+
+// With trucks, "Items delayed" is a column, for which the panel gives up its padding if it must. If
+// that would still cut a name or a figure, the counts go below the panel instead.
+fn choice_of_mix(edit app: App, width: Size, edit cut_row: Text) {
+  var compared = tables.comparison(app.plan), padding: Size = 1, below = ""
+  if not app.plan.request.trucks.is_empty() {
+    delayed = tables.items_delayed(app.plan)
+    wider = compared.beside(delayed)
+    spare = width - 2 - widgets.full_width(wider)  // The borders take two columns.
+    if spare >= 0 {
+      compared = wider
+      if spare < 2 { padding = 0 }
+    } else {
+      counts = Aim.all.map(aim => "{aim.title} {delayed.rows[Int(aim)][0]}")
+      below = "{delayed.columns[0].title}: {counts.join(", ")}"
+    }
+  }
+
+  // The panel's other rows are its borders, the table's heading and the summary.
+  ui.panel(
+    "Choose a mix with Up and Down",
+    height: :fixed(Aim.all.size + 4),
+    padding: (padding, 0),
+    () => {
+      row = widgets.rows(compared, Int(app.plan.request.mix), "", edit cut_row)
+      app.plan.choose(Aim.all[row])
+      mix = app.plan.chosen()
+      ui.label("{mix.aim.summary}{tables.caveat(mix)}", style: muted)
+    },
+  )
+  if not below.is_empty() { ui.text(below) }
 }
 
 fn requisition_page(app: App) {

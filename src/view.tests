@@ -508,3 +508,32 @@ test "with trucks, the page of mixes counts each mix's delayed items" {
   expect desk.words().contains("Lightest 107 30 562.2 kg 6.2 kg 0 1")
   expect desk.words().contains("Cartons only 0 30 177.0 kg 0.0 kg 2 0")
 }
+
+test "the sample's mixes have room for the column of delayed items" {
+  request = Request {
+    ..households_of_five(180, 90),
+    trucks: [truck("03-01", 2000), truck("03-04", 2500)],
+  }
+
+  screen = after("3", request).words()
+  expect screen.contains("Lightest 315 87 4,245.2 kg 48.4 kg 0 3")
+  expect screen.contains("Least surplus 308 97")
+}
+
+test "at any size of order, the delayed items cut no mix's name or figures" {
+  var catalog = delta()
+  for edit pack in catalog.packs { pack.stock = 1_000_000 }
+  request = Request { ..households_of_five(1 << each(0..=20), 90), trucks: [truck("03-01", 900)] }
+  desk = after("3{down}", request, catalog)
+  screen = desk.words()
+  expect desk.app.plan.request.mix == :least_surplus
+  expect screen.count("Items delayed") == 1 and not screen.contains("…")
+  for at, row in tables.comparison(desk.app.plan).rows {
+    count = desk.app.plan.shipments.value[at].items_delayed()
+    if screen.cut_text("Items delayed:").1 is some(below) {
+      expect screen.contains(row.join(" ")) and below.contains("{row[0]} {count}")
+    } else {
+      expect screen.contains("{row.join(" ")} {count} ")
+    }
+  }
+}

@@ -14,11 +14,26 @@ fn alignment(column: Column) -> ui.Align {
   if column.is_number { :right } else { :left }
 }
 
+fn heading(column: Column) -> Text {
+  if column.is_number { " {column.title}" } else { column.title }
+}
+
+// The room that `rows` needs to cut nothing. A gap or the scrollbar follows each column.
+pub fn full_width(contents: Table) -> Int {
+  var total = 0
+  for at, column in contents.columns {
+    var width = tui.display_width(heading(column))
+    for row in contents.rows { width = max(width, tui.display_width(row[at])) }
+    total += width + 1
+  }
+
+  total
+}
+
 // Figures get all the room that they need, and words share the rest. Returns the selected row. If
 // the table has the focus and cuts a word of that row, `cut_row` gets the whole of it.
 pub fn rows(contents: Table, selected: Size, when_empty: Str, edit cut_row: Text) -> Size {
-  titles =
-    contents.columns.map(column => if column.is_number { " {column.title}" } else { column.title })
+  titles = contents.columns.map(heading)
   var columns = List<ui.TableColumn>()
   for at, column in contents.columns {
     width: ui.Length = if column.is_number { :fit } else { :weighted(column.share) }
