@@ -530,3 +530,30 @@ test "the sample's order for 180 households goes on two trucks" {
     "Tarpaulins|sheets|94|2027-03-01|2027-03-04",
   ]
 }
+
+test "a million packs go on fifty trucks" {
+  var catalog = delta()
+  catalog.packs[0].stock = 1_000_000
+  trucks = List.filled_by(50, at => truck(if at < 10 { "03-01" } else { "03-09" }, 72_000))
+  written = text(Plan(catalog, Request { ..households_of_five(1_000_000, 30), trucks }))
+  expect joined_rows("LOADS", written)
+    == List.filled_by(50, at => "{at + 1}|Hygiene kit|20,000|72,000.0 kg")
+  expect joined_rows("DELAYED", written) == [
+    "Soap|bars|7,600,000|2027-03-01|2027-03-09",
+    "Buckets|pieces|800,000|2027-03-01|2027-03-09",
+  ]
+}
+
+test "trucks can arrive in any year, and are listed even if nothing is ordered" {
+  request = hundred_with([
+    Truck { arrives: date("9999-12-31"), kilograms: 1_000_000 },
+    Truck { arrives: date("0001-01-01"), kilograms: 360 },
+  ])
+  expect joined_rows("DELAYED", text(Plan(delta(), request)))
+    == ["Soap|bars|800|2027-03-31|9999-12-31"]
+
+  empty = text(Plan(delta(), Request { ..request, groups: [] }))
+  expect joined_rows("TRUCKS", empty)
+    == ["1|0001-01-01|360 kg|0.0 kg", "2|9999-12-31|1,000,000 kg|0.0 kg"]
+  expect empty.contains("LOADS\n  None.\n\nNO TRUCK YET\n  None.\n\nDELAYED\n  None.\n")
+}

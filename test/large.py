@@ -1,5 +1,6 @@
 #!/usr/bin/env python3
-"""Writes a requisition for the most people and days, from a very large catalog, and checks it."""
+"""Writes a requisition for the most people and days, from a very large catalog and with fifty
+trucks, and checks it."""
 import fcntl
 import json
 import os
@@ -10,6 +11,7 @@ import select
 import struct
 import subprocess
 import termios
+from collections import Counter
 from datetime import date, timedelta
 from pathlib import Path
 
@@ -40,6 +42,10 @@ request = {
          "arrives": f"{rng.randint(2026, 2038)}-01-15"}
         for _ in range(2000)
     ],
+    "trucks": [
+        {"arrives": f"{rng.randint(2026, 2038)}-06-15", "kilograms": 1_000_000 - n}
+        for n in range(50)
+    ],
 }
 Path("camp").mkdir()
 Path("camp/request.json").write_text(json.dumps(request))
@@ -63,7 +69,9 @@ def press(keys, expected):
 
 try:
     press(b"", b"100,000,000")
-    press(b"w", b"Written")
+    press(b"6", b"yet:")
+    press(b"d", b"undo")
+    press(b"uw", b"Written")
     press(b"q", b"\x1b[?1049l")  # This puts the shell's screen back.
     assert form.wait(60) == 0
     assert termios.tcgetattr(theirs)[3] & termios.ECHO, "the terminal's mode wasn't put back"
@@ -103,3 +111,22 @@ for item in items:
     assert need == on_hand + incoming + ordered + short, name
     assert shipped == ordered + surplus.get(name, 0), name
     assert short_from.get(name) == first_short_day(item, recipients, shipped), name
+
+trucks = sorted(request["trucks"], key=lambda truck: truck["arrives"])
+assert [row[1:3] for row in rows_under("TRUCKS")] == [
+    [truck["arrives"], f"{truck['kilograms']} kg"] for truck in trucks
+]
+
+grams = {pack["name"]: pack["grams"] for pack in packs}
+room = [truck["kilograms"] * 1000 for truck in trucks]
+placed = [(int(row[0]) - 1, row[1], int(row[2])) for row in rows_under("LOADS")]
+for truck, name, count in placed:
+    room[truck] -= count * grams[name]
+assert min(room) >= 0
+
+placed += [(len(trucks), row[0], int(row[1])) for row in rows_under("NO TRUCK YET")]
+totals = Counter()
+for truck, name, count in placed:
+    totals[name] += count
+    assert all(left < grams[name] for left in room[:truck]), name
+assert totals == counts and sum(counts.values()) > 1_000_000
