@@ -30,6 +30,7 @@ None.
 - A truck arrives on any date, even outside the period, and carries 1 to 1,000,000 whole kilograms. Trucks are numbered by date, with ties in the order entered. Editing a truck doesn't change when it was entered.
 - To find when packs are due, they're lined up with kits before cartons, and otherwise in the catalog's order. What the stock and deliveries leave of each handout draws on the line from its front, earliest handout first. A pack is due on the first day that any handout draws on it.
 - An item's units from the order serve its uncovered handouts as they arrive, earliest handout first. A unit is delayed if its truck arrives after its handout's day, or it has no truck. Surplus and shortfall are never delayed.
+- On the Mixes page, "Items delayed" is a column. If that would cut a name or a figure, it's a line below the mixes instead.
 - Meeting the need comes before weight and surplus, even if a kit goes for just one of its items. The officer can choose "Cartons only", and accept the shortfall.
 - Surplus of different items is compared by weight. "Least surplus" won't ship a kilogram more to save less than a gram of it, so a much heavier mix can have slightly less. "Kits first" counts a carton's weight twice.
 - With 15 items or more the search mostly stops early, so that each entry stays quick. With 30, an order that's marked "(best found)" can be 5% heavier than the best.

@@ -1,6 +1,6 @@
 # Relief Supply Requisition
 
-A full-screen form that turns household counts into needs for soap, blankets and other goods, compares mixes of kits and loose cartons by weight and surplus, and writes a requisition that shows how each need is met and what's still short, from which day.
+A full-screen form that turns household counts into needs for soap, blankets and other goods, compares mixes of kits and loose cartons by weight and surplus, and writes a requisition that shows how each need is met and what's still short, from which day. It also loads the order onto your trucks, and says what they delay.
 
     stet build
     tmp/main riverside
@@ -14,10 +14,20 @@ That opens the request in the folder `riverside`, or starts one there. Each chan
 | `3` | Mixes | Up and Down choose Lightest, Least surplus, Kits first or Cartons only. |
 | `4` | Requisition | Read it, and press `w` to write it. |
 | `5` | Warehouse | See what's in stock, and what each pack holds. |
+| `6` | Trucks | See the weight that's due on each day. `a` adds a truck, and selecting one shows its packs. |
 
 Enter edits a row, `d` deletes it, `u` undoes and `q` quits. Left and Right also turn the pages, and Tab moves to the next table, to scroll it.
 
 If a table cuts a name, Tab to that table and select the row, and the whole row is shown at the foot of the page. `<` and `>` scroll the requisition sideways, and also scroll a row that takes more than four lines at the foot. The screen names those keys when there's more to see.
+
+## Trucks
+Give each truck the day that it arrives and the kilograms that it carries. A pack is due on the first day that a handout draws on it, with kits drawn on before cartons.
+
+The packs are queued by due day, then the lighter first, then in the catalog's order. Each truck, by date, goes down the whole queue and takes every pack that still fits, by exact grams. This simple rule isn't always the best packing: another could leave less behind, or delay less.
+
+With trucks, the Mixes page has "Items delayed", and the requisition has TRUCKS, LOADS, NO TRUCK YET and DELAYED. A unit is delayed if its truck arrives after its handout's day, or it has no truck. "From" is the first delayed unit's handout day, and "Until" is when the last one arrives.
+
+Trucks change no need, order, shortfall or surplus. "Short from" takes the whole order to be there from the first day, so it says when the warehouse's goods run out, and DELAYED says what transport holds up.
 
 ## Your agency's catalog
 The planning table and the warehouse's stock come from a catalog. The built-in one, [src/sample_catalog.json](src/sample_catalog.json), has made-up figures. For real use, write your own as `ours.json`, and name it each time:
@@ -63,6 +73,12 @@ An item without `every_days` is handed out once. An item's `grams` is for one un
 - There's one mix for each aim, and the chosen one has the aim that the request names.
 - "Lightest" never weighs more than "Least surplus" or "Kits first", even if its search stopped early. "Cartons only" weighs less only if it's short of an item that a kit in stock holds.
 
+**Trucks.** These hold for every mix of a request that has trucks.
+- Each truck that was entered has one load, and the loads are in order of date.
+- For each kind of pack, the whole packs on the trucks and those listed as having none add up to the order. A load weighs what its packs do, and no more than its truck carries.
+- No pack goes on a later truck, or on none, while an earlier truck is left with room for it.
+- Every handout before both an item's "From" and "Short from" days (all of them, if it has neither) can be given in full from the stock, deliveries and trucks that have arrived by then. "From" is the day of a handout, which can't.
+
 **Entries.**
 - An entry or a deletion leaves every other row as it was, and undo takes it back. A refused entry leaves the request alone, and stays as it was typed.
 - Without `--catalog`, the form only opens a request that remembers no agency. With it, the plan is from the catalog that was read, and the request has that catalog's agency.
@@ -76,6 +92,7 @@ These proofs stop at the figures. They don't cover putting those on the screen o
 ## What's only tested
 - That each mix is the best for its aim. All four are compared with trying every order, in small warehouses, and so is the search for the lightest order where a pack holds anything from one unit to a million. The search stops after a fixed amount of work, and the page of mixes and the requisition's Mix line then say "(best found)".
 - The requisition's text. On drawn requests, its order, weights, "needed by" and "short from" dates and each item's rows are compared with a plain model, and so is the stock page's table. The figures on the page of mixes, such as the weight of the surplus, are compared with the requisition.
+- Each pack's due day, which packs a truck takes, the order of trucks on one day, the number of units delayed and "Until". On drawn requests, their tables are compared with a plain model that takes one pack and one unit at a time. That trucks change no need or mix is tried on the same requests.
 - That the agency is saved as soon as the form opens, and that a refusal names it and changes no file. These are tried on drawn sittings.
 - That stock of an unknown item is marked, that nothing then advises `w`, and that `w` works again once the row is mended.
 - That every name in a table can be read on its page, and that the requisition's rows stay in line on the screen. Both are tried on drawn names.
