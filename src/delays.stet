@@ -67,7 +67,6 @@ pub fn find(balance: Balance, arrivals: [Arrival]) -> Delay? {
     }
 
     proof arrives_in_turn(arrivals, at)
-    proof less_is_due_earlier(unmet, arrival.date.day_number() - 1)
     late = min(min(arrived + arrival.units, called_for[at]), balance.ordered) - arrived
     if late > 0 {
       delay = extended(delay, balance, arrived, late, arrival.date)
@@ -100,16 +99,11 @@ fn due_before_each(arrivals: [Arrival], unmet: [Handout]) -> List<Size> {
   var totals = List<Size>(), next: Size = 0, units: Size = 0
   for done, arrival in arrivals {
     invariant totals.size == done and next <= unmet.size and units == total(unmet[..next])
-    invariant every at in 0..done {
-      totals[at] == due_by(unmet, arrivals[at].date.day_number() - 1)
-    }
-
     invariant next == 0 or (done > 0 and unmet[next - 1].day < arrivals[done - 1].date.day_number())
 
     day = arrival.date.day_number()
     while next < unmet.size and unmet[next].day < day {
       invariant next <= unmet.size and units == total(unmet[..next])
-      invariant next == 0 or unmet[next - 1].day < day
 
       units += unmet[next].units
       next += 1
@@ -131,12 +125,6 @@ proof fn arrives_in_turn(arrivals: [Arrival], at: Int) {
     } else {
       arrived_by(arrivals, day) >= units_in(arrivals[..at]) + arrivals[at].units
     }
-  }
-}
-
-proof fn less_is_due_earlier(unmet: [Handout], later: Int) {
-  claim every day: Int {
-    if day <= later { due_by(unmet, day) <= due_by(unmet, later) }
   }
 }
 

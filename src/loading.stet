@@ -58,9 +58,10 @@ pub fn Loading.new(packs: [Pack], take batches: List<Batch>, trucks: [Truck]) ->
   queue.sort_by_int(batch => batch.pack)
   queue.sort_by_int(batch => packs[batch.pack].grams)
   queue.sort_by_int(batch => batch.due)
-  for done, truck in trucks {
-    invariant loads.size == done
+  for truck in trucks {
     invariant every at, load in loads { load.truck == trucks[at] and load.is_sound(packs) }
+
+    // Each pack is either on a truck or still in the queue.
     invariant every pack in 0..packs.size {
       aboard(loads, pack) + count_in(queue, pack) == count_in(old batches, pack)
     }

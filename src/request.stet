@@ -103,10 +103,8 @@ fn Request.rows_by_date(self) -> List<TruckRow> {
   claim is_permutation(result.map(listed => listed.truck), @trucks)
 
   var rows = List.filled_by(@trucks.size, row => TruckRow { row, truck: @trucks[row] })
-  spec entered = rows
-  prove entered.map(listed => listed.truck) == @trucks
+  prove rows.map(listed => listed.truck) == @trucks
   rows.sort_by(listed => listed.truck.arrives.day_number())
-  proof permutation_map(rows, entered, listed => listed.truck)
   rows
 }
 
