@@ -1,7 +1,7 @@
 # Notes
 
 ## Open questions
-None.
+- Should a delivery that's marked as received count toward handouts before its date? Other stock that says "on hand" does. I've taken the answer to be no, because it "came as planned", and rule 2 must hold. So a row can say "on hand" while some or all of it is "Too late".
 
 ## Rules that must always hold
 1. I order only whole kits and cartons, and never more than the warehouse has.
@@ -18,12 +18,17 @@ None.
 12. No pack goes on a later truck, or on none, while an earlier truck is left with room for it.
 13. With trucks, every handout before both an item's "From" and "Short from" days (all of them, if it has neither) can be given in full from the stock, deliveries and trucks that have arrived by then. The handout on its "From" day can't.
 14. Trucks change no need, order, shortfall or surplus.
+15. Receiving a delivery changes no other row, and none of its units is lost or counted twice.
+16. Undo puts a received delivery back exactly as it was.
 
 ## Other rules
 - The period includes its first day. A new request starts today, and lasts 30 days.
 - Goods that last, such as blankets, are needed on the first day. Goods that get used up, such as soap, are handed out on the first day and then at the planning table's interval. A delivery counts toward the handouts on or after the day that it arrives, and never toward an earlier one.
 - A last handout that covers only part of an interval gets that share of the allowance, rounded up.
-- A delivery dated on or before the first day counts in full. The form doesn't ask whether it really came.
+- A delivery dated on or before the first day counts in full, whether or not it has been marked as received.
+- A delivery can be marked as received whatever today's date is. It keeps its date, so it covers no handout that it didn't before.
+- "On hand" is all that the stock without a date and the received deliveries can cover. "Incoming" is what the deliveries still on their way add to that.
+- When a received row is edited, "Arrives" is blank, as for any stock on hand. Left blank, the row stays received on its date. With a date typed, it's on its way again.
 - Supplies that cover no handout are "too late" if the item still has to be requested, and otherwise they're surplus.
 - The order is chosen as if it arrives in time, and with no trucks nothing is called delayed. The requisition gives the date by which each item in the order is needed, for the warehouse to judge.
 - "Short from" is the day of the first handout that can't be given in full from the stock on hand, the deliveries that have arrived by that day and the whole order, which is taken to be there from the first day. Earlier handouts are served first.
@@ -36,7 +41,7 @@ None.
 - With 15 items or more the search mostly stops early, so that each entry stays quick. With 30, an order that's marked "(best found)" can be 5% heavier than the best.
 - Weights are shown rounded up to 0.1 kg, so the lines of an order or a load can add up to a little more than its total.
 - `w` is refused until there are households, and the Requisition page asks for them instead of advising it. Delays and packs with no truck don't stop it. It replaces the folder's requisition, and the form says when that's out of date, or may be because a write failed.
-- Undo goes back through this sitting's entries and deletions, and leaves the choice of mix and the agency alone.
+- Undo goes back through this sitting's entries, deletions and receipts of deliveries, and leaves the choice of mix and the agency alone.
 - A key that comes within 50 ms of Esc is read as Alt with that key, and leaves an entry open.
 - Only one form at a time can have a folder open.
 - A save that fails is shown and tried again. If it still fails at the end, the request is printed, and the exit code is 1.
