@@ -59,7 +59,8 @@ test "any group that's typed is the one that's stored" (group: Group) {
 }
 
 test "any supply that's typed is the one that's stored" (drawn: Supply) {
-  supply = Supply { ..drawn, item: each(Catalog.sample().items.map(item => item.name)) }
+  item = each(Catalog.sample().items.map(listed => listed.name))
+  supply = Supply { item, units: drawn.units, arrives: drawn.arrives }
   arrives = if supply.arrives is some(day) { "{day}" } else { "" }
   expect entered(:supply(0), [supply.item, "{supply.units}", arrives]).supplies[0] == supply
 }

@@ -8,7 +8,7 @@ import ./request { Supply }
 pub type Need {
   pub readonly item: Item,
   pub readonly units: Size,
-  // What the stock on hand covers, and then what the deliveries do.
+  // What the stock on hand covers, and then what the deliveries that are on their way add.
   pub readonly on_hand: Size,
   pub readonly incoming: Size,
   pub readonly to_request: Size,
@@ -82,6 +82,14 @@ pub spec fn there_by(supplies: [Supply], item: Str, day: Int) -> Int {
   })
 }
 
+// The same, without the deliveries that are still on their way.
+spec fn on_hand_by(supplies: [Supply], item: Str, day: Int) -> Int {
+  supplies.sum(supply => {
+    has_come = supply.arrives is none or (supply.received and is_there_by(supply.arrives, day))
+    if supply.item == item and has_come { supply.units } else { 0 }
+  })
+}
+
 spec fn all_supplied(supplies: [Supply], item: Str) -> Int {
   supplies.sum(supply => if supply.item == item { supply.units } else { 0 })
 }
@@ -105,8 +113,7 @@ pub spec fn Need.follows_from(self, handouts: [Handout], supplies: [Supply]) -> 
     and @requests_the_worst_deficit(handouts, supplies)
     and @is_needed_at_the_first_deficit(handouts, supplies)
     and @leaves_the_deficits_unmet(handouts, supplies)
-    // Stock on hand counts before any delivery, and no delivery is passed off as on hand.
-    and @on_hand == min(already_there(supplies, @item.name), @units)
+    and @counts_what_is_on_hand_first(handouts, supplies)
     // Every unit of the item's supplies is accounted for, once.
     and @on_hand + @incoming + @unused == all_supplied(supplies, @item.name)
     // What's left unused while something is requested does arrive after the day that it's needed.
@@ -124,6 +131,21 @@ spec fn Need.requests_the_worst_deficit(self, handouts: [Handout], supplies: [Su
     and (@to_request == 0 or any handout in handouts {
       @to_request == deficit(handouts, supplies, @item.name, handout.day)
     })
+}
+
+// Stock on hand counts before any delivery that's on its way, and no such delivery is passed off as
+// on hand. It covers all of the need but its own worst deficit.
+spec fn Need.counts_what_is_on_hand_first(self, handouts: [Handout], supplies: [Supply]) -> Bool {
+  rest = @units - @on_hand
+  (every day: Int {
+    rest >= due_by(handouts, day) - on_hand_by(supplies, @item.name, day)
+  })
+    and (rest == 0 or any handout in handouts {
+      rest == due_by(handouts, handout.day) - on_hand_by(supplies, @item.name, handout.day)
+    })
+    and if every supply in supplies { not supply.received } {
+      @on_hand == min(already_there(supplies, @item.name), @units)
+    }
 }
 
 spec fn Need.is_needed_at_the_first_deficit(self, handouts: [Handout], supplies: [Supply]) -> Bool {
@@ -167,39 +189,62 @@ pub fn Need.new(item: Item, handouts: [Handout], supplies: [Supply]) -> Need {
 
   claim result.item == item and result.follows_from(handouts, supplies)
 
-  var unmet = copy handouts, supplied = 0, present = 0, used = 0
-  for at, supply in supplies {
-    invariant total(unmet) + used == total(handouts)
-    invariant every day: Int {
-      covered_by(handouts, unmet, day) <= there_by(supplies[..at], item.name, day)
-    }
+  present = supplies.filter(supply => supply.item == item.name and supply.is_on_hand())
+  promised = supplies.filter(supply => supply.item == item.name and not supply.is_on_hand())
+  supplied = present.sum(supply => Int(supply.units)) + promised.sum(supply => Int(supply.units))
 
-    invariant is_part_of(unmet, handouts)
-    invariant every left in unmet {
-      left.units == 0
-        or there_by(supplies[..at], item.name, left.day) == covered_by(handouts, unmet, left.day)
-    }
-
-    if supply.item != item.name { continue }
-    supplied += supply.units
-    if supply.arrives is none { present += supply.units }
-    used += hand_out(edit unmet, supply)
-  }
+  var unmet = copy handouts
+  on_hand = hand_out_each(edit unmet, present, item.name)
+  incoming = hand_out_each(edit unmet, promised, item.name)
 
   proof all_due_by_the_last(unmet)
-  on_hand = min(present, used)
   Need {
     item,
     units: handouts.sum(handout => handout.units),
     on_hand,
-    incoming: used - on_hand,
+    incoming,
     to_request: unmet.sum(handout => handout.units),
-    unused: supplied - used,
+    unused: supplied - on_hand - incoming,
     needed_by: unmet
       .first_where(handout => handout.units > 0)
       .map(handout => Date.from_day_number(handout.day)),
     unmet: Frozen.of(unmet),
   }
+}
+
+// Returns how much of these supplies was used.
+fn hand_out_each(edit unmet: List<Handout>, supplies: [Supply], item: Str) -> Size {
+  proved require are_in_order(unmet)
+
+  claim has_used_each(old unmet, unmet, supplies, item, result)
+
+  var used = 0
+  for at, supply in supplies {
+    invariant has_used_each(old unmet, unmet, supplies[..at], item, used)
+
+    if supply.item == item { used += hand_out(edit unmet, supply) }
+  }
+
+  used
+}
+
+// This many of the item's units were used, and none before it arrived. A handout is only left short
+// once all that has arrived by its day is used up.
+spec fn has_used_each(
+  before: [Handout],
+  after: [Handout],
+  supplies: [Supply],
+  item: Str,
+  used: Int,
+) -> Bool {
+  total(after) + used == total(before)
+    and is_part_of(after, before)
+    and (every day: Int {
+      covered_by(before, after, day) <= there_by(supplies, item, day)
+    })
+    and every left in after {
+      left.units == 0 or there_by(supplies, item, left.day) == covered_by(before, after, left.day)
+    }
 }
 
 // Uses the supply for the earliest handouts that it's in time for, and returns how much was used.

@@ -6,6 +6,8 @@ fn delivery(units: Int, day: Int) -> Supply {
   Supply { item: "Soap", units, arrives: Date.from_day_number(day) }
 }
 
+fn received(units: Int, day: Int) -> Supply { Supply { ..delivery(units, day), received: true } }
+
 // 100 bars are handed out on day 10, and 100 more on day 40.
 fn need_with(supplies: [Supply]) -> Need {
   Need(soap, [Handout { day: 10, units: 100 }, Handout { day: 40, units: 100 }], supplies)
@@ -32,6 +34,18 @@ test "the part of a delivery that misses its handout is too late, and not spare"
 test "stock on hand is kept for the handout that a delivery misses" {
   expect need_with([delivery(150, 20), on_hand(100)])
     is Need { on_hand: 100, incoming: 100, to_request: 0, unused: 50, .. }
+}
+
+test "a received delivery is on hand, but only for the handouts that it was in time for" {
+  (day, covered) = each((10, 200), (11, 100), (40, 100), (41, 0))
+  need = need_with([received(200, day)])
+  expect need.on_hand == covered and need.incoming == 0
+  expect need.to_request == 200 - covered and need.too_late() == 200 - covered
+}
+
+test "a received delivery counts before one that's on its way, even an earlier one" {
+  expect need_with([delivery(200, 5), received(150, 20)])
+    is Need { on_hand: 100, incoming: 100, to_request: 0, unused: 150, .. }
 }
 
 test "the request is needed by the first handout that isn't covered" {

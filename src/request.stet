@@ -18,8 +18,13 @@ pub data Group { name: Line, households: GroupCount, people_each: GroupCount }
 
 pub fn Group.people(self) -> Size { @households * @people_each }
 
-// Stock that's on its way, or already on hand if it has no date.
-pub data Supply { item: Name, units: SupplyUnits, arrives: Date? = none }
+// A delivery, or stock that's there from the start if it has no date. A delivery that's been
+// received keeps its date, since it's still no help to the handouts before that.
+pub data Supply { item: Name, units: SupplyUnits, arrives: Date? = none, received: Bool = false }
+
+Supply is Json { omits_defaults = true }
+
+pub fn Supply.is_on_hand(self) -> Bool { @arrives is none or @received }
 
 pub const max_truck_kilograms = 1_000_000
 

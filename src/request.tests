@@ -82,3 +82,11 @@ test "a request that was saved earlier is read, and saved again the same but for
   expect Request.from_json(saved) == request and request.trucks.is_empty()
   expect request.to_json() == saved.replace(`"mix"`, "\"trucks\": [],\n  \"mix\"") + "\n"
 }
+
+test "a received delivery is saved with its date, and no other row gains a field" {
+  var request = riverside()
+  request.supplies[2].received = true
+  saved = request.to_json().words().list().join(" ")
+  expect saved.contains(`"arrives": "2027-02-20", "received": true`)
+    and saved.count("received") == 1
+}

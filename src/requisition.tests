@@ -157,6 +157,10 @@ fn random_plan(seed: u64) -> Plan {
     arrives: if rng.below(3) == 0 { none } else { request.first_day.plus_days(rng.below(60) - 10) },
   })
 
+  for edit supply in request.supplies {
+    supply.received = supply.arrives is not none and rng.below(2) == 0
+  }
+
   Plan(catalog, request)
 }
 
@@ -247,16 +251,14 @@ fn live_through(request: Request, item: Item) -> Storeroom {
   for elapsed in 0..request.days {
     if elapsed % interval != 0 { continue }
     today = request.first_day.plus_days(elapsed) else panic("the period has ended by 9999")
-    delivered = supplies.sum(supply => if supply.arrives is some(day) and day <= today {
-      Int(supply.units)
-    } else {
-      0
-    })
+    deliveries = supplies.filter(supply => supply.arrives is some(day) and day <= today)
+    received = deliveries.sum(supply => if supply.received { Int(supply.units) } else { 0 })
+    promised = deliveries.sum(supply => Int(supply.units)) - received
 
     due = (recipients * item.allowance * min(interval, request.days - elapsed)).ceil_div(interval)
     room.need += due
-    from_stock = min(due, present - room.on_hand)
-    from_deliveries = min(due - from_stock, delivered - room.incoming)
+    from_stock = min(due, present + received - room.on_hand)
+    from_deliveries = min(due - from_stock, promised - room.incoming)
     lacking = due - from_stock - from_deliveries
     if lacking > 0 and room.missing == 0 { room.runs_out = "{today}" }
     room.on_hand += from_stock
