@@ -46,7 +46,7 @@ pub fn Entry.new(subject: Subject, request: Request) -> Entry {
       supply = request.supplies.get(row)
       typed[:item] = text_or_blank(supply?.item)
       typed[:units] = text_or_blank(supply?.units)
-      typed[:arrives] = text_or_blank(supply?.arrives)
+      typed[:arrives] = if supply?.received == true { "" } else { text_or_blank(supply?.arrives) }
     }
     :truck(row) => {
       truck = request.trucks.get(row)
@@ -92,6 +92,15 @@ pub fn Entry.applied_to(self, request: Request, catalog: Catalog) -> Request {
     any item in catalog.items { item.name == result.supplies[row].item }
   }
 
+  // A received delivery keeps its date, unless another is typed.
+  claim if succeeds and @subject is :supply(row) and request.supplies.get(row) is some(edited) {
+    if edited.received and @trimmed(:arrives).is_empty() {
+      result.supplies[row].received and result.supplies[row].arrives == edited.arrives
+    } else {
+      not result.supplies[row].received
+    }
+  }
+
   var changed = request
   match @subject {
     :details => {
@@ -105,11 +114,7 @@ pub fn Entry.applied_to(self, request: Request, catalog: Catalog) -> Request {
       households: @count(:households, max_people),
       people_each: @count(:people_each, max_people),
     })
-    :supply(row) => put(edit changed.supplies, row, Supply {
-      item: @item(catalog).name,
-      units: @count(:units, max_supply_units),
-      arrives: if @trimmed(:arrives).is_empty() { none } else { @date(:arrives) },
-    })
+    :supply(row) => put(edit changed.supplies, row, @supply(request, row, catalog))
     :truck(row) => put(edit changed.trucks, row, Truck {
       arrives: @date(:truck_arrives),
       kilograms: @count(:carries, max_truck_kilograms),
@@ -117,6 +122,19 @@ pub fn Entry.applied_to(self, request: Request, catalog: Catalog) -> Request {
   }
 
   changed
+}
+
+fn Entry.supply(self, request: Request, row: Size, catalog: Catalog) -> Supply {
+  item = @item(catalog).name
+  units = @count(:units, max_supply_units)
+  if not @trimmed(:arrives).is_empty() { return Supply { item, units, arrives: @date(:arrives) } }
+
+  // Without its date, a received delivery would count toward the handouts that it missed.
+  if request.supplies.get(row) is some(edited) and edited.received {
+    return Supply { ..edited, item, units }
+  }
+
+  Supply { item, units }
 }
 
 fn put<T>(edit rows: List<T>, row: Size, take value: T) {

@@ -56,3 +56,8 @@ pub fn truck(day: Str, kilograms: Int) -> Truck { Truck { arrives: date("2027-{d
 pub fn hundred_with(trucks: List<Truck>) -> Request {
   Request { ..households_of_five(100, 60), trucks }
 }
+
+// `day` is a month and a day of 2027.
+pub fn delivery(units: Int, item: Str, day: Str) -> Supply {
+  Supply { item, units, arrives: date("2027-{day}") }
+}

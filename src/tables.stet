@@ -104,7 +104,7 @@ pub fn supplies(plan: Plan) -> Table {
   ]
   noted = tabulate(plan.request.supplies, columns, supply => [
     supply.item,
-    if supply.arrives is some(date) { "{date}" } else { "on hand" },
+    if supply.arrives is some(date) and not supply.received { "{date}" } else { "on hand" },
     if plan.unknown_items.has(supply.item) { "not in the planning table" } else { "" },
     supply.units.with_commas(),
   ])

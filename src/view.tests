@@ -2,7 +2,7 @@
 import random
 import extra/tui
 import ./catalog { Catalog, Item, Pack }
-import ./fixtures { date, delta, households_of_five, hundred_with, riverside, truck }
+import ./fixtures { date, delivery, delta, households_of_five, hundred_with, riverside, truck }
 import ./plan { Plan }
 import ./request { Group, Request, Supply, Truck }
 
@@ -536,4 +536,28 @@ test "at any size of order, the delayed items cut no mix's name or figures" {
       expect screen.contains("{row.join(" ")} {count} ")
     }
   }
+}
+
+// The Stock page, for 100 households and 60 days.
+fn with_stock(supplies: List<Supply>, keys: Str = "") -> Desk {
+  after("2{keys}", households_of_five(100, 60, supplies), delta())
+}
+
+fn received(supply: Supply) -> Supply { Supply { ..supply, received: true } }
+
+test "editing a received delivery doesn't make it count toward a handout that it missed" {
+  var desk = with_stock([received(delivery(1500, "Soap", "03-20"))], "\r")
+  expect desk.screen.contains("Received on 2027-03-20. A date puts it on its way again.")
+  desk.press("\r\r\r")
+  expect desk.app.entry is none and desk.app.earlier.is_empty()
+
+  desk.press("\r\r{clear}1400\r\r")
+  expect desk.words().contains("Soap on hand 1,400")
+  expect desk.words().contains("Soap 2,000 1,000 0 1,000 400 0")
+}
+
+test "typing a date puts a received delivery on its way again" {
+  day = each("03-20", "02-25")
+  desk = with_stock([received(delivery(600, "Soap", "03-20"))], "\r\r\r2027-{day}\r")
+  expect desk.app.plan.request.supplies == [delivery(600, "Soap", day)]
 }

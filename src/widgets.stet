@@ -4,6 +4,7 @@ import extra/term_ui as ui
 import extra/tui { Style }
 import ./app { App }
 import ./entry { Subject }
+import ./request { Supply }
 import ./tables { Column, Table }
 
 pub const muted = Style { dim: true }
@@ -165,7 +166,12 @@ pub fn entry_dialog(edit app: App) {
 
     ui.separator()
     if not app.complaint.is_empty() { ui.text(app.complaint, style: alarming) }
-    if entry.subject is :supply(_) {
+    if entry.subject is :supply(row) {
+      if app.plan.request.supplies.get(row)
+          is some(Supply { arrives: some(date), received: true, .. }) {
+        ui.text("Received on {date}. A date puts it on its way again.")
+      }
+
       items = entry.matching_items(app.plan.catalog).map(item => "{item.name} ({item.unit})")
       ui.text(if items.is_empty() { "No item matches." } else { items.join(", ") })
     }
