@@ -10,7 +10,7 @@ That opens the request in the folder `riverside`, or starts one there. Each chan
 | Key | Page | What to do there |
 |-|-|-|
 | `1` | Households | `s` sets the site, the first day and the number of days. `a` adds a group of households of one size. |
-| `2` | Stock | `a` adds stock that's on hand, or on its way with a date. |
+| `2` | Stock | `a` adds stock that's on hand, or on its way with a date. `r` marks the selected delivery as received. |
 | `3` | Mixes | Up and Down choose Lightest, Least surplus, Kits first or Cartons only. |
 | `4` | Requisition | Read it, and press `w` to write it. |
 | `5` | Warehouse | See what's in stock, and what each pack holds. |
@@ -19,6 +19,11 @@ That opens the request in the folder `riverside`, or starts one there. Each chan
 Enter edits a row, `d` deletes it, `u` undoes and `q` quits. Left and Right also turn the pages, and Tab moves to the next table, to scroll it.
 
 If a table cuts a name, Tab to that table and select the row, and the whole row is shown at the foot of the page. `<` and `>` scroll the requisition sideways, and also scroll a row that takes more than four lines at the foot. The screen names those keys when there's more to see.
+
+## Receiving a delivery
+On the Stock page, `r` says that the selected delivery came as planned, and in full. Its row then says "on hand", and what it covers moves from "Incoming" to "On hand". `u` takes that back.
+
+The delivery still counts from its own date, so the order doesn't change, and what came too late for a handout is still "Too late". Editing the row shows that date. Leave "Arrives" blank to keep it received, or type a date to put it on its way again.
 
 ## Trucks
 Give each truck the day that it arrives and the kilograms that it carries. A pack is due on the first day that a handout draws on it, with kits drawn on before cartons.

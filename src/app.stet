@@ -126,7 +126,18 @@ pub fn App.remove(edit self, subject: Subject) {
   @change(request) catch _ { panic("a request with one row fewer can still be planned") }
 }
 
-// Takes back the last entry or removal. The choice of mix and the agency stay as they are.
+// Marks the delivery in this row of the stock as having come as planned.
+pub fn App.receive(edit self, row: Size) {
+  claim @plan.has_the_catalog_of(old @plan)
+  claim @can_undo_to(old self)
+  claim @plan.request.follows_receipt(old @plan.request, row)
+
+  var request = copy @plan.request
+  request.supplies[row].received = true
+  @change(request) catch _ { panic("stock never stops a request from being planned") }
+}
+
+// Takes back the last entry, removal or receipt. The choice of mix and the agency stay as they are.
 pub fn App.undo(edit self) {
   claim @plan.has_the_catalog_of(old @plan)
   claim if (old @earlier).last() is some(last) {

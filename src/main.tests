@@ -4,7 +4,7 @@ import server/scenarios {
   HostProcess, becomes_true, main_host, power_loss, read_file, run_command, start_command,
   write_file,
 }
-import ./fixtures { date, delta_json, hundred_with, riverside }
+import ./fixtures { date, delivery, delta_json, households_of_five, hundred_with, riverside }
 import ./mixes { Aim }
 import ./request { Group }
 
@@ -411,5 +411,45 @@ test "delays and packs with no truck don't stop w" with scenarios {
     press(open_form(with_delta), "6a2027-02-27\r400\rw", "Written to requisition.txt")
     expect read_file("camp/requisition.txt") is some(text)
       and text.contains("668  2027-03-31  no truck")
+  })
+}
+
+// Opens a request with 600 bars of soap on their way, and writes its requisition.
+fn open_with_delivery() -> HostProcess {
+  write_catalogs()
+  request = households_of_five(100, 60, [delivery(600, "Soap", "02-25")])
+  write_file("camp/request.json", request.to_json())
+  form = open_form(with_delta)
+  press_for_words(form, "2", "Soap 2,000 0 600 1,400")
+  press(form, "w", "Written to requisition.txt")
+  form
+}
+
+test "a received delivery is saved at once, and is on hand in the next requisition" with scenarios {
+  scenarios.run(main, autostart: false, () => {
+    form = open_with_delivery()
+    press_for_words(form, "2r", "Soap on hand 600")
+    press_for_words(form, "", "Soap 2,000 600 0 1,400")
+    expect saved_request().supplies[0].received
+    press(form, "4", "is out of date")
+    press(form, "w", "Written to requisition.txt")
+    expect read_file("camp/requisition.txt") is some(text)
+      and text.words().list().join(" ").contains("Soap bars 2,000 600 0 1,400 0")
+      and text.contains("101 kits and 8 cartons\n  Weight   410.8 kg")
+
+    quit(form)
+    press_for_words(open_form(with_delta), "2", "Soap on hand 600")
+  })
+}
+
+test "one u takes back a receipt, even if r was pressed twice" with scenarios {
+  scenarios.run(main, autostart: false, () => {
+    form = open_with_delivery()
+    before = read_file("camp/request.json")
+    press_for_words(form, "2rr", "Soap on hand 600")
+    press_for_words(form, "u", "Soap 2027-02-25 600")
+    press_for_words(form, "", "Soap 2,000 0 600 1,400")
+    press(form, "4", "Written to requisition.txt")
+    expect read_file("camp/request.json") == before
   })
 }

@@ -99,6 +99,9 @@ fn stock_page(edit app: App, edit cut_row: Text) {
     app.supply_row =
       widgets.rows(supplies, app.supply_row, "Press a to add stock, if there is any.", edit cut_row)
     if not supplies.rows.is_empty() { row_keys(edit app, :supply(app.supply_row)) }
+    is_on_its_way =
+      app.plan.request.supplies.get(app.supply_row) is some(supply) and not supply.is_on_hand()
+    if is_on_its_way and ui.is_pressed(:char('r'), help: "received") { app.receive(app.supply_row) }
   })
 
   add_key(edit app, :supply(app.plan.request.supplies.size))

@@ -561,3 +561,83 @@ test "typing a date puts a received delivery on its way again" {
   desk = with_stock([received(delivery(600, "Soap", "03-20"))], "\r\r\r2027-{day}\r")
   expect desk.app.plan.request.supplies == [delivery(600, "Soap", day)]
 }
+
+test "r receives only the selected delivery, which keeps its place and can be edited or deleted" {
+  rows: List<Supply> = [
+    Supply { item: "Soap", units: 200 },
+    delivery(300, "Soap", "02-20"),
+    delivery(400, "Soap", "02-27"),
+  ]
+  for row in 0..3 {
+    expect with_stock(rows, down.repeat(row)).screen.contains("r received") == (row > 0)
+  }
+
+  var desk = with_stock(rows, "{down}r")
+  expect desk.app.plan.request.supplies == [rows[0], received(rows[1]), rows[2]]
+  expect desk.app.supply_row == 1 and desk.app.entry is none
+  expect desk.words().contains("Soap on hand 300") and not desk.screen.contains("r received")
+  expect desk.words().contains("Soap 2,000 500 400 1,100 0 0")
+
+  desk.press("\r\r{clear}280\r\r")
+  expect desk.words().contains("Soap on hand 280")
+  expect desk.words().contains("Soap 2,000 480 400 1,120 0 0")
+  desk.press("d")
+  expect desk.app.plan.request.supplies == [rows[0], rows[2]]
+}
+
+test "what a received delivery has beyond the need is spare" {
+  screen = with_stock([delivery(130, "Buckets", "03-01")], "r").words()
+  expect screen.contains("Buckets on hand 130") and screen.contains("Buckets 100 100 0 0 0 30")
+}
+
+test "a delivery that came too late is still too late once it's received" {
+  late: List<Supply> = [delivery(130, "Buckets", each("03-02", "12-31"))]
+  desk = with_stock(late, "r")
+  expect desk.words().contains("Buckets on hand 130")
+  expect desk.words().contains("Buckets 100 0 0 100 130 0")
+  expect requisition.text(desk.app.plan) == requisition.text(with_stock(late).app.plan)
+}
+
+test "a delivery that's received between handouts leaves the truck its load" {
+  supplies: List<Supply> = [
+    Supply { item: "Buckets", units: 100 },
+    Supply { item: "Soap", units: 1000 },
+    delivery(520, "Soap", "03-20"),
+  ]
+  request = Request { ..hundred_with([truck("03-31", 200)]), supplies }
+  var desk = after("2{down}{down}r", request, delta())
+  expect desk.words().contains("Soap 2,000 1,520 0 480 0 0")
+  desk.press("6")
+  expect desk.words().contains("Soap carton 20 118.0 kg")
+  expect requisition.text(desk.app.plan).contains("DELAYED\n  None.")
+}
+
+test "r does nothing unless a delivery that's on its way is selected" {
+  soap = delivery(600, "Soap", "02-25")
+  var desk = each(
+    with_stock([soap], each("1", "3", "4", "5", "6", "\t")),
+    with_stock([]),
+    with_stock([Supply { item: "Soap", units: 600 }]),
+    with_stock([received(soap)]),
+  )
+  (request, screen) = (desk.app.plan.request, desk.screen)
+  desk.press("r")
+  expect desk.app.plan.request == request and desk.screen == screen
+  expect not screen.contains("r received") and not screen.contains("u undo")
+}
+
+test "in an entry, r is just a letter" {
+  rows: List<Supply> = [delivery(600, "Soap", "02-25")]
+  expect with_stock(rows, "1ariver road\r10\r6\r").words().contains("river road 10 6 60")
+  typing = with_stock(rows, "\rr")
+  expect typing.screen.contains("Soapr") and typing.app.plan.request.supplies == rows
+}
+
+test "the most keys that the Stock page can list all fit at 80 columns" {
+  var catalog = delta()
+  catalog.items[1].name = "Buckets{" with lids".repeat(90)}"
+  long = delivery(5, catalog.items[1].name, "02-25")
+  desk = after("2r{down}>", households_of_five(100, 60, [long, long]), catalog)
+  expect desk.screen.lines().last()
+    == "enter edit  d delete  r received  a add  < back  > more  u undo  w write  q quit"
+}
