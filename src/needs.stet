@@ -113,7 +113,7 @@ pub spec fn Need.follows_from(self, handouts: [Handout], supplies: [Supply]) -> 
     and @requests_the_worst_deficit(handouts, supplies)
     and @is_needed_at_the_first_deficit(handouts, supplies)
     and @leaves_the_deficits_unmet(handouts, supplies)
-    and @counts_what_is_on_hand_first(handouts, supplies)
+    and is_all_that_is_on_hand(@on_hand, handouts, supplies, @item.name)
     // Every unit of the item's supplies is accounted for, once.
     and @on_hand + @incoming + @unused == all_supplied(supplies, @item.name)
     // What's left unused while something is requested does arrive after the day that it's needed.
@@ -135,17 +135,23 @@ spec fn Need.requests_the_worst_deficit(self, handouts: [Handout], supplies: [Su
 
 // Stock on hand counts before any delivery that's on its way, and no such delivery is passed off as
 // on hand. It covers all of the need but its own worst deficit.
-spec fn Need.counts_what_is_on_hand_first(self, handouts: [Handout], supplies: [Supply]) -> Bool {
-  rest = @units - @on_hand
-  (every day: Int {
-    rest >= due_by(handouts, day) - on_hand_by(supplies, @item.name, day)
-  })
-    and (rest == 0 or any handout in handouts {
-      rest == due_by(handouts, handout.day) - on_hand_by(supplies, @item.name, handout.day)
+spec fn is_all_that_is_on_hand(
+  units: Int,
+  handouts: [Handout],
+  supplies: [Supply],
+  item: Str,
+) -> Bool {
+  rest = total(handouts) - units
+  rest >= 0
+    and (every day: Int {
+      rest >= due_by(handouts, day) - on_hand_by(supplies, item, day)
     })
-    and if every supply in supplies { not supply.received } {
-      @on_hand == min(already_there(supplies, @item.name), @units)
-    }
+    and (rest == 0 or any handout in handouts {
+      rest == due_by(handouts, handout.day) - on_hand_by(supplies, item, handout.day)
+    })
+    // Until a delivery is received, that's the stock without a date, up to the need.
+    and (supplies.any(supply => supply.received)
+      or units == min(already_there(supplies, item), total(handouts)))
 }
 
 spec fn Need.is_needed_at_the_first_deficit(self, handouts: [Handout], supplies: [Supply]) -> Bool {
@@ -193,12 +199,15 @@ pub fn Need.new(item: Item, handouts: [Handout], supplies: [Supply]) -> Need {
   promised = supplies.filter(supply => supply.item == item.name and not supply.is_on_hand())
   supplied = present.sum(supply => Int(supply.units)) + promised.sum(supply => Int(supply.units))
 
+  proof each_is_present_or_promised(supplies, item.name)
+
   var unmet = copy handouts
   on_hand = hand_out_each(edit unmet, present, item.name)
-  incoming = hand_out_each(edit unmet, promised, item.name)
+  proof on_hand_comes_first(handouts, unmet, present, supplies, item.name, on_hand)
 
-  proof all_due_by_the_last(unmet)
-  Need {
+  incoming = hand_out_each(edit unmet, promised, item.name)
+  prove has_used_each(handouts, unmet, supplies, item.name, on_hand + incoming)
+  need = Need {
     item,
     units: handouts.sum(handout => handout.units),
     on_hand,
@@ -210,6 +219,9 @@ pub fn Need.new(item: Item, handouts: [Handout], supplies: [Supply]) -> Need {
       .map(handout => Date.from_day_number(handout.day)),
     unmet: Frozen.of(unmet),
   }
+
+  proof the_deficits_are_left(need, handouts, supplies)
+  need
 }
 
 // Returns how much of these supplies was used.
@@ -290,6 +302,70 @@ spec fn has_nothing_for(
     or covered_by(before, after, left.day) == supply.units
 }
 
+proof fn each_is_present_or_promised(supplies: [Supply], item: Str) {
+  spec present = supplies.filter(supply => supply.item == item and supply.is_on_hand())
+  spec promised = supplies.filter(supply => supply.item == item and not supply.is_on_hand())
+  claim all_supplied(supplies, item)
+    == present.sum(supply => Int(supply.units)) + promised.sum(supply => Int(supply.units))
+  claim every day: Int {
+    there_by(present, item, day) == on_hand_by(supplies, item, day)
+  }
+
+  claim every day: Int {
+    there_by(present, item, day) + there_by(promised, item, day) == there_by(supplies, item, day)
+  }
+}
+
+proof fn on_hand_comes_first(
+  handouts: [Handout],
+  unmet: [Handout],
+  present: [Supply],
+  supplies: [Supply],
+  item: Str,
+  used: Int,
+) {
+  require are_in_order(handouts) and has_used_each(handouts, unmet, present, item, used)
+  require every day: Int {
+    there_by(present, item, day) == on_hand_by(supplies, item, day)
+  }
+
+  claim is_all_that_is_on_hand(used, handouts, supplies, item)
+
+  prove every day: Int { due_by(unmet, day) <= total(unmet) }
+
+  all_due_by_the_last(unmet)
+  all_due_by_the_last(handouts)
+  if not supplies.any(supply => supply.received) {
+    prove every day: Int {
+      on_hand_by(supplies, item, day) == already_there(supplies, item)
+    }
+  }
+}
+
+proof fn the_deficits_are_left(need: Need, handouts: [Handout], supplies: [Supply]) {
+  spec unmet = need.unmet.value
+  spec item = need.item.name
+  spec used = need.on_hand + need.incoming
+
+  require has_used_each(handouts, unmet, supplies, item, used)
+  require if need.needed_by is some(date) {
+    (any left in unmet { left.units > 0 and left.day == date.day_number() })
+      and every left in unmet { left.units == 0 or left.day >= date.day_number() }
+  }
+
+  claim need.requests_the_worst_deficit(handouts, supplies)
+  claim need.is_needed_at_the_first_deficit(handouts, supplies)
+  claim need.leaves_the_deficits_unmet(handouts, supplies)
+  claim if need.needed_by is some(date) { there_by(supplies, item, date.day_number()) <= used }
+
+  prove every day: Int { due_by(unmet, day) <= total(unmet) }
+  prove every day: Int {
+    covered_by(handouts, unmet, day) <= total(handouts) - total(unmet)
+  }
+
+  all_due_by_the_last(unmet)
+}
+
 proof fn all_due_by_the_last(unmet: [Handout]) {
   require are_in_order(unmet)
 
@@ -329,5 +405,37 @@ pub proof fn one_more_supply(
         } else {
           0
         }
+  }
+}
+
+pub spec fn only_moves_cover(before: Need, after: Need, received: Supply) -> Bool {
+  moved = after.on_hand - before.on_hand
+  0 <= moved <= (if received.item == before.item.name { received.units } else { 0 })
+    and after.incoming == before.incoming - moved
+    and after.to_request == before.to_request
+    and after.unused == before.unused
+}
+
+pub proof fn one_receipt(
+  before: Need,
+  after: Need,
+  handouts: [Handout],
+  supplies: [Supply],
+  marked: [Supply],
+  row: Size,
+) {
+  require after.item == before.item and before.follows_from(handouts, supplies)
+  require after.follows_from(handouts, marked)
+  require row < supplies.size and request.receives_only(supplies, marked, row)
+
+  claim only_moves_cover(before, after, supplies[row])
+
+  item = before.item.name
+  prove all_supplied(marked, item) == all_supplied(supplies, item)
+  prove every day: Int { there_by(marked, item, day) == there_by(supplies, item, day) }
+  prove every day: Int {
+    0
+      <= on_hand_by(marked, item, day) - on_hand_by(supplies, item, day)
+      <= if supplies[row].item == item { supplies[row].units } else { 0 }
   }
 }

@@ -237,3 +237,22 @@ pub proof fn a_supply_counts_only_in_time(before: Plan, after: Plan, supply: Sup
   )
   needs.one_more_supply(need, after.needs[at], schedule, request.supplies, supply)
 }
+
+// Receiving the delivery in `row` only moves some of its units from "Incoming" to "On hand". So
+// none is lost or counted twice, and one that came too late still doesn't reduce the request.
+pub proof fn a_receipt_only_moves_cover(before: Plan, after: Plan, row: Size, at: Size) {
+  require after.has_the_catalog_of(before) and after.request.follows_receipt(before.request, row)
+  require row < before.request.supplies.size and at < before.needs.size
+
+  spec request = before.request
+  spec need = before.needs[at]
+  claim needs.only_moves_cover(need, after.needs[at], request.supplies[row])
+
+  schedule = handouts.schedule(
+    need.item,
+    recipients(need.item, before.population),
+    request.first_day,
+    request.days,
+  )
+  needs.one_receipt(need, after.needs[at], schedule, request.supplies, after.request.supplies, row)
+}

@@ -130,10 +130,13 @@ pub spec fn are_by_date(trucks: [Truck]) -> Bool {
 // The supply in this row has been marked as received, and nothing else has changed.
 pub spec fn Request.follows_receipt(self, before: Request, row: Size) -> Bool {
   self == Request { ..before, supplies: @supplies }
-    and @supplies.size == before.supplies.size
-    and every at, supply in before.supplies {
-      @supplies[at] == if at == row { Supply { ..supply, received: true } } else { supply }
-    }
+    and receives_only(before.supplies, @supplies, row)
+}
+
+pub spec fn receives_only(before: [Supply], after: [Supply], row: Size) -> Bool {
+  after.size == before.size and every at, supply in before {
+    after[at] == if at == row { Supply { ..supply, received: true } } else { supply }
+  }
 }
 
 pub fn Request.unknown_items(self, catalog: Catalog) -> List<Name> {

@@ -379,6 +379,25 @@ test "the stock page agrees with living through the period" (seed: u64) {
   }
 }
 
+test "receiving a delivery changes nothing that's written but its item's On hand and Incoming" (
+  seed: u64,
+) {
+  drawn = random_plan(seed)
+  var request = Request { ..drawn.request, trucks: [truck("02-01", 90), truck("02-20", 200)] }
+  row = request.supplies.find_where(supply => not supply.is_on_hand()) else return
+  before = text(Plan(drawn.catalog, request))
+  request.supplies[row].received = true
+  after = text(Plan(drawn.catalog, request))
+
+  expect after.cut_text("HOW EACH").0 == before.cut_text("HOW EACH").0
+  expect after.cut_text("STILL SHORT").1 == before.cut_text("STILL SHORT").1
+  earlier = rows_under("HOW EACH", before)
+  for at, cells in rows_under("HOW EACH", after) {
+    expect cells[..3] == earlier[at][..3] and cells[5..] == earlier[at][5..]
+    expect cells[0] == request.supplies[row].item or cells == earlier[at]
+  }
+}
+
 fn weights_due(plan: Plan) -> List<Text> { tables.weights_due(plan).rows.map(row => row.join("|")) }
 
 test "trucks add a line after the weight and four sections after the order, and nothing else" {
