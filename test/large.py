@@ -16,6 +16,7 @@ from datetime import date, timedelta
 from pathlib import Path
 
 HOUSEHOLDS, PEOPLE, DAYS = 20_000_000, 100_000_000, 3650
+RECEIVED = 5  # The first deliveries are marked as received.
 rng = random.Random(1)
 
 items = [
@@ -71,7 +72,8 @@ try:
     press(b"", b"100,000,000")
     press(b"6", b"yet:")
     press(b"d", b"undo")
-    press(b"uw", b"Written")
+    press(b"u2", b"received")
+    press(b"r\x1b[B" * RECEIVED + b"w", b"Written")
     press(b"q", b"\x1b[?1049l")  # This puts the shell's screen back.
     assert form.wait(60) == 0
     assert termios.tcgetattr(theirs)[3] & termios.ECHO, "the terminal's mode wasn't put back"
@@ -102,6 +104,17 @@ def first_short_day(item, recipients, shipped):
     return None
 
 
+def covered_by_received(item, recipients):
+    received = [row for row in request["supplies"][:RECEIVED] if row["item"] == item["name"]]
+    covered = 0
+    for elapsed in range(DAYS if item["every_days"] else 1):
+        day = str(date.fromisoformat(request["first_day"]) + timedelta(elapsed))
+        arrived = sum(supply["units"] for supply in received if supply["arrives"] <= day)
+        covered = min(covered + recipients, arrived)
+    return covered
+
+
+assert any(row[3] != "0" for row in rows_under("HOW EACH")), "nothing is on hand"
 for item in items:
     name = item["name"]
     need, on_hand, incoming, ordered, short = balances[name]
@@ -109,6 +122,7 @@ for item in items:
     shipped = sum(counts.get(pack["name"], 0) * pack["contents"].get(name, 0) for pack in packs)
     assert need == recipients * (DAYS if item["every_days"] else 1), name
     assert need == on_hand + incoming + ordered + short, name
+    assert on_hand == covered_by_received(item, recipients), name
     assert shipped == ordered + surplus.get(name, 0), name
     assert short_from.get(name) == first_short_day(item, recipients, shipped), name
 
