@@ -196,7 +196,6 @@ pub proof fn from_is_the_first_handout_that_waits(
   prove balance.need.follows_from(schedule, request.supplies)
   prove shipments.is_delayed_from(from, balance, plan.catalog.packs, shipment.loading.loads)
   prove handouts.due_by(balance.need.unmet.value, day) <= balance.need.to_request
-  prove balance.ordered == min(balance.ordered + balance.surplus, balance.need.to_request)
   prove if is_before(day, from)
       and handouts.due_by(balance.need.unmet.value, day) <= balance.ordered + balance.surplus {
     handouts.due_by(schedule, day) <= arrived
