@@ -195,9 +195,10 @@ pub fn Need.new(item: Item, handouts: [Handout], supplies: [Supply]) -> Need {
 
   claim result.item == item and result.follows_from(handouts, supplies)
 
-  present = supplies.filter(supply => supply.item == item.name and supply.is_on_hand())
-  promised = supplies.filter(supply => supply.item == item.name and not supply.is_on_hand())
-  supplied = present.sum(supply => Int(supply.units)) + promised.sum(supply => Int(supply.units))
+  own = supplies.filter(supply => supply.item == item.name)
+  present = own.filter(supply => supply.is_on_hand())
+  promised = own.filter(supply => not supply.is_on_hand())
+  supplied = own.sum(supply => Int(supply.units))
 
   proof each_is_present_or_promised(supplies, item.name)
 
@@ -224,7 +225,7 @@ pub fn Need.new(item: Item, handouts: [Handout], supplies: [Supply]) -> Need {
   need
 }
 
-// Returns how much of these supplies was used.
+// Uses the item's supplies in turn, and returns how much was used.
 fn hand_out_each(edit unmet: List<Handout>, supplies: [Supply], item: Str) -> Size {
   proved require are_in_order(unmet)
 
@@ -303,10 +304,10 @@ spec fn has_nothing_for(
 }
 
 proof fn each_is_present_or_promised(supplies: [Supply], item: Str) {
-  spec present = supplies.filter(supply => supply.item == item and supply.is_on_hand())
-  spec promised = supplies.filter(supply => supply.item == item and not supply.is_on_hand())
-  claim all_supplied(supplies, item)
-    == present.sum(supply => Int(supply.units)) + promised.sum(supply => Int(supply.units))
+  spec own = supplies.filter(supply => supply.item == item)
+  spec present = own.filter(supply => supply.is_on_hand())
+  spec promised = own.filter(supply => not supply.is_on_hand())
+  claim all_supplied(supplies, item) == own.sum(supply => Int(supply.units))
   claim every day: Int {
     there_by(present, item, day) == on_hand_by(supplies, item, day)
   }
