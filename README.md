@@ -64,7 +64,8 @@ An item without `every_days` is handed out once. An item's `grams` is for one un
 - An item's need is its allowance for the period, rounded up to a whole unit, and each handout has the share for its own days.
 - The amount to request is the least that covers every handout, given only the supplies that have arrived by that handout's day. With that amount, nobody is behind on their allowance on any day.
 - A delivery after the period doesn't reduce the request, and nor does one of lasting goods after the first day. What's there by the first day reduces it unit for unit.
-- "On hand" is the stock that was entered without a date, up to the need. Every unit of a supply is counted once, as on hand, incoming, too late or spare.
+- "On hand" is all of the need that can be covered by the stock without a date and the received deliveries, each from its own date. Every unit of a supply is counted once, as on hand, incoming, too late or spare.
+- Receiving a delivery adds to its item's "On hand" exactly what it takes from "Incoming", which is no more than the delivery holds, and moves nothing for another item. What's to request, too late or spare stays the same.
 - "Needed by" is the first day on which the supplies fall behind the handouts. No more is called too late than arrives after that day, and no supply is spare while its item is requested.
 - A request whose entries are in range is refused only for too many people or a last day after the year 9999, whatever the planning table holds.
 - No requisition is written while there's stock of an item that the planning table lacks, and no entry can add such stock.
@@ -86,8 +87,9 @@ An item without `every_days` is handed out once. An item's `grams` is for one un
 
 **Entries.**
 - An entry or a deletion leaves every other row as it was, and undo takes it back. A refused entry leaves the request alone, and stays as it was typed.
+- Receiving a delivery keeps its item, quantity, date and place, and changes no other row. Undo puts it back exactly as it was. An edit that leaves "Arrives" blank keeps it received, with its date.
 - Without `--catalog`, the form only opens a request that remembers no agency. With it, the plan is from the catalog that was read, and the request has that catalog's agency.
-- After an entry, a deletion or an undo, the plan is still for the same agency, planning table and warehouse.
+- After an entry, a deletion, a receipt or an undo, the plan is still for the same agency, planning table and warehouse.
 - A saved request never reads back as a different one.
 - Once the screen has closed without an error, a request that isn't yet saved is written to its file, or else printed.
 - After trying to write the requisition, the form takes the file's contents as known only if that write succeeded.
@@ -98,6 +100,7 @@ These proofs stop at the figures. They don't cover putting those on the screen o
 - That each mix is the best for its aim. All four are compared with trying every order, in small warehouses, and so is the search for the lightest order where a pack holds anything from one unit to a million. The search stops after a fixed amount of work, and the page of mixes and the requisition's Mix line then say "(best found)".
 - The requisition's text. On drawn requests, its order, weights, "needed by" and "short from" dates and each item's rows are compared with a plain model, and so is the stock page's table. The figures on the page of mixes, such as the weight of the surplus, are compared with the requisition.
 - Each pack's due day, which packs a truck takes, the order of trucks on one day, the number of units delayed and "Until". On drawn requests, their tables are compared with a plain model that takes one pack and one unit at a time. That trucks change no need or mix is tried on the same requests.
+- That receiving a delivery leaves the rest of the requisition as it was, including the order and the trucks' loads. This is tried on drawn requests.
 - That the agency is saved as soon as the form opens, and that a refusal names it and changes no file. These are tried on drawn sittings.
 - That stock of an unknown item is marked, that nothing then advises `w`, and that `w` works again once the row is mended.
 - That every name in a table can be read on its page, and that the requisition's rows stay in line on the screen. Both are tried on drawn names.
