@@ -75,7 +75,7 @@ pub fn Plan.new(take catalog: Catalog, request: Request) -> Plan {
   unknown_items = request.unknown_items(catalog)
   population = request.population()
   last_day = request.last_day()
-  needs = catalog.items.map(item => need_for(item, request, population))
+  needs = needs_for(catalog.items, request, population)
   compared = mixes.compare(catalog, needs)
   shipments = Frozen.of(ship_each(catalog.packs, compared, request.trucks_by_date()))
   Plan { catalog, request, population, last_day, needs, mixes: compared, shipments, unknown_items }
@@ -88,6 +88,13 @@ fn ship_each(packs: [Pack], compared: [Mix], trucks: [Truck]) -> List<Shipment> 
 
   if trucks.is_empty() { return [] }
   compared.map(mix => Shipment(packs, mix, trucks))
+}
+
+fn needs_for(items: [Item], request: Request, population: Population) -> List<Need> {
+  claim result.size == items.size and every at, need in result { need.item == items[at] }
+  claim every need in result { follows_from_request(need, request, population) }
+
+  items.map(item => need_for(item, request, population))
 }
 
 fn need_for(item: Item, request: Request, population: Population) -> Need {
