@@ -60,14 +60,17 @@ If the agency renames or drops an item that you have stock of, the Stock page ma
 An item without `every_days` is handed out once. An item's `grams` is for one unit, and a pack's includes its packaging. A pack with several items is a kit, and one with a single item is a carton.
 
 ## What's proved
-**Needs.** These hold for every request that the form accepts, from its own households, dates and supplies.
+A handout is what's given out of one item on one day: on the first day, and then every `every_days` days if the item has that. A supply is a row of the Stock page.
+
+**Needs.** These hold for each item of the planning table, in every request that the form accepts.
 - An item's need is its allowance for the period, rounded up to a whole unit, and each handout has the share for its own days.
 - The amount to request is the least that covers every handout, given only the supplies that have arrived by that handout's day. With that amount, nobody is behind on their allowance on any day.
 - A delivery after the period doesn't reduce the request, and nor does one of lasting goods after the first day. What's there by the first day reduces it unit for unit.
-- "On hand" is all of the need that can be covered by the stock without a date and the received deliveries, each from its own date. Every unit of a supply is counted once, as on hand, incoming, too late or spare.
-- Receiving a delivery adds to its item's "On hand" exactly what it takes from "Incoming", which is no more than the delivery holds, and moves nothing for another item. What's to request, too late or spare stays the same.
+- "On hand" is as much of the need as the stock without a date and the received deliveries can cover. A received delivery still counts only from its own date.
+- Every unit of a supply is counted once, as on hand, incoming, too late or spare.
+- Receiving a delivery only moves units of its own item from "Incoming" to "On hand", and no more than it holds. What's to request, too late or spare stays the same.
 - "Needed by" is the first day on which the supplies fall behind the handouts. No more is called too late than arrives after that day, and no supply is spare while its item is requested.
-- A request whose entries are in range is refused only for too many people or a last day after the year 9999, whatever the planning table holds.
+- Whatever the planning table holds, entries that are in range can be planned, unless they have too many people or a last day after the year 9999.
 - No requisition is written while there's stock of an item that the planning table lacks, and no entry can add such stock.
 
 **Mixes.**
@@ -76,36 +79,40 @@ An item without `every_days` is handed out once. An item's `grams` is for one un
 - "Cartons only" has no kits. Apart from those kits, an item is short only if the mix takes every pack that holds it.
 - An item has a "Short from" day exactly when it's short. It's the day of a handout. Given the stock on hand, the deliveries so far and all that the order's packs hold, every earlier handout can be given in full, and that one can't.
 - No pack could be left out of a mix without making an item short, or shorter.
-- There's one mix for each aim, and the chosen one has the aim that the request names.
+- Each of the four mixes is offered once, and the one in use is the one that the request names.
 - "Lightest" never weighs more than "Least surplus" or "Kits first", even if its search stopped early. "Cartons only" weighs less only if it's short of an item that a kit in stock holds.
 
 **Trucks.** These hold for every mix of a request that has trucks.
 - Each truck that was entered has one load, and the loads are in order of date.
 - For each kind of pack, the whole packs on the trucks and those listed as having none add up to the order. A load weighs what its packs do, and no more than its truck carries.
 - No pack goes on a later truck, or on none, while an earlier truck is left with room for it.
-- Every handout before both an item's "From" and "Short from" days (all of them, if it has neither) can be given in full from the stock, deliveries and trucks that have arrived by then. "From" is the day of a handout, which can't.
+- Before an item's "From" or "Short from" day, whichever is first, every handout can be given in full from the stock, deliveries and trucks that have arrived by then. If it has neither day, all of them can. The handout on its "From" day can't.
 
 **Entries.**
 - An entry or a deletion leaves every other row as it was, and undo takes it back. A refused entry leaves the request alone, and stays as it was typed.
 - Receiving a delivery keeps its item, quantity, date and place, and changes no other row. Undo puts it back exactly as it was. An edit that leaves "Arrives" blank keeps it received, with its date.
 - Without `--catalog`, the form only opens a request that remembers no agency. With it, the plan is from the catalog that was read, and the request has that catalog's agency.
 - After an entry, a deletion, a receipt or an undo, the plan is still for the same agency, planning table and warehouse.
-- A saved request never reads back as a different one.
-- Once the screen has closed without an error, a request that isn't yet saved is written to its file, or else printed.
-- After trying to write the requisition, the form takes the file's contents as known only if that write succeeded.
+
+**Saving.**
+- The text that's saved for a request never reads back as a different request. That the form reopens with it is only tested.
+- Once the screen has closed without an error, any change since the form's last save is written to request.json, or else the request is printed.
+- If writing the requisition fails, the form doesn't count it as written.
 
 These proofs stop at the figures. They don't cover putting those on the screen or in the requisition, or what each key does.
+
+Nor do they cover changes made to the folder while its form is open. The form may not notice if the folder is renamed, or a file in it is replaced or removed, and entries can then be lost without a warning (see [REVIEWS.md](REVIEWS.md)). So quit the form first.
 
 ## What's only tested
 - That each mix is the best for its aim. All four are compared with trying every order, in small warehouses, and so is the search for the lightest order where a pack holds anything from one unit to a million. The search stops after a fixed amount of work, and the page of mixes and the requisition's Mix line then say "(best found)".
 - The requisition's text. On drawn requests, its order, weights, "needed by" and "short from" dates and each item's rows are compared with a plain model, and so is the stock page's table. The figures on the page of mixes, such as the weight of the surplus, are compared with the requisition.
-- Each pack's due day, which packs a truck takes, the order of trucks on one day, the number of units delayed and "Until". On drawn requests, their tables are compared with a plain model that takes one pack and one unit at a time. That trucks change no need or mix is tried on the same requests.
+- Each pack's due day, which packs a truck takes, the order of trucks on one day, the number of units delayed, "Until", and that a shortfall isn't called a delay. On drawn requests, their tables are compared with a plain model that takes one pack and one unit at a time. That trucks change no need or mix is tried on the same requests.
 - That receiving a delivery leaves the rest of the requisition as it was, including the order and the trucks' loads. This is tried on drawn requests.
 - That the agency is saved as soon as the form opens, and that a refusal names it and changes no file. These are tried on drawn sittings.
 - That stock of an unknown item is marked, that nothing then advises `w`, and that `w` works again once the row is mended.
 - That every name in a table can be read on its page, and that the requisition's rows stay in line on the screen. Both are tried on drawn names.
 - The screen and its keys, the warning that the requisition is out of date, reading what's typed, and reading the catalog.
-- That each change is saved as it's made, that a saved request is accepted when it's opened again, and that a kill, a power cut or a failing disk during a save loses no earlier entry.
+- That each change is saved as it's made, that the form reopens with the saved request, and that a kill, a power cut or a failing disk during a save loses no earlier entry.
 
 ## What's checked at run time
-Numbers are checked against their ranges as they come in. Overflow and indexes are checked at run time, and the proofs say nothing about a call that such a check stops.
+Numbers are checked against their ranges as they come in. Overflow, indexes and a few of the program's own assumptions, such as that every ordered pack has a due day, are checked as it runs. If one of those checks fails, the program stops, and the proofs don't rule that out.
