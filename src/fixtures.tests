@@ -1,6 +1,6 @@
 // Values that several modules' tests share.
 import time { Date }
-import ./catalog { Catalog }
+import ./catalog { Catalog, Item, Pack }
 import ./request { Group, Request, Supply, Truck }
 
 pub fn date(text: Str) -> Date { Date.parse(text) else panic("{text} isn't a date") }
@@ -60,4 +60,24 @@ pub fn hundred_with(trucks: List<Truck>) -> Request {
 // `day` is a month and a day of 2027.
 pub fn delivery(units: Int, item: Str, day: Str) -> Supply {
   Supply { item, units, arrives: date("2027-{day}") }
+}
+
+// Items of a kilogram, each in cartons of 12 and of 48, with no kits.
+pub fn two_sizes_of(count: Size) -> Catalog {
+  items = List.filled_by(count, at => Item {
+    name: "Item {at + 1}",
+    unit: "units",
+    grams: 1000,
+    allowance: 1,
+    per: :household,
+  })
+
+  packs = items.flat_map(item => [12, 48].map(units => Pack {
+    name: "{item.name} x {units}",
+    grams: units * 1000 + 500,
+    stock: 100,
+    contents: Map.of_pairs([("{item.name}", units)]),
+  }))
+
+  Catalog { agency: "Test", items, packs }
 }

@@ -1,5 +1,5 @@
 import ./catalog { Pack }
-import ./fixtures { date, riverside }
+import ./fixtures { date, households_of_five, riverside, two_sizes_of }
 import ./request { Group, Supply, max_people }
 
 test "the planning table turns households and days into needs" {
@@ -47,4 +47,40 @@ test "the largest numbers don't overflow" {
     Request { first_day: date("2027-02-01"), days: 3650, groups: [everyone] },
   )
   expect plan.chosen().balances[0].short == 3_649_000_000_000_000
+}
+
+test "every one of many items gets its best cartons" {
+  plan = Plan(two_sizes_of(30), households_of_five(100, 60))
+  for mix in plan.mixes {
+    expect mix.grams == 3_285_000 and mix.surplus_grams() == 240_000 and mix.is_exhaustive
+    expect mix.counts.chunks(2).all(counts => counts == [1, 2])
+  }
+
+  expect Plan(two_sizes_of(30), households_of_five(50, 60)).chosen().grams == 1_830_000
+  expect Plan(two_sizes_of(200), households_of_five(100, 60)).chosen().grams == 21_900_000
+}
+
+// The kit has one each of the first `held` of thirty items, and is the last pack.
+fn lightest_with_kit(held: Size, stock: Int) -> Mix {
+  var thirty = two_sizes_of(30)
+  thirty.packs.push(Pack {
+    name: "Kit",
+    grams: held * 1100,
+    stock,
+    contents: Map.of(thirty.items[..held], item => (Text(item.name), 1)),
+  })
+
+  Plan(thirty, households_of_five(100, 60)).chosen()
+}
+
+test "a kit of five items is put to use among thirty" {
+  mix = lightest_with_kit(5, 100)
+  expect mix.grams == 3_244_500 and mix.counts.last() == 4
+  expect mix.counts[..10].chunks(2).all(counts => counts == [0, 2])
+  expect mix.counts[10..60].chunks(2).all(counts => counts == [1, 2])
+}
+
+test "a kit of all thirty items doesn't spoil their cartons" {
+  mix = lightest_with_kit(30, 2)
+  expect mix.grams == 3_285_000 and mix.counts.last() == 0
 }
