@@ -149,6 +149,96 @@ test "each mix is as good for its aim as the best of all orders" (seed: u64) {
   }
 }
 
+// Items with one to three sizes of carton each, and kits that hold some of them. Every name begins
+// with `tag`.
+fn random_family(edit rng: random.Rng, tag: Str, size: Size, kits: Size) -> Catalog {
+  items =
+    List.filled_by(size, row => Item { ..soap, name: "{tag}{row}", grams: 1 + rng.below(2000) })
+  var family = Catalog { agency: "Test", items, packs: [] }
+  var contents = List<Map<Text, UnitsInPack>>()
+  for item in items {
+    for _ in 0..=rng.below(3) {
+      contents.push(Map.of_pairs([("{item.name}", 1 + rng.below(50))]))
+    }
+  }
+
+  for _ in 0..kits {
+    held = items.filter(item => item == items[0] or rng.below(4) > 0)
+    contents.push(Map.of(held, item => ("{item.name}", 1 + rng.below(4))))
+  }
+
+  for at, held in contents {
+    var pack = Pack { name: "{tag} pack {at}", grams: 1, stock: rng.below(9), contents: held }
+    pack.grams = Int(family.contents_grams(pack)) + rng.below(900)
+    family.packs.push(pack)
+  }
+
+  family
+}
+
+// Compares one item's cartons with every choice of them, for what the mix's kits leave.
+fn expect_best_cartons(mix: Mix, catalog: Catalog, item: Item, wanted: Size) {
+  var alone = Catalog { ..catalog, items: [item], packs: [] }
+  var taken = List<PackCount>(), left: Int = wanted
+  for at, pack in catalog.packs {
+    units = pack.contents.get(item.name) else continue
+    if pack.contents.size > 1 {
+      left -= mix.counts[at] * units
+    } else {
+      alone.packs.push(pack)
+      taken.push(mix.counts[at])
+    }
+  }
+
+  rest = [Size(max(left, 0))]
+  expect rank(mix.aim, alone, rest, taken) == best_rank(mix.aim, alone, rest)
+}
+
+test "given its kits, a mix has each item's best cartons, however many items there are" (
+  seed: u64,
+) {
+  var rng = random.new(seed)
+  (size, kits) = (1 + rng.below(60), rng.below(3))
+  catalog = random_family(edit rng, "Item ", size, kits)
+  wanted = catalog.items.map(_ => Size(rng.below(100)))
+  for mix in mixes_for(catalog, wanted) {
+    for row, item in catalog.items { expect_best_cartons(mix, catalog, item, wanted[row]) }
+    if kits == 0 or mix.aim is :cartons_only { expect mix.is_exhaustive }
+  }
+}
+
+test "items that share no pack with the rest are ordered as in a catalog of their own" (seed: u64) {
+  var rng = random.new(seed)
+  var whole = Catalog { agency: "Test", items: [], packs: [] }
+  var wanted = Map<Text, Size>(), expected = Map<Text, List<PackCount>>()
+  var unfinished = Set<Aim>()
+  for number in 0..2 + rng.below(8) {
+    (size, kits) = (1 + rng.below(if number == 0 { 30 } else { 5 }), rng.below(4))
+    family = random_family(edit rng, "Family {number} ", size, kits)
+    for item in family.items { wanted[item.name] = rng.below(100) }
+    alone = mixes_for(family, family.items.map(item => wanted[item.name]))
+    for at, pack in family.packs { expected[pack.name] = alone.map(mix => mix.counts[at]) }
+    unfinished.extend(alone.filter(mix => not mix.is_exhaustive).map(mix => mix.aim))
+    whole.items = interleaved(edit rng, whole.items, family.items)
+    whole.packs = interleaved(edit rng, whole.packs, family.packs)
+  }
+
+  together = mixes_for(whole, whole.items.map(item => wanted[item.name]))
+  for at, pack in whole.packs {
+    expect together.map(mix => mix.counts[at]) == expected[pack.name]
+  }
+
+  for mix in together { expect mix.is_exhaustive == not unfinished.has(mix.aim) }
+}
+
+// Each of the two lists keeps its own order.
+fn interleaved<T: Copy>(edit rng: random.Rng, first: [T], second: [T]) -> List<T> {
+  var both = copy first
+  gaps = second.map(_ => rng.below(first.size + 1)).sorted()
+  for at, added in second { both.insert(gaps[at] + at, added) }
+  both
+}
+
 test "Least surplus ships up to a kilogram more to save a gram, and no more" {
   (crate_grams, counts) = each((1019, [0, 1]), (1021, [1, 0]))
   tablets = Item { ..soap, name: "Tablets", grams: 1 }
