@@ -20,6 +20,7 @@
 14. Trucks change no need, order, shortfall or surplus.
 15. Receiving a delivery changes no other row, and none of its units is lost or counted twice.
 16. Undo puts a received delivery back exactly as it was.
+17. Items that share no pack with an item, even by way of other items, don't make its order worse.
 
 ## Other rules
 - The period includes its first day. A new request starts today, and lasts 30 days.
@@ -38,7 +39,6 @@
 - On the Mixes page, "Items delayed" is a column. If that would cut a name or a figure, it's a line below the mixes instead.
 - Meeting the need comes before weight and surplus, even if a kit goes for just one of its items. The officer can choose "Cartons only", and accept the shortfall.
 - Surplus of different items is compared by weight. "Least surplus" won't ship a kilogram more to save less than a gram of it, so a much heavier mix can have slightly less. "Kits first" counts a carton's weight twice.
-- With 15 items or more the search mostly stops early, so that each entry stays quick. With 30, an order that's marked "(best found)" can be 5% heavier than the best.
 - Weights are shown rounded up to 0.1 kg, so the lines of an order or a load can add up to a little more than its total.
 - `w` is refused until there are households, and the Requisition page asks for them instead of advising it. Delays and packs with no truck don't stop it. It replaces the folder's requisition, and the form says when that's out of date, or may be because a write failed.
 - Undo goes back through this sitting's entries, deletions and receipts of deliveries, and leaves the choice of mix and the agency alone.

@@ -20,6 +20,13 @@ Enter edits a row, `d` deletes it, `u` undoes and `q` quits. Left and Right also
 
 If a table cuts a name, Tab to that table and select the row, and the whole row is shown at the foot of the page. `<` and `>` scroll the requisition sideways, and also scroll a row that takes more than four lines at the foot. The screen names those keys when there's more to see.
 
+## How good the mixes are
+Given the kits that a mix takes, each item gets the best cartons for that mix's aim, however many items there are. Items that share kits only with each other are ordered just as they would be in a catalog of their own.
+
+To keep entries quick, two searches stop after a fixed amount of work. The page of mixes and the requisition's Mix line then say "(best found)", and there's no promise of how near the best that order is.
+- **The choice of kits,** for each set of items that kits link together. It often stops early with ten or more linked items, and nearly always with thirty. "Least surplus" stops sooner, as it often does with the sample's eight items, and with fewer in an order of thousands of packs.
+- **The choice of one item's cartons.** It always finishes for two sizes of up to 20,000 units, or three of up to 150. It usually does for ten sizes, but can stop with more, or with very large ones of nearly the same weight for each unit.
+
 ## Receiving a delivery
 On the Stock page, `r` says that the selected delivery came as planned, and in full. Its row then says "on hand", and what it covers moves from "Incoming" to "On hand". `u` takes that back.
 
@@ -104,7 +111,8 @@ These proofs stop at the figures. They don't cover putting those on the screen o
 Nor do they cover changes made to the folder while its form is open. The form may not notice if the folder is renamed, or a file in it is replaced or removed, and entries can then be lost without a warning (see [REVIEWS.md](REVIEWS.md)). So quit the form first.
 
 ## What's only tested
-- That each mix is the best for its aim. All four are compared with trying every order, in small warehouses, and so is the search for the lightest order where a pack holds anything from one unit to a million. The search stops after a fixed amount of work, and the page of mixes and the requisition's Mix line then say "(best found)".
+- That each mix is the best for its aim. All four are compared with trying every order, in small warehouses, and so is the search for the lightest order where a pack holds anything from one unit to a million.
+- That each item has its best cartons for the mix's kits, in drawn catalogs of up to 60 items, and that catalogs that are shuffled together are each ordered as they are alone.
 - The requisition's text. On drawn requests, its order, weights, "needed by" and "short from" dates and each item's rows are compared with a plain model, and so is the stock page's table. The figures on the page of mixes, such as the weight of the surplus, are compared with the requisition.
 - Each pack's due day, which packs a truck takes, the order of trucks on one day, the number of units delayed, "Until", and that a shortfall isn't called a delay. On drawn requests, their tables are compared with a plain model that takes one pack and one unit at a time. That trucks change no need or mix is tried on the same requests.
 - That receiving a delivery leaves the rest of the requisition as it was, including the order and the trucks' loads. This is tried on drawn requests.

@@ -3,6 +3,7 @@ import time { Date }
 import ./catalog { Catalog, Pack, PackCount }
 import ./needs { Need }
 import ./orders { Demand }
+import ./proposals { Goal }
 import ./search
 
 pub table Aim   | title: Str      | summary: Str {
@@ -35,6 +36,12 @@ fn Aim.allows(self, pack: Pack) -> Bool { self is not :cartons_only or not pack.
 
 fn Aim.usable(self, packs: [Pack]) -> List<Pack> {
   packs.map(pack => Pack { ..pack, stock: if @allows(pack) { pack.stock } else { 0 } })
+}
+
+// Of two orders that suit the aim equally, the one with less waste is better.
+fn Aim.goal(self, catalog: Catalog) -> Goal {
+  priorities = [self, :lightest, :least_surplus].map(priority => priority.costs(catalog))
+  Goal { packs: @usable(catalog.packs), priorities }
 }
 
 // How one item's need is met. The order ships `ordered + surplus` units of it.
@@ -123,27 +130,31 @@ pub spec fn lightest_is_lightest(mixes: [Mix], packs: [Pack]) -> Bool {
   }
 }
 
-pub fn compare(catalog: Catalog, needs: [Need]) -> List<Mix> {
+pub fn compare(
+  catalog: Catalog,
+  needs: [Need],
+  max_steps: Int = search.default_max_steps,
+) -> List<Mix> {
   claim result.size == Aim.all.size and every at, mix in result { mix.aim == Aim.all[at] }
   claim every mix in result { mix.keeps_the_rules(catalog.packs) and mix.is_for(needs) }
   claim lightest_is_lightest(result, catalog.packs)
 
   demands = demands_of(needs)
   finds =
-    Aim.all.map(aim => search.cheapest(aim.usable(catalog.packs), aim.costs(catalog), demands))
-  var proposals = finds.map(found => found.counts)
+    proposals.for_goals(Aim.all.map(aim => aim.goal(catalog)), catalog.packs, demands, max_steps)
+  var mixes = Aim.all.map(
+    aim => Mix(aim, catalog, needs, finds[Int(aim)].counts, finds[Int(aim)].is_exhaustive)
+  )
 
-  // Taking the kits out of another aim's order can give one that no search came upon.
-  loose = best_of(proposals, :cartons_only, catalog, demands)
-  proposals.push(loose)
-  mixes = Aim.all.map(aim => {
-    best = if aim is :cartons_only { loose } else { best_of(proposals, aim, catalog, demands) }
-    Mix(aim, catalog, needs, best, finds[Int(aim)].is_exhaustive)
-  })
+  // The search only proposes, so this makes sure that "Lightest" is the lightest of them.
+  candidates = mixes.map(mix => Mix(:lightest, catalog, needs, mix.counts, finds[0].is_exhaustive))
+  prove every at, mix in mixes {
+    if mix.does_all_it_can(catalog.packs) { candidates[at].grams == mix.grams }
+  } by {
+    needs_no_settling(mix, catalog.packs, needs)
+  }
 
-  proof needs_no_settling(mixes[Int(Aim.cartons_only)], catalog.packs, needs)
-  prove mixes[Int(Aim.cartons_only)].counts == loose
-  prove mixes[0].grams <= orders.weight(catalog.packs, orders.settle(catalog.packs, loose, demands))
+  mixes[0] = candidates.min_by(mix => mix.grams) else panic("there's a mix for each aim")
   mixes
 }
 
@@ -151,45 +162,6 @@ proof fn needs_no_settling(mix: Mix, packs: [Pack], needs: [Need]) {
   require mix.keeps_the_rules(packs) and mix.is_for(needs)
 
   claim if mix.does_all_it_can(packs) { orders.is_settled(packs, mix.counts, demands_of(needs)) }
-}
-
-// One aim's search can come upon an order that suits another better, or as well with less waste.
-fn best_of(
-  proposals: [List<PackCount>],
-  aim: Aim,
-  catalog: Catalog,
-  demands: [Demand],
-) -> List<PackCount> {
-  claim orders.is_settled(aim.usable(catalog.packs), result, demands)
-  claim if aim is not :cartons_only {
-    any proposal in proposals { result == orders.settle(catalog.packs, proposal, demands) }
-  }
-
-  claim if aim is :lightest {
-    every proposal in proposals {
-      orders.weight(catalog.packs, result)
-        <= orders.weight(catalog.packs, orders.settle(catalog.packs, proposal, demands))
-    }
-  }
-
-  packs = aim.usable(catalog.packs)
-  prove if aim is not :cartons_only { identical(packs, catalog.packs) }
-  priorities = [aim, :lightest, :least_surplus].map(priority => priority.costs(catalog))
-  candidates = proposals.map(proposal => orders.settle(packs, proposal, demands))
-  best = candidates.min_by(counts => ranking(priorities, counts))
-    else panic("there's a proposal for each aim")
-
-  prove if aim is :lightest {
-    every counts in candidates {
-      ranking(priorities, counts)[0] == orders.weight(catalog.packs, counts)
-    }
-  }
-
-  best
-}
-
-fn ranking(priorities: [List<Size>], counts: [PackCount]) -> List<i128> {
-  priorities.map(costs => search.total_cost(costs, counts))
 }
 
 pub spec fn Mix.is_for(self, needs: [Need]) -> Bool {

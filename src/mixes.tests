@@ -20,12 +20,15 @@ fn warehouse(kits: PackCount, cartons: PackCount) -> Catalog {
 }
 
 // `wanted` follows the catalog's items.
-fn mixes_for(catalog: Catalog, wanted: [Size]) -> List<Mix> {
-  needs = List.filled_by(
+fn needs_for(catalog: Catalog, wanted: [Size]) -> List<Need> {
+  List.filled_by(
     wanted.size,
     at => Need(catalog.items[at], [Handout { day: 0, units: wanted[at] }], []),
   )
-  compare(catalog, needs)
+}
+
+fn mixes_for(catalog: Catalog, wanted: [Size]) -> List<Mix> {
+  compare(catalog, needs_for(catalog, wanted))
 }
 
 fn mix_for(aim: Aim, catalog: Catalog, bars: Size, pieces: Size) -> Mix {
@@ -201,7 +204,7 @@ test "given its kits, a mix has each item's best cartons, however many items the
   (size, kits) = (1 + rng.below(60), rng.below(3))
   catalog = random_family(edit rng, "Item ", size, kits)
   wanted = catalog.items.map(_ => Size(rng.below(100)))
-  for mix in mixes_for(catalog, wanted) {
+  for mix in mixes_for(catalog, wanted) + hurried_mixes_for(catalog, wanted) {
     for row, item in catalog.items { expect_best_cartons(mix, catalog, item, wanted[row]) }
     if kits == 0 or mix.aim is :cartons_only { expect mix.is_exhaustive }
   }
@@ -256,11 +259,9 @@ test "Least surplus ships up to a kilogram more to save a gram, and no more" {
   expect mix.counts.map(count => Int(count)) == counts
 }
 
-// Items that nobody wants change no order's rank, but leave the search only a few branches.
+// This leaves the search only two or three branches.
 fn hurried_mixes_for(catalog: Catalog, wanted: [Size]) -> List<Mix> {
-  unwanted = List.filled_by(2000, row => Item { ..soap, name: "Unwanted {row}" })
-  padded = Catalog { ..catalog, items: catalog.items + unwanted }
-  mixes_for(padded, wanted + unwanted.map(_ => Size(0)))
+  compare(catalog, needs_for(catalog, wanted), max_steps: 3000)
 }
 
 test "a mix whose search was cut short isn't called the best" {

@@ -7,7 +7,7 @@ import ./simplex { Range, Requirement, Solution }
 
 // The form searches again after each entry, so the search stops after about this many steps of
 // arithmetic. It doesn't go by the clock, so that a request always gets the same order.
-const max_steps = 100_000_000
+pub const default_max_steps = 100_000_000
 
 // `is_exhaustive` is false if the search stopped before it had ruled out a cheaper order.
 pub data Found { counts: List<PackCount>, is_exhaustive: Bool }
@@ -21,7 +21,12 @@ fn is_more_promising(a: Branch, b: Branch) -> Bool {
 }
 
 // `costs` has the cost of one of each pack.
-pub fn cheapest(packs: [Pack], costs: [Size], demands: [Demand]) -> Found {
+pub fn cheapest(
+  packs: [Pack],
+  costs: [Size],
+  demands: [Demand],
+  max_steps: Int = default_max_steps,
+) -> Found {
   require costs.size == packs.size
 
   claim orders.is_settled(packs, result.counts, demands)
@@ -32,7 +37,7 @@ pub fn cheapest(packs: [Pack], costs: [Size], demands: [Demand]) -> Found {
   var branches = Heap<Branch>()
   branches.push(Branch { ranges, bound: 0.0, depth: 0 }, is_more_promising)
 
-  for _ in 0..max_branches(packs.size, demands.size) {
+  for _ in 0..max_branches(packs.size, demands.size, max_steps) {
     branch = branches.pop(is_more_promising) else return Found { counts: best, is_exhaustive: true }
     if branch.bound >= F64(total_cost(costs, best)) {
       return Found { counts: best, is_exhaustive: true }
@@ -58,7 +63,7 @@ pub fn total_cost(costs: [Size], counts: [PackCount]) -> i128 {
 }
 
 // A branch takes about one pivot for each demand, and a pivot visits the whole tableau.
-fn max_branches(packs: Size, demands: Size) -> Int {
+fn max_branches(packs: Size, demands: Size, max_steps: Int) -> Int {
   1 + max_steps / ((packs + 10) * (demands + 10) * (demands + 10))
 }
 

@@ -155,15 +155,7 @@ test "a long list of items doesn't hide why an entry was refused" {
 
 test "the screen says when the search stopped early" {
   expect not screen_after("3").contains("best found")
-
-  // The longer the planning table, the fewer branches the search gets.
-  var catalog = Catalog.sample(), desk = after("3")
-  for n in 0..2000 {
-    catalog.items.push(Item { ..catalog.items[0], name: "Item {n}" })
-  }
-
-  desk.app.plan = Plan(catalog, riverside())
-  desk.draw()
+  desk = after("3", households_of_five(100, 30), ring_of_kits(20))
   expect desk.screen.contains("The least weight to ship. (best found)")
 }
 
