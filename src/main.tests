@@ -453,3 +453,76 @@ test "one u takes back a receipt, even if r was pressed twice" with scenarios {
     expect read_file("camp/request.json") == before
   })
 }
+
+const changed_outside = "Not saved: request.json was changed outside this form"
+
+// Each group has 100 households of 5.
+fn request_of(names: [Str]) -> Request {
+  groups = names.map(name => Group { name, households: 100, people_each: 5 })
+  Request { ..hundred_with([]), agency: "Delta Aid", groups }
+}
+
+fn add_group(name: Str) -> Text { "1a{name}\r100\r5\r" }
+
+fn open_with_old() -> HostProcess {
+  write_catalogs()
+  write_file("camp/request.json", request_of(["Old"]).to_json())
+  open_form(with_delta)
+}
+
+fn printed(form: HostProcess, text: Str) -> Bool {
+  form.terminal_output().replace("\r\n", "\n").contains(text)
+}
+
+fn quit_printing(form: HostProcess, request: Request) {
+  form.type_text("q")
+  expect form.wait_for_exit(5s) == 1 and printed(form, request.to_json())
+}
+
+test "a form whose folder was renamed leaves a new request of that name alone" with scenarios {
+  is_added_first = each(false, true)
+  scenarios.run(main, autostart: false, () => {
+    first = open_with_old()
+    main_host().run_function(() => io.rename("camp", "march") catch e { panic("{e}") })
+    if is_added_first { press(first, add_group("Late"), "Not saved") }
+    second = open_form(with_delta)
+    press(second, add_group("New"), "100 households")
+    press(first, if is_added_first { "" } else { add_group("Late") }, changed_outside)
+    press(first, "w", "Not written: request.json was changed outside this form.")
+    quit_printing(first, request_of(["Old", "Late"]))
+    quit(second)
+    expect saved_request().groups == request_of(["New"]).groups
+    expect read_file("march/request.json") == request_of(["Old"]).to_json()
+    expect read_file("camp/requisition.txt") is none and read_file("march/requisition.txt") is none
+  })
+}
+
+test "a request.json that was replaced stays as it was put there" with scenarios {
+  scenarios.run(main, autostart: false, () => {
+    form = open_with_old()
+    theirs = request_of(["Old", "Theirs"]).to_json()
+    write_file("camp/request.json", theirs)
+    press(form, "3\x1b[B", changed_outside)
+    quit_printing(form, Request { ..request_of(["Old"]), mix: :least_surplus })
+    expect read_file("camp/request.json") == theirs
+  })
+}
+
+test "if an earlier request.json is put back, quitting prints the entries" with scenarios {
+  scenarios.run(main, autostart: false, () => {
+    form = open_with_old()
+    press(form, add_group("Mine"), "200 households")
+    write_file("camp/request.json", request_of(["Old"]).to_json())
+    quit_printing(form, request_of(["Old", "Mine"]))
+    expect saved_request() == request_of(["Old"])
+  })
+}
+
+test "a request.json that was removed is saved again on quitting" with scenarios {
+  scenarios.run(main, autostart: false, () => {
+    form = open_with_old()
+    scenarios.remove_file("camp/request.json")
+    quit(form)
+    expect read_file("camp/request.json") == request_of(["Old"]).to_json()
+  })
+}
