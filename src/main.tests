@@ -526,3 +526,75 @@ test "a request.json that was removed is saved again on quitting" with scenarios
     expect read_file("camp/request.json") == request_of(["Old"]).to_json()
   })
 }
+
+// The first five are the officer's doing, and the rest are done to request.json from outside.
+type Happening =
+  | add
+  | undo
+  | choose
+  | write
+  | wait
+  | replace
+  | damage
+  | reformat
+  | put_back
+  | remove
+
+test "whatever happens to request.json, nobody's entries are lost" (happenings: [Happening; 6])
+    with scenarios {
+  set_time_limit(120s)
+  scenarios.run(main, autostart: false, () => {
+    form = open_with_old()
+    var mine = request_of(["Old"])
+    var last_saved = mine.to_json(), theirs: Text? = none
+    for at, happening in happenings {
+      match happening {
+        :add => {
+          form.type_text(add_group("Group {at}"))
+          mine.groups.append(request_of(["Group {at}"]).groups)
+        }
+        :undo => {
+          form.type_text("u")
+          if mine.groups.size > 1 { _ = mine.groups.pop() }
+        }
+        :choose => {
+          form.type_text("3\x1b[F")
+          mine.mix = :cartons_only
+        }
+        :write => {
+          write_file("camp/requisition.txt", "earlier")
+          form.type_text("w")
+        }
+        :wait => {}
+        :replace => theirs = request_of(["Theirs"]).to_json()
+        :damage => theirs = ""
+        :reformat => theirs = "{last_saved}\n"
+        :put_back => theirs = request_of(["Old"]).to_json()
+        :remove => {
+          scenarios.remove_file("camp/request.json")
+          theirs = none
+        }
+      }
+
+      if happening is :replace | :damage | :reformat | :put_back and theirs is some(text) {
+        write_file("camp/request.json", text)
+        if text == last_saved { theirs = none }
+      }
+
+      scenarios.wait(retry_interval * 2)
+      found = read_file("camp/request.json")
+      if theirs is none { last_saved = found else last_saved } else { expect found == theirs }
+      if happening is :write {
+        expect (read_file("camp/requisition.txt") == "earlier") == (theirs is not none)
+      }
+
+      if happening is :add | :write {
+        expect screen(form).contains(changed_outside) == (theirs is not none)
+        expect found == (theirs else mine.to_json())
+      }
+    }
+
+    if theirs is none { quit(form) } else { quit_printing(form, mine) }
+    expect read_file("camp/request.json") == (theirs else mine.to_json())
+  })
+}
