@@ -21,6 +21,7 @@
 15. Receiving a delivery changes no other row, and none of its units is lost or counted twice.
 16. Undo puts a received delivery back exactly as it was.
 17. Items that share no pack with an item, even by way of other items, don't make its order worse.
+18. The form never saves over entries that it hasn't read, and on quitting mine are in the folder or printed.
 
 ## Other rules
 - The period includes its first day. A new request starts today, and lasts 30 days.
@@ -43,8 +44,8 @@
 - `w` is refused until there are households, and the Requisition page asks for them instead of advising it. Delays and packs with no truck don't stop it. It replaces the folder's requisition, and the form says when that's out of date, or may be because a write failed.
 - Undo goes back through this sitting's entries, deletions and receipts of deliveries, and leaves the choice of mix and the agency alone.
 - A key that comes within 50 ms of Esc is read as Alt with that key, and leaves an entry open.
-- Only one form at a time can have a folder open.
-- A save that fails is shown and tried again. If it still fails at the end, the request is printed, and the exit code is 1.
+- Only one form at a time can have a folder open. If the folder is renamed, another form can open a new one under the old name.
+- A save that fails is shown and tried again. If it still fails at the end, the request is printed, and the exit code is 1. It stops `w` only if request.json was changed outside the form, or can't be read.
 - A saved request that's damaged is refused and left as it is.
 - Stock belongs to the item with exactly its name, so even a change of case marks its row. Editing a marked row picks the item as any entry does, so "Soap" becomes "Bath soap" if nothing else matches.
 - The agency keeps the catalog, which the form only reads. Writing a requisition reserves nothing, so two requisitions can each ask for the same packs.

@@ -41,6 +41,14 @@ With trucks, the Mixes page has "Items delayed", and the requisition has TRUCKS,
 
 Trucks change no need, order, shortfall or surplus. "Short from" takes the whole order to be there from the first day, so it says when the warehouse's goods run out, and DELAYED says what transport holds up.
 
+## If the folder changes while the form is open
+The form reads request.json again whenever it saves, writes or quits. If that holds anything but the bytes that this form last read or saved, it's left alone. The form says "Not saved: request.json was changed outside this form" and refuses `w`, and on quitting it prints your request and exits with 1. It doesn't merge the two. If the folder is there and request.json is missing, it's saved again, so to keep yours, move the other file away.
+
+These limits remain.
+- The form goes by the folder's name, and doesn't follow one that's renamed. It saves into a new folder of the old name if that has no request.json yet.
+- A change that another program makes in the instant between the form's last look and its save is lost.
+- A change is only noticed at the next save, `w` or quit. If the form is killed first, your entries aren't saved again or printed, and if its terminal has been closed, nobody sees what it prints.
+
 ## Your agency's catalog
 The planning table and the warehouse's stock come from a catalog. The built-in one, [src/sample_catalog.json](src/sample_catalog.json), has made-up figures. For real use, write your own as `ours.json`, and name it each time:
 
@@ -103,12 +111,11 @@ A handout is what's given out of one item on one day: on the first day, and then
 
 **Saving.**
 - The text that's saved for a request never reads back as a different request. That the form reopens with it is only tested.
-- Once the screen has closed without an error, any change since the form's last save is written to request.json, or else the request is printed.
+- The form only saves over a request.json that it has just found to hold something that it opened, saved or tried to save. That an earlier copy of its own is left alone too is only tested.
+- Once the screen has closed without an error, the request is written to request.json or printed, unless it's the same as at the last save and the file is still the form's own.
 - If writing the requisition fails, the form doesn't count it as written.
 
 These proofs stop at the figures. They don't cover putting those on the screen or in the requisition, or what each key does.
-
-Nor do they cover changes made to the folder while its form is open. The form may not notice if the folder is renamed, or a file in it is replaced or removed, and entries can then be lost without a warning (see [REVIEWS.md](REVIEWS.md)). So quit the form first.
 
 ## What's only tested
 - That each mix is the best for its aim. All four are compared with trying every order, in small warehouses, and so is the search for the lightest order where a pack holds anything from one unit to a million.
@@ -121,6 +128,7 @@ Nor do they cover changes made to the folder while its form is open. The form ma
 - That every name in a table can be read on its page, and that the requisition's rows stay in line on the screen. Both are tried on drawn names.
 - The screen and its keys, the warning that the requisition is out of date, reading what's typed, and reading the catalog.
 - That each change is saved as it's made, that the form reopens with the saved request, and that a kill, a power cut or a failing disk during a save loses no earlier entry.
+- That a request.json that's replaced, put back or removed loses nobody's entries, and that `w` is refused while it's somebody else's. This is tried on drawn sittings.
 
 ## What's checked at run time
 Numbers are checked against their ranges as they come in. Overflow, indexes and a few of the program's own assumptions, such as that every ordered pack has a due day, are checked as it runs. If one of those checks fails, the program stops, and the proofs don't rule that out.

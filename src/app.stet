@@ -4,6 +4,7 @@ import ./entry { Entry, Field, Invalid, Subject }
 import ./plan { Plan }
 import ./request { Refusal, Request }
 import ./requisition
+import ./storage { SaveFailure }
 
 pub table Page | key: Char | title: Str {
   households   | '1'       | "Households"
@@ -32,7 +33,7 @@ pub data App {
   entry: Entry? = none,
   // Why the open entry was refused.
   complaint: Text = "",
-  save_failure: Text? = none,
+  save_failure: SaveFailure? = none,
   written: Written = :nothing,
   writing: Writing = :idle,
 }
@@ -160,6 +161,8 @@ pub fn App.ask_to_write(edit self) {
 }
 
 pub fn App.reason_not_to_write(self) -> Text? {
+  // The folder may now be another request's.
+  if @save_failure is some(failure) and failure is not :unwritable(_) { return failure.reason() }
   if @stock_problem() is some(problem) { return problem }
   if @plan.request.groups.is_empty() { "add the households first" } else { none }
 }

@@ -39,6 +39,9 @@ claim before write_requisition(state) {
 
 claim never uses Storage.write_requisition except [write_requisition]
 
+// So what `Storage.save` claims holds for every save.
+claim never uses files except [files.read, lock_folder, Storage.save, Storage.write_requisition]
+
 type Failure { message: LogLine }
 type State { app: App, storage: Storage }
 
@@ -104,16 +107,24 @@ fn load(folder: Path, named: Catalog?) -> State {
   State { app: App { plan, written }, storage }
 }
 
+fn save(edit state: State) {
+  state.app.save_failure = none
+  state.storage.save(state.app.plan.request) catch failure { state.app.save_failure = failure }
+}
+
 // After a failure the officer can go on typing, and the save is tried again.
 fn autosave(edit state: State) {
-  if state.app.save_failure is not none and not ui.every("retry", retry_interval) { return }
-  state.app.save_failure = none
-  state.storage.save_changes(state.app.plan.request) catch e {
-    state.app.save_failure = "Not saved: {e.unquoted()}"
+  is_due = if state.app.save_failure is none {
+    state.storage.saved != state.app.plan.request
+  } else {
+    ui.every("retry", retry_interval)
   }
+
+  if is_due { save(edit state) }
 }
 
 fn write_or_refuse(edit state: State) {
+  save(edit state)
   if state.app.reason_not_to_write() is some(reason) {
     state.app.writing = :failed(reason)
   } else {
@@ -164,9 +175,11 @@ fn save_or_print(edit state: State) {
   }
 
   request = state.app.plan.request
-  state.storage.save_changes(request) catch e {
+  state.storage.save(request) catch failure {
     Console.print(request.to_json())
-    fail Failure { message: "can't save the request, so it's printed above: {e}" }
+    fail Failure {
+      message: "can't save the request, so it's printed above: {system.unquoted_line(failure.reason())}",
+    }
   }
 }
 

@@ -598,3 +598,15 @@ test "whatever happens to request.json, nobody's entries are lost" (happenings: 
     expect read_file("camp/request.json") == (theirs else mine.to_json())
   })
 }
+
+test "a request.json that can't be read stops w, until it can" with scenarios {
+  scenarios.run(main, autostart: false, () => {
+    form = open_with_old()
+    main_host().edit_disk(disk => disk.denied = ["camp/request.json"])
+    press(form, "w", "Not saved")
+    expect read_file("camp/requisition.txt") is none and not screen(form).contains("w write")
+    main_host().edit_disk(disk => disk.denied = [])
+    press(form, "w", "Written to requisition.txt")
+    expect not screen(form).contains("Not saved")
+  })
+}

@@ -46,7 +46,7 @@ pub fn show(edit app: App) {
   write_help = if obstacle is none { "write" } else { "" }
   if ui.is_pressed(:char('w'), help: write_help) { app.ask_to_write() }
   if ui.is_pressed(:char('q'), help: "quit") { ui.quit() }
-  if app.save_failure is some(failure) { ui.text(failure, style: alarming) }
+  if app.save_failure is some(failure) { ui.text("Not saved: {failure.reason()}", style: alarming) }
   ui.key_help()
   widgets.entry_dialog(edit app)
 }
