@@ -610,3 +610,28 @@ test "a request.json that can't be read stops w, until it can" with scenarios {
     expect not screen(form).contains("Not saved")
   })
 }
+
+test "page 4 and quitting notice a requisition that was removed or replaced" with scenarios {
+  scenarios.run(main, autostart: false, () => {
+    form = open_with_old()
+    press(form, "w", "Written to requisition.txt.")
+    scenarios.remove_file("camp/requisition.txt")
+    press(form, "14", "Press w to write this to requisition.txt.")
+    press(form, "w", "Written to requisition.txt.")
+    write_file("camp/requisition.txt", "x")
+    press(form, "14", "requisition.txt is out of date.")
+    quit(form)
+    expect printed(form, "requisition: requisition.txt is out of date.")
+  })
+}
+
+test "a refused w doesn't hide that the requisition is out of date" with scenarios {
+  scenarios.run(main, autostart: false, () => {
+    form = open_with_old()
+    press(form, "w1dw", "Not written: add the households first.")
+    expect screen(form).contains("requisition.txt is out of date.")
+    quit(form)
+    expect printed(form, "requisition: not written: add the households first")
+    expect printed(form, "requisition: requisition.txt is out of date.")
+  })
+}
