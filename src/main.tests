@@ -635,3 +635,42 @@ test "a refused w doesn't hide that the requisition is out of date" with scenari
     expect printed(form, "requisition: requisition.txt is out of date.")
   })
 }
+
+// The first three are the officer's doing, and the rest are done to requisition.txt from outside.
+type Paperwork = write | delete | undo | replace | put_right | remove
+
+test "whatever came before, page 4 and quitting say what the folder's requisition is" (
+  steps: [Paperwork; 5],
+) with scenarios {
+  set_time_limit(120s)
+  last_keys = each("14", "3\x1b[C", "5\x1b[D", "q")
+  scenarios.run(main, autostart: false, () => {
+    form = open_with_old()
+    for step in steps {
+      match step {
+        :write => form.type_text("w")
+        :delete => form.type_text("1d")
+        :undo => form.type_text("u")
+        :replace => write_file("camp/requisition.txt", "x")
+        :put_right => write_file("camp/requisition.txt", right_requisition())
+        :remove => scenarios.remove_file("camp/requisition.txt")
+      }
+
+      scenarios.wait(1s)
+    }
+
+    form.type_text(last_keys)
+    scenarios.wait(1s)
+    found = read_file("camp/requisition.txt")
+    is_right = found == right_requisition()
+    is_stale = found is not none and not is_right
+    if last_keys == "q" {
+      expect printed(form, "requisition: requisition.txt is out of date") == is_stale
+    } else {
+      expect screen(form).contains("requisition.txt is out of date") == is_stale
+      expect screen(form).contains("Written to") == (is_right and saved_request().groups.size > 0)
+    }
+  })
+}
+
+fn right_requisition() -> Text { requisition.text(Plan(fixtures.delta(), saved_request())) }
