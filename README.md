@@ -44,10 +44,12 @@ Trucks change no need, order, shortfall or surplus. "Short from" takes the whole
 ## If the folder changes while the form is open
 The form reads request.json again whenever it saves, writes or quits. If that holds anything but the bytes that this form last read or saved, it's left alone. The form says "Not saved: request.json was changed outside this form" and refuses `w`, and on quitting it prints your request and exits with 1. It doesn't merge the two. If the folder is there and request.json is missing, it's saved again, so to keep yours, move the other file away.
 
+The form also reads requisition.txt again when you turn to page 4, and on quitting, to say whether it's out of date.
+
 These limits remain.
 - The form goes by the folder's name, and doesn't follow one that's renamed. It saves into a new folder of the old name if that has no request.json yet.
 - A change that another program makes in the instant between the form's last look and its save is lost.
-- A change is only noticed at the next save, `w` or quit. If the form is killed first, your entries aren't saved again or printed, and if its terminal has been closed, nobody sees what it prints.
+- A change to request.json is only noticed at the next save, `w` or quit. If the form is killed first, your entries aren't saved again or printed, and if its terminal has been closed, nobody sees what it prints.
 
 ## Your agency's catalog
 The planning table and the warehouse's stock come from a catalog. The built-in one, [src/sample_catalog.json](src/sample_catalog.json), has made-up figures. For real use, write your own as `ours.json`, and name it each time:
@@ -113,7 +115,7 @@ A handout is what's given out of one item on one day: on the first day, and then
 - The text that's saved for a request never reads back as a different request. That the form reopens with it is only tested.
 - The form only saves over a request.json that it has just found to hold something that it opened, saved or tried to save. That an earlier copy of its own is left alone too is only tested.
 - Once the screen has closed without an error, the request is written to request.json or printed, unless it's the same as at the last save and the file is still the form's own.
-- If writing the requisition fails, the form doesn't count it as written.
+- If writing the requisition fails, the form doesn't count it as written until it has read the file again.
 
 These proofs stop at the figures. They don't cover putting those on the screen or in the requisition, or what each key does.
 

@@ -18,7 +18,7 @@ pub table Page | key: Char | title: Str {
 // The view asks for the requisition to be written, and main does it.
 pub type Writing = idle | asked | failed(Text)
 
-// The requisition that the folder holds.
+// The requisition that the folder held when the form last read or wrote it.
 pub type Written = nothing | known(Text) | unknown
 
 pub data App {

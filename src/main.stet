@@ -99,12 +99,19 @@ fn load(folder: Path, named: Catalog?) -> State {
     fail Failure { message: "can't use {request_file}: {system.unquoted_line(refusal.message())}" }
   }
 
-  found = storage.read_requisition() catch e {
+  written = read_written(storage) catch e {
     fail Failure { message: "can't read {requisition_file}: {e}" }
   }
 
-  written: Written = if found is some(text) { :known(text) } else { :nothing }
   State { app: App { plan, written }, storage }
+}
+
+fn read_written(storage: Storage) -> Written {
+  if storage.read_requisition() is some(text) { :known(text) } else { :nothing }
+}
+
+fn look_at_requisition(edit state: State) {
+  state.app.written = read_written(state.storage) catch _ { :unknown }
 }
 
 fn save(edit state: State) {
@@ -154,8 +161,13 @@ fn run_on_screen(edit state: State) -> ui.Ending {
   options = ui.Options { theme: view.theme }
   (ending, received) = terminal.full_screen(time_to_stop, screen => with ScreenIo = screen.io() {
     ui.run(edit state, options, (edit draft, edit provider) => with ui.View = edit provider {
+      earlier_page = draft.app.page
       view.show(edit draft.app)
       autosave(edit draft)
+      if draft.app.page is :requisition and earlier_page is not :requisition {
+        look_at_requisition(edit draft)
+      }
+
       if draft.app.writing is :asked { write_or_refuse(edit draft) }
     })
   }) catch e {
@@ -207,7 +219,10 @@ fn run(options: Options) -> ui.Ending {
 
   if state.app.writing is :failed(reason) {
     Log.line("requisition: not written: {system.unquoted_line(reason)}")
-  } else if state.app.staleness() is some(staleness) {
+  }
+
+  look_at_requisition(edit state)
+  if state.app.staleness() is some(staleness) {
     advice = if state.app.stock_problem() is some(problem) {
       "It can't be replaced yet: {problem}"
     } else {

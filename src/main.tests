@@ -230,7 +230,7 @@ test "a write that fails after it replaced the file isn't forgotten" with scenar
       expect read_file("camp/requisition.txt") is some(text) and text.contains("24 households")
       expect not screen(form).contains("Written to")
       expect screen(form).contains("requisition.txt may be out of date")
-      press(form, "q", "requisition.txt may be out of date. Open the form")
+      press(form, "q", "requisition.txt is out of date. Open the form")
     })
   })
 }
@@ -674,3 +674,14 @@ test "whatever came before, page 4 and quitting say what the folder's requisitio
 }
 
 fn right_requisition() -> Text { requisition.text(Plan(fixtures.delta(), saved_request())) }
+
+test "a requisition that can no longer be read may be out of date" with scenarios {
+  scenarios.run(main, autostart: false, () => {
+    form = open_with_old()
+    press(form, "w", "Written to requisition.txt.")
+    main_host().edit_disk(disk => disk.denied = ["camp/requisition.txt"])
+    press(form, "14", "requisition.txt may be out of date.")
+    quit(form)
+    expect printed(form, "requisition: requisition.txt may be out of date.")
+  })
+}

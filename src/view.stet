@@ -177,14 +177,18 @@ fn requisition_page(app: App) {
 }
 
 fn file_status(app: App) {
-  if app.writing is :failed(reason) {
-    ui.text("Not written: {reason}.", style: alarming)
-  } else if app.reason_not_to_write() is some(problem) {
+  problem: Text? = if app.writing is :failed(reason) {
+    "Not written: {reason}."
+  } else {
+    app.reason_not_to_write().map(reason => "This can't be written yet: {reason}.")
+  }
+
+  if problem is some(sentence) {
     if app.staleness() is some(staleness) {
       ui.text("{requisition_file} {staleness}.", style: alarming)
     }
 
-    ui.text("This can't be written yet: {problem}.", style: alarming)
+    ui.text(sentence, style: alarming)
   } else if app.written is :nothing {
     ui.text("Press w to write this to {requisition_file}.", style: strong)
   } else if app.staleness() is some(staleness) {
