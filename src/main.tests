@@ -685,3 +685,33 @@ test "a requisition that can no longer be read may be out of date" with scenario
     expect printed(form, "requisition: requisition.txt may be out of date.")
   })
 }
+
+const catalog_changed = "Not written: the catalog has changed, so quit and reopen."
+
+fn requisition_words() -> Text {
+  (read_file("camp/requisition.txt") else panic("none was written")).words().list().join(" ")
+}
+
+test "w doesn't order kits that the catalog no longer has" with scenarios {
+  scenarios.run(main, autostart: false, () => {
+    form = open_with_old()
+    write_file("delta.json", delta_json.replace(`"stock": 300`, `"stock": 20`))
+    press(form, "w", catalog_changed)
+    quit(form)
+    expect read_file("camp/requisition.txt") is none
+
+    press(open_form(with_delta), "w", "Written to requisition.txt.")
+    words = requisition_words()
+    expect words.contains("20 kits and 30 cartons Weight 249.0 kg")
+    expect words.contains("Soap bars 2,000 0 0 960 1,040 Buckets pieces 100 0 0 20 80")
+  })
+}
+
+test "a catalog that's only saved again doesn't stop w" with scenarios {
+  scenarios.run(main, autostart: false, () => {
+    form = open_with_old()
+    main_host().run_function(() => io.save("delta.json", delta_json) catch e { panic("{e}") })
+    press(form, "w", "Written to requisition.txt.")
+    expect requisition_words().contains("107 kits and 30 cartons Weight 562.2 kg")
+  })
+}
