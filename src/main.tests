@@ -715,3 +715,36 @@ test "a catalog that's only saved again doesn't stop w" with scenarios {
     expect requisition_words().contains("107 kits and 30 cartons Weight 562.2 kg")
   })
 }
+
+type CatalogEdit = change_byte(u16) | cut_short(u16) | add_line | remove | deny | restore
+
+test "w works just when the catalog has the text that the form opened with" (
+  edits: [CatalogEdit; 3],
+) with scenarios {
+  set_time_limit(120s)
+  scenarios.run(main, autostart: false, () => {
+    form = open_with_old()
+    for at, change in edits {
+      var contents = copy delta_json.bytes
+      match change {
+        :change_byte(place) => contents[Int(place) % contents.size] ^= 1
+        :cut_short(place) => contents.truncate(Int(place) % contents.size)
+        :add_line => contents.push('\n')
+        :remove | :deny | :restore => {}
+      }
+
+      write_file("delta.json", contents)
+      if change is :remove { scenarios.remove_file("delta.json") }
+      if change is :deny { main_host().edit_disk(disk => disk.denied = ["delta.json"]) }
+
+      before = read_file("camp/requisition.txt")
+      press(form, add_group("More"), "{at + 2}00 households")
+      press(form, "w", if change is :restore { "Written to" } else { catalog_changed })
+      expect (read_file("camp/requisition.txt") != before) == (change is :restore)
+      expect saved_request().groups.size == at + 2
+      main_host().edit_disk(disk => disk.denied = [])
+    }
+
+    quit(form)
+  })
+}
