@@ -22,6 +22,7 @@
 16. Undo puts a received delivery back exactly as it was.
 17. Items that share no pack with an item, even by way of other items, don't make its order worse.
 18. The form never saves over entries that it hasn't read, and on quitting mine are in the folder or printed.
+19. No requisition is written from a catalog that has since changed.
 
 ## Other rules
 - The period includes its first day. A new request starts today, and lasts 30 days.

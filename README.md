@@ -72,6 +72,8 @@ The planning table and the warehouse's stock come from a catalog. The built-in o
 
 A request remembers the agency of the last catalog that it was opened with, even if you entered nothing. From then on it's refused without `--catalog`, with exit code 1, and its files stay as they are. Any valid catalog that you name is accepted. A request that has only used the sample, or was saved before requests had an agency, opens either way.
 
+If the catalog's text changes while the form is open, or it can no longer be read, `w` is refused until you quit and reopen, or the text is put back. Entries are still saved. A catalog from a pipe is read only once, and never stops `w`.
+
 If the agency renames or drops an item that you have stock of, the Stock page marks that row "not in the planning table", and it counts toward nothing. `w` is refused until you edit the row to a known item, or delete it.
 
 An item without `every_days` is handed out once. An item's `grams` is for one unit, and a pack's includes its packaging. A pack with several items is a kit, and one with a single item is a carton.
@@ -115,6 +117,7 @@ A handout is what's given out of one item on one day: on the first day, and then
 - The text that's saved for a request never reads back as a different request. That the form reopens with it is only tested.
 - The form only saves over a request.json that it has just found to hold something that it opened, saved or tried to save. That an earlier copy of its own is left alone too is only tested.
 - Once the screen has closed without an error, the request is written to request.json or printed, unless it's the same as at the last save and the file is still the form's own.
+- Just before a requisition is written, the catalog's file is read again, and has the text that the form kept. That it keeps the text that it opened with, unless that came from a pipe, is only tested.
 - If writing the requisition fails, the form doesn't count it as written until it has read the file again.
 
 These proofs stop at the figures. They don't cover putting those on the screen or in the requisition, or what each key does.

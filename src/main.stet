@@ -37,19 +37,40 @@ claim before write_requisition(state) {
   }
 }
 
+// Nor is one written unless the catalog's file has just been read again, and found the same.
+claim before write_requisition(state) inside write_or_refuse {
+  if state.catalog_file is some(file) {
+    any io.read(path, _) returned found { path == file.path and found == file.contents }
+  }
+}
+
 claim never uses Storage.write_requisition except [write_requisition]
 
 // So what `Storage.save` claims holds for every save.
 claim never uses files except [files.read, lock_folder, Storage.save, Storage.write_requisition]
 
 type Failure { message: LogLine }
-type State { app: App, storage: Storage }
+type State { app: App, storage: Storage, catalog_file: CatalogFile? }
 
-fn load_catalog(file: cli.File?) -> Catalog? {
-  path = try file?.path()
-  Catalog.from_json(io.read(path)) catch e {
+// What the named catalog held when the form opened. There's none for the sample, or for a pipe,
+// which can only be read once.
+type CatalogFile { path: Path, contents: List<u8> }
+
+fn load_catalog(named: cli.File?) -> (Catalog?, CatalogFile?) {
+  path = named?.path() else return (none, none)
+  {
+    is_stream = io.stat(path) is some(stat) and stat.kind is not :file
+    contents = io.read(path)
+    file: CatalogFile? = if is_stream { none } else { CatalogFile { path, contents } }
+    (Catalog.from_json(contents), file)
+  } catch e {
     fail Failure { message: "can't use the catalog: {e}" }
   }
+}
+
+fn CatalogFile.is_unchanged(self) -> Bool {
+  // Reading a pipe that has taken the file's place could wait forever.
+  (io.stat(@path)?.kind == :file and io.read(@path) == @contents) catch _ { false }
 }
 
 fn today() -> Date {
@@ -88,7 +109,7 @@ fn choose_catalog(named: Catalog?, edit request: Request) -> Catalog {
   }
 }
 
-fn load(folder: Path, named: Catalog?) -> State {
+fn load(folder: Path, named: Catalog?, catalog_file: CatalogFile?) -> State {
   storage = Storage.open(folder) catch e {
     fail Failure { message: "can't read {request_file}: {e}" }
   }
@@ -103,7 +124,7 @@ fn load(folder: Path, named: Catalog?) -> State {
     fail Failure { message: "can't read {requisition_file}: {e}" }
   }
 
-  State { app: App { plan, written }, storage }
+  State { app: App { plan, written }, storage, catalog_file }
 }
 
 fn read_written(storage: Storage) -> Written {
@@ -132,7 +153,9 @@ fn autosave(edit state: State) {
 
 fn write_or_refuse(edit state: State) {
   save(edit state)
-  if state.app.reason_not_to_write() is some(reason) {
+  if state.catalog_file is some(file) and not file.is_unchanged() {
+    state.app.writing = :failed("the catalog has changed, so quit and reopen")
+  } else if state.app.reason_not_to_write() is some(reason) {
     state.app.writing = :failed(reason)
   } else {
     write_requisition(edit state)
@@ -211,9 +234,9 @@ fn run(options: Options) -> ui.Ending {
     }
   }
 
-  catalog = load_catalog(options.catalog)
+  (catalog, catalog_file) = load_catalog(options.catalog)
   _lock = lock_folder(options.folder.path())
-  var state = load(options.folder.path(), catalog)
+  var state = load(options.folder.path(), catalog, catalog_file)
   ending = run_on_screen(edit state)
   save_or_print(edit state)
 
