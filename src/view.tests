@@ -633,3 +633,23 @@ test "the most keys that the Stock page can list all fit at 80 columns" {
   expect desk.screen.lines().last()
     == "enter edit  d delete  r received  a add  < back  > more  u undo  w write  q quit"
 }
+
+fn Desk.undone_line(self) -> Str? {
+  @screen.lines().first_where(line => line.starts_with("Undone:"))
+}
+
+test "u on the page of mixes says that it took back a group, until the next key" {
+  var desk = after("aSchool\r50\r5\r3{down}u", hundred_with([]), delta())
+  expect desk.undone_line() == "Undone: added the group School."
+  expect desk.screen.lines().last() == "w write  q quit"
+  expect desk.app.plan.request == Request { ..hundred_with([]), mix: :least_surplus }
+
+  // There's nothing more to undo, and x does nothing.
+  desk.press(each("u", "x", "3", "1", "\t", down))
+  expect desk.undone_line() is none
+}
+
+test "u says that it took back a receipt" {
+  desk = with_stock([delivery(600, "Soap", "02-25")], "ru")
+  expect desk.undone_line() == "Undone: received the stock of Soap."
+}
