@@ -653,3 +653,61 @@ test "u says that it took back a receipt" {
   desk = with_stock([delivery(600, "Soap", "02-25")], "ru")
   expect desk.undone_line() == "Undone: received the stock of Soap."
 }
+
+// Picks a change to one of the request's rows, or to its details. Returns the keys that make it,
+// and the words that have to describe it, with its verb first. `number` makes each change a real
+// one.
+fn drawn_change(edit rng: random.Rng, request: Request, number: Int) -> (Text, List<Text>) {
+  var page = "1", names = request.groups.map(group => "{group.name}")
+  var name = "Camp {number}", fields = "{name}\r{clear}10\r{clear}6"
+  match rng.below(4) {
+    0 => return ("1s\r\r\r{clear}{number}\r", ["edited", "site and days"])
+    1 => {
+      (page, names) = ("2", request.supplies.map(supply => "{supply.item}"))
+      name = ["Soap", "Buckets"][rng.below(2)]
+      fields = "{name}\r{clear}{number}\r{clear}2027-03-09"
+    }
+    2 => {
+      (page, names) = ("6", request.trucks.map(entered => "{entered.arrives}").sorted())
+      name = "2027-0{1 + rng.below(9)}-15"
+      fields = "{name}\r{clear}{number}"
+    }
+    else => {}
+  }
+
+  row = rng.below(names.size + 1)
+  if row == names.size { return ("{page}a{fields}\r", ["added", name]) }
+  select = "{page}{up.repeat(names.size)}{down.repeat(row)}"
+  match rng.below(3) {
+    0 => ("{select}d", ["deleted", names[row]])
+    1 if page == "2" and not request.supplies[row].received =>
+      ("{select}r", ["received", names[row]])
+    else => ("{select}\r{clear}{fields}\r", ["edited", names[row], name])
+  }
+}
+
+test "every undo says what it took back, on any page" (seed: u64) {
+  var rng = random.new(seed)
+  request = Request {
+    ..hundred_with([truck("03-31", 250), truck("03-01", 360)]),
+    groups: riverside().groups,
+    supplies: [delivery(600, "Soap", "02-25"), delivery(50, "Buckets", "02-26")],
+  }
+
+  var desk = after("", request, delta()), described = List<List<Text>>()
+  for number in 1..=6 {
+    (keys, words) = drawn_change(edit rng, desk.app.plan.request, number)
+    desk.press(keys)
+    described.push(words)
+  }
+
+  for words in reverse described {
+    desk.press("{1 + rng.below(6)}")
+    expect desk.undone_line() is none
+    desk.press("u")
+    expect desk.undone_line() is some(line)
+      and line.starts_with("Undone: {words[0]} ")
+      and words.all(word => line.contains(word))
+    expect desk.screen.contains("q quit")
+  }
+}
