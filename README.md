@@ -18,6 +18,8 @@ That opens the request in the folder `riverside`, or starts one there. Each chan
 
 Enter edits a row, `d` deletes it, `u` undoes and `q` quits. Left and Right also turn the pages, and Tab moves to the next table, to scroll it.
 
+After `u`, a line that begins "Undone:" says what it took back, until the next key. Undo never changes the choice of mix.
+
 If a table cuts a name, Tab to that table and select the row, and the whole row is shown at the foot of the page. `<` and `>` scroll the requisition sideways, and also scroll a row that takes more than four lines at the foot. The screen names those keys when there's more to see.
 
 ## How good the mixes are
@@ -131,7 +133,7 @@ These proofs stop at the figures. They don't cover putting those on the screen o
 - That the agency is saved as soon as the form opens, and that a refusal names it and changes no file. These are tried on drawn sittings.
 - That stock of an unknown item is marked, that nothing then advises `w`, and that `w` works again once the row is mended.
 - That every name in a table can be read on its page, and that the requisition's rows stay in line on the screen. Both are tried on drawn names.
-- The screen and its keys, the warning that the requisition is out of date, reading what's typed, and reading the catalog.
+- The screen and its keys, the line that says what was undone, the warning that the requisition is out of date, reading what's typed, and reading the catalog.
 - That each change is saved as it's made, that the form reopens with the saved request, and that a kill, a power cut or a failing disk during a save loses no earlier entry.
 - That a request.json that's replaced, put back or removed loses nobody's entries, and that `w` is refused while it's somebody else's. This is tried on drawn sittings.
 

@@ -21,10 +21,17 @@ pub type Writing = idle | asked | failed(Text)
 // The requisition that the folder held when the form last read or wrote it.
 pub type Written = nothing | known(Text) | unknown
 
+type Action = added | edited | deleted | received
+
+// A change that can be undone. `deed` is what the officer did, such as "added the group School".
+pub data Step { before: Request, deed: Text }
+
 pub data App {
   plan: Plan,
   page: Page = :households,
-  earlier: List<Request> = [],
+  earlier: List<Step> = [],
+  // The deed that the latest key took back, if it was an undo.
+  undone: Text? = none,
   group_row: Size = 0,
   supply_row: Size = 0,
   pack_row: Size = 0,
@@ -57,7 +64,8 @@ pub fn App.submit(edit self) -> Field? {
   }
 
   entry = @entry else panic("an entry is open")
-  @change(entry.applied_to(@plan.request, @plan.catalog)) catch e {
+  action: Action = if entry.subject.name_in(@plan.request) is none { :added } else { :edited }
+  @change(entry.applied_to(@plan.request, @plan.catalog), action, entry.subject) catch e {
     match e {
       Invalid(invalid) => {
         @complaint = invalid.message
@@ -87,16 +95,29 @@ spec fn App.can_undo_to(self, before: App) -> Bool {
   if @plan.request == before.plan.request {
     @earlier == before.earlier
   } else {
-    @earlier == before.earlier + [before.plan.request]
+    @earlier.last() is some(step)
+      and step.before == before.plan.request
+      and @earlier == before.earlier + [step]
   }
 }
 
-fn App.change(edit self, request: Request) {
+fn App.change(edit self, request: Request, action: Action, subject: Subject) {
   if request == @plan.request { return }
   plan = Plan(@plan.catalog, request)
-  @earlier.push(@plan.request)
+  deed = describe(action, subject, @plan.request, request)
+  @earlier.push(Step { before: @plan.request, deed })
   @plan = plan
   @writing = :idle
+}
+
+fn describe(action: Action, subject: Subject, before: Request, after: Request) -> Text {
+  name = subject.name_in(if action is :added { after } else { before })
+    else panic("the row is in that request")
+  if action is :edited and subject.name_in(after) is some(new_name) and new_name != name {
+    return "edited {name} into {new_name}"
+  }
+
+  "{action.name} {name}"
 }
 
 pub fn App.remove(edit self, subject: Subject) {
@@ -124,7 +145,9 @@ pub fn App.remove(edit self, subject: Subject) {
     :truck(row) => _ = request.trucks.remove(row)
   }
 
-  @change(request) catch _ { panic("a request with one row fewer can still be planned") }
+  @change(request, :deleted, subject) catch _ {
+    panic("a request with one row fewer can still be planned")
+  }
 }
 
 // Marks the delivery in this row of the stock as having come as planned.
@@ -135,7 +158,9 @@ pub fn App.receive(edit self, row: Size) {
 
   var request = copy @plan.request
   request.supplies[row].received = true
-  @change(request) catch _ { panic("stock never stops a request from being planned") }
+  @change(request, :received, :supply(row)) catch _ {
+    panic("stock never stops a request from being planned")
+  }
 }
 
 // Takes back the last entry, removal or receipt. The choice of mix and the agency stay as they are.
@@ -143,14 +168,16 @@ pub fn App.undo(edit self) {
   claim @plan.has_the_catalog_of(old @plan)
   claim if (old @earlier).last() is some(last) {
     @plan.request
-        == Request { ..last, mix: old @plan.request.mix, agency: old @plan.request.agency }
+        == Request { ..last.before, mix: old @plan.request.mix, agency: old @plan.request.agency }
       and @earlier + [last] == old @earlier
+      and @undone == last.deed
   } else {
     identical(self, old self)
   }
 
   popped = @earlier.pop() else return
-  request = Request { ..popped, mix: @plan.request.mix, agency: @plan.request.agency }
+  request = Request { ..popped.before, mix: @plan.request.mix, agency: @plan.request.agency }
+  @undone = popped.deed
   @writing = :idle
   @plan = Plan(@plan.catalog, request) catch _ { panic("that request was planned before") }
 }

@@ -24,6 +24,20 @@ pub table Field | label: Str    | hint: Str {
 // A row just past the end of its list is a new one.
 pub type Subject = details | group(row: Size) | supply(row: Size) | truck(row: Size)
 
+// What the officer knows this part of the request by. It's none for a new row.
+pub fn Subject.name_in(self, request: Request) -> Text? {
+  match self {
+    :details => "the site and days"
+    :group(row) => request.groups.get(row).map(group => if group.name.is_empty() {
+      "a group of {group.households.with_noun("household", "households")}"
+    } else {
+      "the group {group.name}"
+    })
+    :supply(row) => request.supplies.get(row).map(supply => "the stock of {supply.item}")
+    :truck(row) => request.trucks.get(row).map(truck => "the truck of {truck.arrives}")
+  }
+}
+
 pub data Entry { subject: Subject, typed: Map<Field, Text> }
 pub data Invalid { field: Field, message: Text }
 

@@ -748,3 +748,13 @@ test "w works just when the catalog has the text that the form opened with" (
     quit(form)
   })
 }
+
+test "the line that says what was undone outlasts the retries of a save" with scenarios {
+  scenarios.run(main, autostart: false, () => {
+    form = open_with_old()
+    write_file("camp/request.json", request_of(["Theirs"]).to_json())
+    press(form, "{add_school}u", "Undone: added the group School.")
+    scenarios.wait(retry_interval * 3)
+    expect screen(form).contains("Undone:") and screen(form).contains(changed_outside)
+  })
+}

@@ -20,6 +20,11 @@ const lower_height = ui.Length.percent(58)
 const trucks_width = ui.Length.percent(63)
 
 pub fn show(edit app: App) {
+  ui.intercept_keys(_ => {
+    app.undone = none
+    false
+  })
+
   ui.row(gap: 2, padding: (1, 0), () => {
     ui.label("Relief Supply Requisition", style: strong)
     ui.label(app.plan.catalog.agency, style: muted, align: :right, width: :fill)
@@ -47,6 +52,12 @@ pub fn show(edit app: App) {
   if ui.is_pressed(:char('w'), help: write_help) { app.ask_to_write() }
   if ui.is_pressed(:char('q'), help: "quit") { ui.quit() }
   if app.save_failure is some(failure) { ui.text("Not saved: {failure.reason()}", style: alarming) }
+
+  // A long name mustn't crowd out the page or its keys.
+  if app.undone is some(deed) {
+    ui.column(height: :at_most(3), () => ui.text("Undone: {deed}.", style: strong))
+  }
+
   ui.key_help()
   widgets.entry_dialog(edit app)
 }

@@ -711,3 +711,26 @@ test "every undo says what it took back, on any page" (seed: u64) {
     expect desk.screen.contains("q quit")
   }
 }
+
+test "a group with no name is known by its households" {
+  desk = after("du", hundred_with([]), delta())
+  expect desk.undone_line() == "Undone: deleted a group of 100 households."
+}
+
+test "what was undone never hides a failed save, however long the name or low the screen" {
+  (page, rows) = (each(Page.all), each(1..=24))
+  var request = hundred_with([])
+  request.groups[0].name = "School ".repeat(each(1, 400))
+  var desk = after("d{page.key}u", request, delta())
+  desk.app.save_failure = :changed_outside
+  desk.session.resize((80, rows))
+  desk.draw()
+  with_line = desk.screen
+  desk.press("x")
+  expect with_line.contains("Not saved") == desk.screen.contains("Not saved")
+  if rows == 24 {
+    expect ["Undone: deleted the group School", "Not saved", "q quit"].all(
+      text => with_line.contains(text)
+    )
+  }
+}
