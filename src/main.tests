@@ -758,3 +758,34 @@ test "the line that says what was undone outlasts the retries of a save" with sc
     expect screen(form).contains("Undone:") and screen(form).contains(changed_outside)
   })
 }
+
+test "with no households, nothing lists or advises w" with scenarios {
+  scenarios.run(main, autostart: false, () => {
+    form = open_with_old()
+    press(form, "w", "Written to requisition.txt.")
+    written = read_file("camp/requisition.txt")
+    press(form, "1d", "Press a to add")
+    expect pages_that_offer_w(form) == 0
+    quit(form)
+    expect printed(
+      form,
+      "requisition.txt is out of date. It can't be replaced yet: add the households first.",
+    )
+    expect read_file("camp/requisition.txt") == written
+
+    reopened = open_form(with_delta)
+    press(reopened, add_school, "12 households")
+    expect pages_that_offer_w(reopened) == 6
+  })
+}
+
+fn pages_that_offer_w(form: HostProcess) -> Int {
+  var count = 0
+  for page in app.Page.all {
+    form.type_text("{page.key}")
+    scenarios.wait(1s)
+    if screen(form).contains("w write") or screen(form).contains("Press w") { count += 1 }
+  }
+
+  count
+}
