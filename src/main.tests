@@ -789,3 +789,26 @@ fn pages_that_offer_w(form: HostProcess) -> Int {
 
   count
 }
+
+test "w is offered on every page and on quitting, or on none, as it works or not" with scenarios {
+  (names, item) = (each(List<Str>(), ["Old"]), each("Soap", "Tents"))
+  keys = each("", "1d", "1du", "2d", "2du", add_school)
+  scenarios.run(main, autostart: false, () => {
+    write_catalogs()
+    request = Request { ..request_of(names), supplies: [delivery(5, item, "03-01")] }
+    write_file("camp/request.json", request.to_json())
+    write_file("camp/requisition.txt", "earlier")
+    form = open_form(with_delta)
+    form.type_text(keys)
+    offers = pages_that_offer_w(form)
+    quit(form)
+
+    reopened = open_form(with_delta)
+    reopened.type_text("w")
+    quit(reopened)
+    works = read_file("camp/requisition.txt") != "earlier"
+    expect offers == if works { 6 } else { 0 }
+    expect printed(form, "Open the form and press w") == works
+    expect printed(form, "It can't be replaced yet") == not works
+  })
+}
