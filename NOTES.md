@@ -42,7 +42,7 @@
 - Meeting the need comes before weight and surplus, even if a kit goes for just one of its items. The officer can choose "Cartons only", and accept the shortfall.
 - Surplus of different items is compared by weight. "Least surplus" won't ship a kilogram more to save less than a gram of it, so a much heavier mix can have slightly less. "Kits first" counts a carton's weight twice.
 - Weights are shown rounded up to 0.1 kg, so the lines of an order or a load can add up to a little more than its total.
-- `w` is refused until there are households, and the Requisition page asks for them instead of advising it. Delays and packs with no truck don't stop it. It replaces the folder's requisition, and the form says when that's out of date, or may be because a write failed or it can't be read. It says so after a refused `w` too.
+- `w` is refused until there are households, and until then no page lists it. The Requisition page and the message on quitting ask for them instead. Delays and packs with no truck don't stop it. It replaces the folder's requisition, and the form says when that's out of date, or may be because a write failed or it can't be read. It says so after a refused `w` too.
 - Undo goes back through this sitting's entries, deletions and receipts of deliveries, and leaves the choice of mix and the agency alone. The "Undone:" line gives a group with no name by its households, and a row that an edit renamed by both names.
 - A key that comes within 50 ms of Esc is read as Alt with that key, and leaves an entry open.
 - Only one form at a time can have a folder open. If the folder is renamed, another form can open a new one under the old name.

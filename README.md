@@ -131,7 +131,7 @@ These proofs stop at the figures. They don't cover putting those on the screen o
 - Each pack's due day, which packs a truck takes, the order of trucks on one day, the number of units delayed, "Until", and that a shortfall isn't called a delay. On drawn requests, their tables are compared with a plain model that takes one pack and one unit at a time. That trucks change no need or mix is tried on the same requests.
 - That receiving a delivery leaves the rest of the requisition as it was, including the order and the trucks' loads. This is tried on drawn requests.
 - That the agency is saved as soon as the form opens, and that a refusal names it and changes no file. These are tried on drawn sittings.
-- That stock of an unknown item is marked, that nothing then advises `w`, and that `w` works again once the row is mended.
+- That stock of an unknown item is marked, that nothing then advises `w`, and that `w` works again once the row is mended. That nothing advises it with no households, either.
 - That every name in a table can be read on its page, and that the requisition's rows stay in line on the screen. Both are tried on drawn names.
 - The screen and its keys, the line that says what was undone, the warning that the requisition is out of date, reading what's typed, and reading the catalog.
 - That each change is saved as it's made, that the form reopens with the saved request, and that a kill, a power cut or a failing disk during a save loses no earlier entry.

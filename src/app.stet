@@ -195,7 +195,7 @@ pub fn App.reason_not_to_write(self) -> Text? {
 }
 
 // Names the stock that a requisition would leave out, and says what to do about it.
-pub fn App.stock_problem(self) -> Text? {
+fn App.stock_problem(self) -> Text? {
   names = @plan.unknown_items
   if names.is_empty() { return none }
   verb = if names.size == 1 { "isn't" } else { "aren't" }

@@ -209,12 +209,11 @@ fn save_or_print(edit state: State) {
     any Console.print(text) returned _ { text == (old state.app.plan.request).to_json() }
   }
 
-  request = state.app.plan.request
-  state.storage.save(request) catch failure {
-    Console.print(request.to_json())
-    fail Failure {
-      message: "can't save the request, so it's printed above: {system.unquoted_line(failure.reason())}",
-    }
+  save(edit state)
+  failure = state.app.save_failure else return
+  Console.print(state.app.plan.request.to_json())
+  fail Failure {
+    message: "can't save the request, so it's printed above: {system.unquoted_line(failure.reason())}",
   }
 }
 
@@ -246,7 +245,7 @@ fn run(options: Options) -> ui.Ending {
 
   look_at_requisition(edit state)
   if state.app.staleness() is some(staleness) {
-    advice = if state.app.stock_problem() is some(problem) {
+    advice = if state.app.reason_not_to_write() is some(problem) {
       "It can't be replaced yet: {problem}"
     } else {
       "Open the form and press w"

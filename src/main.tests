@@ -812,3 +812,17 @@ test "w is offered on every page and on quitting, or on none, as it works or not
     expect printed(form, "It can't be replaced yet") == not works
   })
 }
+
+test "once the other request.json is moved away, quitting saves and advises w" with scenarios {
+  scenarios.run(main, autostart: false, () => {
+    form = open_with_old()
+    press(form, "w", "Written to requisition.txt.")
+    write_file("camp/request.json", request_of(["Theirs"]).to_json())
+    press(form, add_group("Mine"), changed_outside)
+    expect pages_that_offer_w(form) == 0
+    scenarios.remove_file("camp/request.json")
+    quit(form)
+    expect saved_request() == request_of(["Old", "Mine"])
+      and printed(form, "Open the form and press w")
+  })
+}

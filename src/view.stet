@@ -45,10 +45,8 @@ pub fn show(edit app: App) {
 
   if not app.earlier.is_empty() and ui.is_pressed(:char('u'), help: "undo") { app.undo() }
 
-  // While stock stands in the way, w only says why, so it isn't listed. Nor is it listed below a
-  // requisition that can't be written.
-  obstacle = if app.page is :requisition { app.reason_not_to_write() } else { app.stock_problem() }
-  write_help = if obstacle is none { "write" } else { "" }
+  // While something stands in the way, w only says why, so it isn't listed.
+  write_help = if app.reason_not_to_write() is none { "write" } else { "" }
   if ui.is_pressed(:char('w'), help: write_help) { app.ask_to_write() }
   if ui.is_pressed(:char('q'), help: "quit") { ui.quit() }
   if app.save_failure is some(failure) { ui.text("Not saved: {failure.reason()}", style: alarming) }
