@@ -1,8 +1,5 @@
 # Notes
 
-## Open questions
-- Should a delivery that's marked as received count toward handouts before its date? Other stock that says "on hand" does. I've taken the answer to be no, because it "came as planned", and rule 2 must hold. So a row can say "on hand" while some or all of it is "Too late".
-
 ## Rules that must always hold
 1. I order only whole kits and cartons, and never more than the warehouse has.
 2. Supplies that arrive after they're needed don't reduce my request, and those that arrive in time do.
@@ -23,13 +20,14 @@
 17. Items that share no pack with an item, even by way of other items, don't make its order worse.
 18. The form never saves over entries that it hasn't read, and on quitting mine are in the folder or printed.
 19. No requisition is written from a catalog that has since changed.
+20. A received delivery never counts toward a handout before its date.
 
 ## Other rules
 - The period includes its first day. A new request starts today, and lasts 30 days.
 - Goods that last, such as blankets, are needed on the first day. Goods that get used up, such as soap, are handed out on the first day and then at the planning table's interval. A delivery counts toward the handouts on or after the day that it arrives, and never toward an earlier one.
 - A last handout that covers only part of an interval gets that share of the allowance, rounded up.
 - A delivery dated on or before the first day counts in full, whether or not it has been marked as received.
-- A delivery can be marked as received whatever today's date is. It keeps its date, so it covers no handout that it didn't before.
+- A delivery can be marked as received whatever today's date is. Its row can then say "on hand" while some or all of it is "Too late".
 - "On hand" is all that the stock without a date and the received deliveries can cover. "Incoming" is what the deliveries still on their way add to that.
 - When a received row is edited, "Arrives" is blank, as for any stock on hand. Left blank, the row stays received on its date. With a date typed, it's on its way again.
 - Supplies that cover no handout are "too late" if the item still has to be requested, and otherwise they're surplus.

@@ -34,6 +34,8 @@ On the Stock page, `r` says that the selected delivery came as planned, and in f
 
 The delivery still counts from its own date, so the order doesn't change, and what came too late for a handout is still "Too late". Editing the row shows that date. Leave "Arrives" blank to keep it received, or type a date to put it on its way again.
 
+If a delivery comes early, correct its date first, and then press `r`. Otherwise it doesn't count toward the handouts before the old date, and those goods are ordered again.
+
 ## Trucks
 Give each truck the day that it arrives and the kilograms that it carries. A pack is due on the first day that a handout draws on it, with kits drawn on before cartons.
 
