@@ -26,7 +26,7 @@ If a table cuts a name, Tab to that table and select the row, and the whole row 
 Given the kits that a mix takes, each item gets the best cartons for that mix's aim, however many items there are. Items that share kits only with each other are ordered just as they would be in a catalog of their own.
 
 To keep entries quick, two searches stop after a fixed amount of work. The page of mixes and the requisition's Mix line then say "(best found)", and there's no promise of how near the best that order is.
-- **The choice of kits,** for each set of items that kits link together. It often stops early with ten or more linked items, and nearly always with thirty. "Least surplus" stops sooner, as it often does with the sample's eight items, and with fewer in an order of thousands of packs.
+- **The choice of kits,** for each set of items that kits link together. It can stop early with as few as five linked items, often does with ten, and nearly always with thirty. "Least surplus" stops sooner, as it often does with the sample's eight items, and with fewer in an order of thousands of packs. Each set has the same allowance of work as it would alone, so a catalog with dozens of hard sets can take about a second for an entry.
 - **The choice of one item's cartons.** It always finishes for two sizes of up to 20,000 units, or three of up to 150. It usually does for ten sizes, but can stop with more, or with very large ones of nearly the same weight for each unit.
 
 ## Receiving a delivery
@@ -128,7 +128,7 @@ These proofs stop at the figures. They don't cover putting those on the screen o
 
 ## What's only tested
 - That each mix is the best for its aim. All four are compared with trying every order, in small warehouses, and so is the search for the lightest order where a pack holds anything from one unit to a million.
-- That each item has its best cartons for the mix's kits, in drawn catalogs of up to 60 items, and that catalogs that are shuffled together are each ordered as they are alone.
+- That each item has its best cartons for the mix's kits, in drawn catalogs of up to 60 items, and that catalogs that are shuffled together are each ordered as they are alone. That the choice of cartons finishes for the sizes given above.
 - The requisition's text. On drawn requests, its order, weights, "needed by" and "short from" dates and each item's rows are compared with a plain model, and so is the stock page's table. The figures on the page of mixes, such as the weight of the surplus, are compared with the requisition.
 - Each pack's due day, which packs a truck takes, the order of trucks on one day, the number of units delayed, "Until", and that a shortfall isn't called a delay. On drawn requests, their tables are compared with a plain model that takes one pack and one unit at a time. That trucks change no need or mix is tried on the same requests.
 - That receiving a delivery leaves the rest of the requisition as it was, including the order and the trucks' loads. This is tried on drawn requests.
@@ -140,4 +140,4 @@ These proofs stop at the figures. They don't cover putting those on the screen o
 - That a request.json that's replaced, put back or removed loses nobody's entries, and that `w` is refused while it's somebody else's. This is tried on drawn sittings.
 
 ## What's checked at run time
-Numbers are checked against their ranges as they come in. Overflow, indexes and a few of the program's own assumptions, such as that every ordered pack has a due day, are checked as it runs. If one of those checks fails, the program stops, and the proofs don't rule that out.
+Numbers are checked against their ranges as they come in. Overflow, indexes and a few of the program's own assumptions, such as that every ordered pack has a due day, are checked as it runs. If one of those checks fails, the form takes back that key and says so, or else the program stops. The proofs don't rule that out.

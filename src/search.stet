@@ -5,8 +5,8 @@ import ./catalog { Pack, PackCount }
 import ./orders { Demand }
 import ./simplex { Range, Requirement, Solution }
 
-// The form searches again after each entry, so the search stops after about this many steps of
-// arithmetic. It doesn't go by the clock, so that a request always gets the same order.
+// The form searches again after each entry, so a cluster's search stops after about this many steps
+// of arithmetic. It doesn't go by the clock, so that a request always gets the same order.
 pub const default_max_steps = 100_000_000
 
 // `is_exhaustive` is false if the search stopped before it had ruled out a cheaper order.
