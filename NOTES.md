@@ -2,36 +2,29 @@
 
 ## Rules that must always hold
 1. I order only whole kits and cartons, and never more than the warehouse has.
-2. Supplies that arrive after they're needed don't reduce my request, and those that arrive in time do.
+2. A delivery counts toward the handouts on or after its date, and never toward an earlier one, even once it's received.
 3. For every item, the need equals what's covered plus the stated shortfall. Surplus is listed separately, and never counts as cover.
-4. Nobody goes short of an item while the warehouse still has a pack that holds it, unless I chose to leave the kits out.
-5. No pack is shipped that the order could do without.
-6. Rounding never gives people less than the planning table allows them.
-7. What I've entered isn't lost.
-8. With the whole order there from the first day, every handout before an item's "Short from" day can be given in full, and that day's can't.
-9. A request that remembers an agency is never planned from the sample's figures.
-10. No requisition is written that silently ignores stock that I entered.
-11. Every ordered pack is whole on exactly one truck, or listed as having none, and no truck is overloaded.
-12. No pack goes on a later truck, or on none, while an earlier truck is left with room for it.
-13. With trucks, every handout before both an item's "From" and "Short from" days (all of them, if it has neither) can be given in full from the stock, deliveries and trucks that have arrived by then. The handout on its "From" day can't.
-14. Trucks change no need, order, shortfall or surplus.
-15. Receiving a delivery changes no other row, and none of its units is lost or counted twice.
-16. Undo puts a received delivery back exactly as it was.
-17. Items that share no pack with an item, even by way of other items, don't make its order worse.
-18. The form never saves over entries that it hasn't read, and on quitting mine are in the folder or printed.
-19. No requisition is written from a catalog that has since changed.
-20. A received delivery never counts toward a handout before its date.
+4. Rounding never gives people less than the planning table allows them.
+5. Nobody goes short of an item while the warehouse still has a pack that holds it, unless I chose to leave the kits out.
+6. No pack is shipped that the order could do without.
+7. Items that share no pack with an item, even by way of other items, don't make its order worse.
+8. The order is chosen as if it's all there from the first day, so no need, order, shortfall or surplus depends on the trucks.
+9. Every handout before an item's "Short from" day can be given in full from the supplies and the whole order, and that day's can't. Counting only the trucks that have arrived, every handout before both its "From" and "Short from" days can (all of them, if it has neither), and the one on its "From" day can't.
+10. Every ordered pack is whole on exactly one truck, or listed as having none. No truck is overloaded, or left with room for a pack that goes on a later truck or on none.
+11. Nobody's entries are lost. The form never saves over entries that it hasn't read, and on quitting mine are in the folder or printed.
+12. Receiving a delivery changes no other row, none of its units is lost or counted twice, and undo puts it back exactly.
+13. A request that remembers an agency is never planned from the sample's figures.
+14. No requisition is written that silently ignores stock that I entered, or from a catalog that has since changed.
 
 ## Other rules
 - The period includes its first day. A new request starts today, and lasts 30 days.
-- Goods that last, such as blankets, are needed on the first day. Goods that get used up, such as soap, are handed out on the first day and then at the planning table's interval. A delivery counts toward the handouts on or after the day that it arrives, and never toward an earlier one.
+- Goods that last, such as blankets, are needed on the first day. Goods that get used up, such as soap, are handed out on the first day and then at the planning table's interval.
 - A last handout that covers only part of an interval gets that share of the allowance, rounded up.
-- A delivery dated on or before the first day counts in full, whether or not it has been marked as received.
 - A delivery can be marked as received whatever today's date is. Its row can then say "on hand" while some or all of it is "Too late".
 - "On hand" is all that the stock without a date and the received deliveries can cover. "Incoming" is what the deliveries still on their way add to that.
 - When a received row is edited, "Arrives" is blank, as for any stock on hand. Left blank, the row stays received on its date. With a date typed, it's on its way again.
 - Supplies that cover no handout are "too late" if the item still has to be requested, and otherwise they're surplus.
-- The order is chosen as if it arrives in time, and with no trucks nothing is called delayed. The requisition gives the date by which each item in the order is needed, for the warehouse to judge.
+- With no trucks, nothing is called delayed. The requisition gives the date by which each item in the order is needed, for the warehouse to judge.
 - "Short from" is the day of the first handout that can't be given in full from the stock on hand, the deliveries that have arrived by that day and the whole order, which is taken to be there from the first day. Earlier handouts are served first.
 - A truck arrives on any date, even outside the period, and carries 1 to 1,000,000 whole kilograms. Trucks are numbered by date, with ties in the order entered. Editing a truck doesn't change when it was entered.
 - To find when packs are due, they're lined up with kits before cartons, and otherwise in the catalog's order. What the stock and deliveries leave of each handout draws on the line from its front, earliest handout first. A pack is due on the first day that any handout draws on it.
