@@ -6,7 +6,7 @@ import server/scenarios {
 }
 import ./fixtures { date, delivery, delta_json, households_of_five, hundred_with, riverside }
 import ./mixes { Aim }
-import ./request { Group }
+import ./request { Group, Supply }
 
 const add_school = "aSchool\r12\r4\r"
 const school = Group { name: "School", households: 12, people_each: 4 }
@@ -824,5 +824,78 @@ test "once the other request.json is moved away, quitting saves and advises w" w
     quit(form)
     expect saved_request() == request_of(["Old", "Mine"])
       and printed(form, "Open the form and press w")
+  })
+}
+
+test "w gives the first of its reasons: the catalog, request.json, the stock, the households"
+    with scenarios {
+  scenarios.run(main, autostart: false, () => {
+    write_catalogs()
+    request = Request { ..request_of([]), supplies: [Supply { item: "Tents", units: 5 }] }
+    write_file("camp/request.json", request.to_json())
+    form = open_form(with_delta)
+    write_file("delta.json", "{delta_json}\n\n")
+    write_file("camp/request.json", "x")
+    press(form, "w", catalog_changed)
+    expect screen(form).contains(changed_outside)
+
+    write_file("delta.json", delta_json)
+    press(form, "w", "Not written: request.json was changed outside this form.")
+    expect screen(form).contains(changed_outside)
+
+    scenarios.remove_file("camp/request.json")
+    press(form, "w", "Not written: there's stock of Tents,")
+    expect not screen(form).contains("Not saved")
+
+    press(form, "2dw", "Not written: add the households first.")
+    expect read_file("camp/requisition.txt") is none
+    press(form, "{add_group("Old")}w", "Written to requisition.txt.")
+    expect requisition_words().contains("Weight 562.2 kg")
+  })
+}
+
+test "Ctrl-C exits with 1 if the request had to be printed" with scenarios {
+  scenarios.run(main, autostart: false, () => {
+    form = open_with_old()
+    write_file("camp/request.json", "x")
+    form.type_text("\x03")
+    expect form.wait_for_exit(5s) == 1 and printed(form, request_of(["Old"]).to_json())
+    expect read_file("camp/request.json") == "x"
+  })
+}
+
+test "w fails while the folder has another name, and works once it has its own back"
+    with scenarios {
+  scenarios.run(main, autostart: false, () => {
+    form = open_with_old()
+    main_host().run_function(() => io.rename("camp", "march") catch e { panic("{e}") })
+    press(form, add_group("Late"), "Not saved")
+    expect screen(form).contains("w write")
+    press(form, "w", "Not written")
+    expect screen(form).contains("requisition.txt may be out of date.")
+
+    main_host().run_function(() => io.rename("march", "camp") catch e { panic("{e}") })
+    press(form, "w", "Written to requisition.txt.")
+    expect requisition_words().contains("Serves 200 households")
+    expect saved_request() == request_of(["Old", "Late"])
+    quit(form)
+    expect not printed(form, "requisition: ")
+  })
+}
+
+test "with no packs in the catalog, a truck goes empty and every need is short" with scenarios {
+  scenarios.run(main, autostart: false, () => {
+    write_file("delta.json", delta_json.cut_text(`"packs"`).0 + `"packs": [] }`)
+    write_file("camp/request.json", request_of(["Old"]).to_json())
+    form = open_form(with_delta)
+    press(form, "5", "The catalog has none.")
+    press(form, "6a2027-03-01\r360\rw", "Written to requisition.txt.")
+    words = requisition_words()
+    expect words.contains("Lightest: 0 kits and 0 cartons")
+    expect words.contains("1 truck, 0 items delayed")
+      and words.contains("1 2027-03-01 360 kg 0.0 kg")
+    short = words.cut_text("STILL SHORT").1 else panic("no such section")
+    expect short.contains("Soap bars 2,000 2027-03-01")
+      and short.contains("Buckets pieces 100 2027-03-01")
   })
 }

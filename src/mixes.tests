@@ -312,3 +312,26 @@ test "Kits first goes by weight, and not by how much of a kit is needed" {
   catalog.packs[0].grams = kit_grams
   expect mix_for(:kits_first, catalog, 20, 0).counts.map(count => Int(count)) == counts
 }
+
+test "of two orders that tie for Kits first, it takes the lighter" {
+  (kit_grams, counts, grams) = each((2000, [0, 100, 100], 100_000), (1999, [100, 0, 0], 199_900))
+  items = ["Cups", "Pans"].map(name => Item { ..pails, name, grams: 500 })
+  packs = [
+    Pack {
+      name: "Kit",
+      grams: kit_grams,
+      stock: 100,
+      contents: Map.of_pairs([("Cups", 1), ("Pans", 1)]),
+    },
+    Pack { name: "Cup", grams: 500, stock: 100, contents: Map.of_pairs([("Cups", 1)]) },
+    Pack { name: "Pan", grams: 500, stock: 100, contents: Map.of_pairs([("Pans", 1)]) },
+  ]
+  for mix in mixes_for(Catalog { agency: "Test", items, packs }, [100, 100]) {
+    taken = mix.counts.map(count => Int(count))
+    if mix.aim is :kits_first {
+      expect taken == counts and mix.grams == grams
+    } else {
+      expect taken == [0, 100, 100] and mix.grams == 100_000
+    }
+  }
+}

@@ -734,3 +734,36 @@ test "what was undone never hides a failed save, however long the name or low th
     )
   }
 }
+
+test "undo names a renamed group by both names, the details as one, and a truck by its date" {
+  (keys, line) = each(
+    ("\r{clear}New\r\r\r", "Undone: edited the group Old into the group New."),
+    ("a\r1\r5\r", "Undone: added a group of 1 household."),
+    ("s\rA. Okafor\r\r\r", "Undone: edited the site and days."),
+    ("6d", "Undone: deleted the truck of 2027-03-01."),
+  )
+  var request = hundred_with([truck("03-01", 360)])
+  request.groups[0].name = "Old"
+  expect after("{keys}u", request, delta()).undone_line() == line
+}
+
+test "the selected group stays selected while the pages are turned" {
+  groups = ["Old", "Second", "Third"].map(name => Group { name, households: 100, people_each: 5 })
+  var desk = after(down, Request { ..hundred_with([]), groups }, delta())
+  for key in "234561d".chars { desk.press("{key}") }
+  expect desk.app.plan.request.groups == [groups[0], groups[2]]
+}
+
+test "entries that can't be accepted say why, and canceling them leaves nothing to undo" {
+  var desk = after("s\r\r{clear}9999-12-31\r\r", hundred_with([]), delta())
+  expect desk.app.entry is not none
+  expect desk.screen.contains("The last day would be after the year 9999.")
+
+  desk.press(escape)
+  desk.press("2aTents")
+  expect desk.screen.contains("No item matches.")
+
+  desk.press(escape)
+  expect desk.app.entry is none and desk.app.plan.request == hundred_with([])
+  expect desk.app.earlier.is_empty() and not desk.screen.contains("u undo")
+}
