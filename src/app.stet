@@ -186,27 +186,3 @@ pub fn App.ask_to_write(edit self) {
   @page = :requisition
   @writing = :asked
 }
-
-pub fn App.reason_not_to_write(self) -> Text? {
-  // The folder may now be another request's.
-  if @save_failure is some(failure) and failure is not :unwritable(_) { return failure.reason() }
-  if @stock_problem() is some(problem) { return problem }
-  if @plan.request.groups.is_empty() { "add the households first" } else { none }
-}
-
-// Names the stock that a requisition would leave out, and says what to do about it.
-fn App.stock_problem(self) -> Text? {
-  names = @plan.unknown_items
-  if names.is_empty() { return none }
-  verb = if names.size == 1 { "isn't" } else { "aren't" }
-  "there's stock of {names.join(", ")}, which {verb} in the planning table. Edit or delete it on the Stock page"
-}
-
-// Returns a warning unless the folder's requisition is known to be this plan's, or there is none.
-pub fn App.staleness(self) -> Text? {
-  match @written {
-    :nothing => none
-    :known(text) => if text == requisition.text(@plan) { none } else { "is out of date" }
-    :unknown => "may be out of date"
-  }
-}

@@ -17,6 +17,7 @@ import ./request { Request }
 import ./requisition
 import ./storage { Storage, request_file, requisition_file }
 import ./view
+import ./writing
 
 // Fills in a request for relief supplies, and keeps it in FOLDER with its requisition.
 data Options {
@@ -152,10 +153,10 @@ fn autosave(edit state: State) {
 }
 
 fn write_or_refuse(edit state: State) {
+  // Saving is how the form finds out that request.json is no longer its own.
   save(edit state)
-  if state.catalog_file is some(file) and not file.is_unchanged() {
-    state.app.writing = :failed("the catalog has changed, so quit and reopen")
-  } else if state.app.reason_not_to_write() is some(reason) {
+  has_catalog_changed = state.catalog_file is some(file) and not file.is_unchanged()
+  if writing.refusal(state.app, has_catalog_changed) is some(reason) {
     state.app.writing = :failed(reason)
   } else {
     write_requisition(edit state)
@@ -217,6 +218,13 @@ fn save_or_print(edit state: State) {
   }
 }
 
+fn log_closing_messages(edit state: State) {
+  look_at_requisition(edit state)
+  for message in writing.closing_messages(state.app) {
+    Log.line("requisition: {system.unquoted_line(message)}")
+  }
+}
+
 fn run(options: Options) -> ui.Ending {
   claim after run_on_screen returned _ { save_or_print called }
 
@@ -238,22 +246,7 @@ fn run(options: Options) -> ui.Ending {
   var state = load(options.folder.path(), catalog, catalog_file)
   ending = run_on_screen(edit state)
   save_or_print(edit state)
-
-  if state.app.writing is :failed(reason) {
-    Log.line("requisition: not written: {system.unquoted_line(reason)}")
-  }
-
-  look_at_requisition(edit state)
-  if state.app.staleness() is some(staleness) {
-    advice = if state.app.reason_not_to_write() is some(problem) {
-      "It can't be replaced yet: {problem}"
-    } else {
-      "Open the form and press w"
-    }
-
-    Log.line("requisition: {requisition_file} {system.unquoted_line("{staleness}. {advice}")}.")
-  }
-
+  log_closing_messages(edit state)
   ending
 }
 

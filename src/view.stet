@@ -5,9 +5,9 @@ import ./app { App, Page }
 import ./entry { Subject }
 import ./mixes { Aim }
 import ./requisition
-import ./storage { requisition_file }
 import ./tables
 import ./widgets { alarming, muted, strong }
+import ./writing
 
 pub const theme = ui.Theme { inactive_selection: Style {} }
 
@@ -44,9 +44,7 @@ pub fn show(edit app: App) {
   widgets.footnote(cut_row)
 
   if not app.earlier.is_empty() and ui.is_pressed(:char('u'), help: "undo") { app.undo() }
-
-  // While something stands in the way, w only says why, so it isn't listed.
-  write_help = if app.reason_not_to_write() is none { "write" } else { "" }
+  write_help = if writing.is_offered(app) { "write" } else { "" }
   if ui.is_pressed(:char('w'), help: write_help) { app.ask_to_write() }
   if ui.is_pressed(:char('q'), help: "quit") { ui.quit() }
   if app.save_failure is some(failure) { ui.text("Not saved: {failure.reason()}", style: alarming) }
@@ -182,29 +180,18 @@ fn requisition_page(app: App) {
   ui.separator()
 
   // A long list of unknown items mustn't crowd out the requisition.
-  ui.column(height: :at_most(6), () => file_status(app))
+  ui.column(height: :at_most(6), () => writing_status(app))
 }
 
-fn file_status(app: App) {
-  problem: Text? = if app.writing is :failed(reason) {
-    "Not written: {reason}."
-  } else {
-    app.reason_not_to_write().map(reason => "This can't be written yet: {reason}.")
+fn writing_status(app: App) {
+  status = writing.status(app)
+  style = match status.tone {
+    :prompt => strong
+    :warning => alarming
+    :success => Style { color: :green }
   }
 
-  if problem is some(sentence) {
-    if app.staleness() is some(staleness) {
-      ui.text("{requisition_file} {staleness}.", style: alarming)
-    }
-
-    ui.text(sentence, style: alarming)
-  } else if app.written is :nothing {
-    ui.text("Press w to write this to {requisition_file}.", style: strong)
-  } else if app.staleness() is some(staleness) {
-    ui.text("{requisition_file} {staleness}. Press w to replace it with this.", style: alarming)
-  } else {
-    ui.text("Written to {requisition_file}.", style: Style { color: :green })
-  }
+  for paragraph in status.paragraphs { ui.text(paragraph, style: style) }
 }
 
 fn warehouse_page(edit app: App, edit cut_row: Text) {

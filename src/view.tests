@@ -190,7 +190,7 @@ test "only stock of an unknown item is marked, and it counts toward nothing" {
   deleted = after("2d", with_tents())
   expect not deleted.screen.contains("planning table") and deleted.screen.contains("w write")
   expect marked.app.plan.mixes == deleted.app.plan.mixes
-  expect deleted.app.reason_not_to_write() is none
+  expect writing.refusal(deleted.app, has_catalog_changed: false) is none
   expect after("2du", with_tents()).screen.contains("not in the planning table")
 }
 
