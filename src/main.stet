@@ -53,17 +53,20 @@ claim never uses files except [files.read, lock_folder, Storage.save, Storage.wr
 type Failure { message: LogLine }
 type State { app: App, storage: Storage, catalog_file: CatalogFile? }
 
-// What the named catalog held when the form opened. There's none for the sample, or for a pipe,
-// which can only be read once.
+// The catalog that --catalog names. It has no `file` if it came from a pipe, which can only be read
+// once.
+type NamedCatalog { catalog: Catalog, file: CatalogFile? }
+
+// What the catalog's file held when the form opened.
 type CatalogFile { path: Path, contents: List<u8> }
 
-fn load_catalog(named: cli.File?) -> (Catalog?, CatalogFile?) {
-  path = named?.path() else return (none, none)
+fn read_catalog(named: cli.File?) -> NamedCatalog? {
+  path = try named?.path()
   {
     is_stream = io.stat(path) is some(stat) and stat.kind is not :file
     contents = io.read(path)
     file: CatalogFile? = if is_stream { none } else { CatalogFile { path, contents } }
-    (Catalog.from_json(contents), file)
+    NamedCatalog { catalog: Catalog.from_json(contents), file }
   } catch e {
     fail Failure { message: "can't use the catalog: {e}" }
   }
@@ -98,8 +101,8 @@ fn lock_folder(folder: Path) -> io.Lock {
 
 // Naming a catalog is a deliberate choice, so its agency becomes the request's. Naming none may be
 // an oversight.
-fn choose_catalog(named: Catalog?, edit request: Request) -> Catalog {
-  if named is some(catalog) {
+fn choose_catalog(named: NamedCatalog?, edit request: Request) -> Catalog {
+  if named is some(NamedCatalog { catalog, .. }) {
     request.agency = catalog.agency
     return catalog
   }
@@ -110,7 +113,7 @@ fn choose_catalog(named: Catalog?, edit request: Request) -> Catalog {
   }
 }
 
-fn load(folder: Path, named: Catalog?, catalog_file: CatalogFile?) -> State {
+fn open_request(folder: Path, named: NamedCatalog?) -> State {
   storage = Storage.open(folder) catch e {
     fail Failure { message: "can't read {request_file}: {e}" }
   }
@@ -125,7 +128,7 @@ fn load(folder: Path, named: Catalog?, catalog_file: CatalogFile?) -> State {
     fail Failure { message: "can't read {requisition_file}: {e}" }
   }
 
-  State { app: App { plan, written }, storage, catalog_file }
+  State { app: App { plan, written }, storage, catalog_file: named?.file }
 }
 
 fn read_written(storage: Storage) -> Written {
@@ -241,9 +244,9 @@ fn run(options: Options) -> ui.Ending {
     }
   }
 
-  (catalog, catalog_file) = load_catalog(options.catalog)
+  named_catalog = read_catalog(options.catalog)
   _lock = lock_folder(options.folder.path())
-  var state = load(options.folder.path(), catalog, catalog_file)
+  var state = open_request(options.folder.path(), named_catalog)
   ending = run_on_screen(edit state)
   save_or_print(edit state)
   log_closing_messages(edit state)

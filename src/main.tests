@@ -284,8 +284,8 @@ test "a request remembers the last agency that was named, with nothing entered" 
   })
 }
 
-data Sitting { catalog: NamedCatalog, keys: Keys, is_killed: Bool }
-type NamedCatalog = forgotten | delta | river
+data Sitting { catalog: CatalogChoice, keys: Keys, is_killed: Bool }
+type CatalogChoice = forgotten | delta | river
 type Keys = nothing | add | add_and_undo | add_and_write
 
 test "over any sittings, the sample is used only until a catalog is named" (sittings: [Sitting; 4])

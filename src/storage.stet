@@ -65,6 +65,9 @@ pub fn Storage.save(edit self, request: Request) {
 
   claim never uses files except [file_changes.snapshot, Snapshot.replace_if_unchanged]
 
+  // `saved` is emptied first, and only set again on success. After any failure below, the form
+  // can't vouch for what the file holds, so the next save writes it even if the request is the old
+  // one.
   was_saved = @saved.take() == request
   found = file_changes.snapshot(request_path(@folder)) catch e { fail SaveFailure.unreadable(e) }
   if found.bytes is some(held) and not @own_contents.has(held) { fail SaveFailure.changed_outside }

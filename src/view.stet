@@ -20,11 +20,7 @@ const lower_height = ui.Length.percent(58)
 const trucks_width = ui.Length.percent(63)
 
 pub fn show(edit app: App) {
-  ui.intercept_keys(_ => {
-    app.undone = none
-    false
-  })
-
+  clear_undone_on_any_key(edit app)
   ui.row(gap: 2, padding: (1, 0), () => {
     ui.label("Relief Supply Requisition", style: strong)
     ui.label(app.plan.catalog.agency, style: muted, align: :right, width: :fill)
@@ -56,6 +52,15 @@ pub fn show(edit app: App) {
 
   ui.key_help()
   widgets.entry_dialog(edit app)
+}
+
+// The "Undone:" line lasts until the next key, even one that a table takes or that does nothing.
+// Only an interceptor sees all of those, and it runs before `u` can set the line again.
+fn clear_undone_on_any_key(edit app: App) {
+  ui.intercept_keys(_ => {
+    app.undone = none
+    false  // The key is passed on.
+  })
 }
 
 fn page_bar(edit app: App) {
