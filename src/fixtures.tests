@@ -1,9 +1,12 @@
-// Values that several modules' tests share.
+// Values and helpers that several modules' tests share.
 import time { Date }
 import ./catalog { Catalog, Item, Pack }
 import ./request { Group, Request, Supply, Truck }
 
 pub fn date(text: Str) -> Date { Date.parse(text) else panic("{text} isn't a date") }
+
+// The text's words, with one space between them.
+pub fn single_spaced(text: Str) -> Text { text.words().list().join(" ") }
 
 // 200 households, with 1,040 people, for 45 days.
 pub fn riverside() -> Request {
@@ -52,9 +55,20 @@ pub fn households_of_five(households: Int, days: Int, supplies: List<Supply> = [
 // `day` is a month and a day of 2027.
 pub fn truck(day: Str, kilograms: Int) -> Truck { Truck { arrives: date("2027-{day}"), kilograms } }
 
-// With Delta's catalog, this orders 107 kits and 30 cartons.
-pub fn hundred_with(trucks: List<Truck>) -> Request {
+// 100 households of 5, for 60 days. With Delta's catalog, this orders 107 kits and 30 cartons.
+pub fn hundred_households(trucks: List<Truck> = []) -> Request {
   Request { ..households_of_five(100, 60), trucks }
+}
+
+pub fn group_of_hundred(name: Str) -> Group { Group { name, households: 100, people_each: 5 } }
+
+// Delta Aid's request for 60 days, with a group of 100 households for each name.
+pub fn request_for(names: [Str]) -> Request {
+  Request {
+    ..hundred_households(),
+    agency: "Delta Aid",
+    groups: names.map(name => group_of_hundred(name)),
+  }
 }
 
 // `day` is a month and a day of 2027.

@@ -4,12 +4,12 @@ import server/scenarios {
   HostProcess, becomes_true, main_host, power_loss, read_file, run_command, start_command,
   write_file,
 }
-import ./fixtures { date, delivery, delta_json, households_of_five, hundred_with, riverside }
+import ./fixtures {
+  date, delivery, delta_json, households_of_five, group_of_hundred, hundred_households, request_for,
+  riverside, single_spaced,
+}
 import ./mixes { Aim }
 import ./request { Group, Supply }
-
-const add_school = "aSchool\r12\r4\r"
-const school = Group { name: "School", households: 12, people_each: 4 }
 
 fn screen(form: HostProcess) -> Text {
   var pane = tui.Pane.new(80, 24, 0)
@@ -23,7 +23,7 @@ fn press(form: HostProcess, keys: Str, expected: Str) {
   expect becomes_true(5s, () => screen(form).contains(expected))
 }
 
-fn open_form(arguments: Str = "camp") -> HostProcess {
+fn open_form(arguments: Str = with_sample) -> HostProcess {
   form = start_command(arguments, has_terminal: true)
   press(form, "", "Relief Supply Requisition")
   form
@@ -32,10 +32,10 @@ fn open_form(arguments: Str = "camp") -> HostProcess {
 test "an entry that's on the screen is kept, however the form ends" with scenarios {
   scenarios.run(main, autostart: false, () => {
     form = open_form()
-    press(form, add_school, "12 households")
+    press(form, add_group("School"), "100 households")
     form.signal(each(:kill, :term))
     _ = form.wait_for_exit(10s)
-    press(open_form(), "", "12 households")
+    press(open_form(), "", "100 households")
   })
 }
 
@@ -52,16 +52,15 @@ test "a new request starts today, and lasts 30 days" with scenarios {
 
 test "whatever fails during a save, the earlier entries are kept" with scenarios {
   scenarios.run(main, autostart: false, () => {
-    write_file("camp/request.json", riverside().to_json())
-    form = open_form()
+    form = open_saved(riverside(), with_sample)
     simulate(() => {
-      form.type_text(add_school + "q")
+      form.type_text(add_group("School") + "q")
       _ = form.wait_for_exit(1m)
     })
 
     power_loss()
     var added = riverside()
-    added.groups.push(school)
+    added.groups.push(group_of_hundred("School"))
     expect saved_request() == added or (saved_request() == riverside() and form.exit_code() != 0)
   })
 }
@@ -70,20 +69,20 @@ test "an entry that's waiting for its retry is saved when a signal ends the form
   scenarios.run(main, autostart: false, () => {
     form = open_form()
     main_host().edit_disk(disk => disk.free_bytes = 0)
-    press(form, add_school, "Not saved")
+    press(form, add_group("School"), "Not saved")
     main_host().edit_disk(disk => disk.free_bytes = 1 << 20)
     expect saved_request().groups.is_empty()
     form.signal(each(:term, :hup, :int))
     _ = form.wait_for_exit(10s)
-    expect saved_request().groups == [school]
+    expect saved_request().groups == [group_of_hundred("School")]
   })
 }
 
 test "the mix that's chosen on the screen is saved, and is the one that's written" with scenarios {
   aim = each(Aim.all)
   scenarios.run(main, autostart: false, () => {
-    write_file("camp/request.json", riverside().to_json())
-    press(open_form(), "3{"\x1b[B".repeat(Int(aim))}w", "Written to requisition.txt")
+    form = open_saved(riverside(), with_sample)
+    press(form, "3{"\x1b[B".repeat(Int(aim))}w", "Written to requisition.txt")
     chosen = Request { ..riverside(), mix: aim }
     expect saved_request() == chosen
     expect read_file("camp/requisition.txt") == requisition.text(Plan(Catalog.sample(), chosen))
@@ -104,8 +103,8 @@ test "a second form can't open the same request" with scenarios {
     first = open_form()
     second = run_command("camp")
     expect second.exit_code == 1 and second.stderr.contains("open in another form")
-    press(open_form("village"), add_school, "12 households")
-    press(first, add_school, "12 households")
+    press(open_form("village"), add_group("School"), "100 households")
+    press(first, add_group("School"), "100 households")
   })
 }
 
@@ -135,7 +134,7 @@ test "a failed save is shown, and tried again" with scenarios {
   scenarios.run(main, autostart: false, () => {
     form = open_form()
     main_host().edit_disk(disk => disk.free_bytes = 0)
-    press(form, add_school, "Not saved")
+    press(form, add_group("School"), "Not saved")
     main_host().edit_disk(disk => disk.free_bytes = 1 << 20)
     expect becomes_true(5s, () => not screen(form).contains("Not saved"))
     expect read_file("camp/request.json") is some(saved) and saved.contains("School")
@@ -146,8 +145,8 @@ test "a request that can't be saved is printed at the end" with scenarios {
   scenarios.run(main, autostart: false, () => {
     form = open_form()
     main_host().edit_disk(disk => disk.free_bytes = 0)
-    form.type_text(add_school + "q")
-    expect form.wait_for_exit(5s) == 1 and form.terminal_output().contains(`"name": "School"`)
+    form.type_text(add_group("School") + "q")
+    expect form.wait_for_exit(5s) == 1 and printed(form, `"name": "School"`)
   })
 }
 
@@ -163,12 +162,12 @@ test "w writes the requisition, and a later change shows that it's out of date" 
     form = open_form()
     press(form, "w", "Not written: add the households first")
     expect read_file("camp/requisition.txt") is none
-    press(form, "1{add_school}w", "Written to requisition.txt")
+    press(form, "{add_group("School")}w", "Written to requisition.txt")
     expect read_file("camp/requisition.txt") is some(text)
-      and text.contains("12 households, 48 people")
+      and text.contains("100 households, 500 people")
 
-    form.type_text("1{add_school}q")
-    expect form.wait_for_exit(5s) == 0 and form.terminal_output().contains("is out of date")
+    form.type_text("{add_group("School")}q")
+    expect form.wait_for_exit(5s) == 0 and printed(form, "is out of date")
     reopened = open_form()
     press(reopened, "4", "is out of date")
     press(reopened, "w", "Written to requisition.txt")
@@ -179,7 +178,7 @@ test "a write that fails says so, and keeps the earlier requisition" with scenar
   scenarios.run(main, autostart: false, () => {
     write_file("camp/requisition.txt", "earlier")
     form = open_form()
-    press(form, add_school, "12 households")
+    press(form, add_group("School"), "100 households")
     main_host().edit_disk(disk => disk.free_bytes = 0)
     press(form, "w", "Not written")
     expect read_file("camp/requisition.txt") == "earlier"
@@ -189,21 +188,20 @@ test "a write that fails says so, and keeps the earlier requisition" with scenar
 test "Alt-D in an entry doesn't delete the row that's being edited" with scenarios {
   scenarios.run(main, autostart: false, () => {
     form = open_form()
-    press(form, add_school, "12 households")
+    press(form, add_group("School"), "100 households")
     form.type_text("\r\x1bd\x03")
     _ = form.wait_for_exit(5s)
-    expect saved_request().groups == [school]
+    expect saved_request().groups == [group_of_hundred("School")]
   })
 }
 
 test "no key that's pressed with Alt closes an entry, or acts as a command" with scenarios {
   key = each("abcdefghijklmnopqrstuvwxyz123456\x7f".char_list())
   scenarios.run(main, autostart: false, () => {
-    write_file("camp/request.json", riverside().to_json())
-    form = open_form()
-    press(form, add_school, "212 households")
+    form = open_saved(riverside(), with_sample)
+    press(form, add_group("School"), "300 households")
     before = saved_request()
-    press(form, "\r\r\x1b{key}\x1b[Bmark", "4mark")
+    press(form, "\r\r\x1b{key}\x1b[Bmark", "5mark")
     expect saved_request() == before and read_file("camp/requisition.txt") is none
   })
 }
@@ -220,14 +218,14 @@ test "Esc on its own cancels an entry" with scenarios {
 test "a write that fails after it replaced the file isn't forgotten" with scenarios {
   scenarios.run(main, autostart: false, () => {
     form = open_form()
-    press(form, "{add_school}w", "Written to requisition.txt")
-    press(form, "1{add_school}", "24 households")
+    press(form, "{add_group("School")}w", "Written to requisition.txt")
+    press(form, add_group("School"), "200 households")
 
     // The second sync is the folder's, once the new file is in place.
     simulate(replay: "error(Disk.sync_yielding, 2, failed(other))", () => {
       press(form, "w", "Not written")
-      press(form, "u", "12 households")
-      expect read_file("camp/requisition.txt") is some(text) and text.contains("24 households")
+      press(form, "u", "100 households")
+      expect read_file("camp/requisition.txt") is some(text) and text.contains("200 households")
       expect not screen(form).contains("Written to")
       expect screen(form).contains("requisition.txt may be out of date")
       press(form, "q", "requisition.txt is out of date. Open the form")
@@ -235,9 +233,9 @@ test "a write that fails after it replaced the file isn't forgotten" with scenar
   })
 }
 
+const with_sample = "camp"
 const with_delta = "camp --catalog delta.json"
 const with_river = "camp --catalog river.json"
-const add_hundred = "a\r100\r5\r"
 
 fn write_catalogs() {
   write_file("delta.json", delta_json)
@@ -253,7 +251,7 @@ fn expect_refusal_without_catalog(agency: Str) {
   before = (read_file("camp/request.json"), read_file("camp/requisition.txt"))
   form = start_command("camp", has_terminal: true)
   expect form.wait_for_exit(5s) == 1
-  expect form.terminal_output().contains(agency) and form.terminal_output().contains("--catalog")
+  expect printed(form, agency) and printed(form, "--catalog")
   expect (read_file("camp/request.json"), read_file("camp/requisition.txt")) == before
 }
 
@@ -261,7 +259,7 @@ test "a request that was made with a catalog isn't opened without one" with scen
   scenarios.run(main, autostart: false, () => {
     write_catalogs()
     form = open_form(with_delta)
-    press(form, "{add_hundred}w", "Written to requisition.txt")
+    press(form, "{add_group("")}w", "Written to requisition.txt")
     quit(form)
     expect read_file("camp/requisition.txt") is some(text)
       and text.contains("Hygiene kit  kit     100       300  360.0 kg")
@@ -312,9 +310,9 @@ test "over any sittings, the sample is used only until a catalog is named" (sitt
 
       keys = match sitting.keys {
         :nothing => ""
-        :add => add_school
-        :add_and_undo => "{add_school}uu"
-        :add_and_write => "{add_school}w"
+        :add => add_group("School")
+        :add_and_undo => "{add_group("School")}uu"
+        :add_and_write => "{add_group("School")}w"
       }
 
       press(form, "{keys}4", "Agency   {remembered else "Sample agency"}")
@@ -336,34 +334,34 @@ test "a request that was saved with no agency opens either way, and keeps its en
   })
 }
 
-fn press_for_words(form: HostProcess, keys: Str, expected: Str) {
-  form.type_text(keys)
-  expect becomes_true(5s, () => screen(form).words().list().join(" ").contains(expected))
-}
-
 test "stock of an item that was renamed is kept, and can be mended in the form" with scenarios {
   marked = "Soap on hand not in the planning table 400"
   refusal = "Not written: there's stock of Soap,"
   scenarios.run(main, autostart: false, () => {
     write_catalogs()
     first = open_form(with_delta)
-    press_for_words(first, "{add_hundred}2aSoap\r400\r\r", "Soap 1,000 400 0 600")
+    press(first, "{add_group("")}2aSoap\r400\r\r", "600")
+    expect screen_words(first).contains("Soap 1,000 400 0 600")
     quit(first)
     write_file("delta.json", delta_json.replace(`"Soap"`, `"Bath soap"`))
 
     second = open_form(with_delta)
-    press_for_words(second, "2", marked)
-    press_for_words(second, "", "Bath soap 1,000 0 0 1,000")
+    press(second, "2", "To request")
+    expect screen_words(second).contains(marked)
+    expect screen_words(second).contains("Bath soap 1,000 0 0 1,000")
     press(second, "w", refusal)
     quit(second)
     expect read_file("camp/requisition.txt") is none
 
     third = open_form(with_delta)
-    press_for_words(third, "2", marked)
-    press_for_words(third, "\r\x15Bath soap\r\r\r", "Bath soap 1,000 400 0 600")
+    press(third, "2", "To request")
+    expect screen_words(third).contains(marked)
+    press(third, "\r\x15Bath soap\r\r\r", "600")
+    expect screen_words(third).contains("Bath soap 1,000 400 0 600")
     press(third, "w", "Written to requisition.txt")
     written = read_file("camp/requisition.txt")
-    press_for_words(third, "u2", marked)
+    press(third, "u2", "To request")
+    expect screen_words(third).contains(marked)
     press(third, "w", refusal)
     expect read_file("camp/requisition.txt") == written
   })
@@ -374,24 +372,20 @@ test "nothing advises w while there's stock of an unknown item" with scenarios {
   scenarios.run(main, autostart: false, () => {
     var request = riverside()
     request.supplies[0].item = "Tents"
-    write_file("camp/request.json", request.to_json())
     if is_written { write_file("camp/requisition.txt", "earlier") }
-    form = open_form()
+    form = open_saved(request, with_sample)
     press(form, "{keys}4", "This can't be written yet: there's stock of Tents,")
     expect not screen(form).contains("w write")
     expect screen(form).contains("requisition.txt is out of date") == is_written
     quit(form)
     expect not form.terminal_output().lower_ascii().contains("press w")
-    expect form.terminal_output().contains("can't be replaced yet: there's stock of Tents")
-      == is_written
+    expect printed(form, "can't be replaced yet: there's stock of Tents") == is_written
   })
 }
 
 test "trucks make the requisition out of date, and are undone and saved like stock" with scenarios {
   scenarios.run(main, autostart: false, () => {
-    write_catalogs()
-    write_file("camp/request.json", hundred_with([]).to_json())
-    form = open_form(with_delta)
+    form = open_saved(hundred_households())
     press(form, "w", "Written to requisition.txt")
     press(form, "6a2027-03-31\r250\ra2027-03-01\r360\r4", "is out of date")
     press(form, "6dd4", "Written to requisition.txt")
@@ -399,56 +393,60 @@ test "trucks make the requisition out of date, and are undone and saved like sto
     quit(form)
 
     reopened = open_form(with_delta)
-    press_for_words(reopened, "6", "1 2027-03-01 360 kg 360.0 kg")
-    press_for_words(reopened, "", "2 2027-03-31 250 kg 202.2 kg")
+    press(reopened, "6", "Weight due")
+    expect screen_words(reopened).contains("1 2027-03-01 360 kg 360.0 kg")
+    expect screen_words(reopened).contains("2 2027-03-31 250 kg 202.2 kg")
   })
 }
 
 test "delays and packs with no truck don't stop w" with scenarios {
   scenarios.run(main, autostart: false, () => {
-    write_catalogs()
-    write_file("camp/request.json", hundred_with([]).to_json())
-    press(open_form(with_delta), "6a2027-02-27\r400\rw", "Written to requisition.txt")
+    form = open_saved(hundred_households())
+    press(form, "6a2027-02-27\r400\rw", "Written to requisition.txt")
     expect read_file("camp/requisition.txt") is some(text)
       and text.contains("668  2027-03-31  no truck")
   })
 }
 
-// Opens a request with 600 bars of soap on their way, and writes its requisition.
-fn open_with_delivery() -> HostProcess {
-  write_catalogs()
-  request = households_of_five(100, 60, [delivery(600, "Soap", "02-25")])
-  write_file("camp/request.json", request.to_json())
-  form = open_form(with_delta)
-  press_for_words(form, "2", "Soap 2,000 0 600 1,400")
-  press(form, "w", "Written to requisition.txt")
-  form
+fn soap_on_its_way() -> Request {
+  households_of_five(100, 60, [delivery(600, "Soap", "02-25")])
 }
 
 test "a received delivery is saved at once, and is on hand in the next requisition" with scenarios {
   scenarios.run(main, autostart: false, () => {
-    form = open_with_delivery()
-    press_for_words(form, "2r", "Soap on hand 600")
-    press_for_words(form, "", "Soap 2,000 600 0 1,400")
+    form = open_saved(soap_on_its_way())
+    press(form, "2", "To request")
+    expect screen_words(form).contains("Soap 2,000 0 600 1,400")
+    press(form, "w", "Written to requisition.txt")
+    press(form, "2r", "u undo")
+    expect screen_words(form).contains("Soap on hand 600")
+    expect screen_words(form).contains("Soap 2,000 600 0 1,400")
     expect saved_request().supplies[0].received
     press(form, "4", "is out of date")
     press(form, "w", "Written to requisition.txt")
     expect read_file("camp/requisition.txt") is some(text)
-      and text.words().list().join(" ").contains("Soap bars 2,000 600 0 1,400 0")
+      and single_spaced(text).contains("Soap bars 2,000 600 0 1,400 0")
       and text.contains("101 kits and 8 cartons\n  Weight   410.8 kg")
 
     quit(form)
-    press_for_words(open_form(with_delta), "2", "Soap on hand 600")
+    reopened = open_form(with_delta)
+    press(reopened, "2", "To request")
+    expect screen_words(reopened).contains("Soap on hand 600")
   })
 }
 
 test "one u takes back a receipt, even if r was pressed twice" with scenarios {
   scenarios.run(main, autostart: false, () => {
-    form = open_with_delivery()
+    form = open_saved(soap_on_its_way())
+    press(form, "2", "To request")
+    expect screen_words(form).contains("Soap 2,000 0 600 1,400")
+    press(form, "w", "Written to requisition.txt")
     before = read_file("camp/request.json")
-    press_for_words(form, "2rr", "Soap on hand 600")
-    press_for_words(form, "u", "Soap 2027-02-25 600")
-    press_for_words(form, "", "Soap 2,000 0 600 1,400")
+    press(form, "2rr", "u undo")
+    expect screen_words(form).contains("Soap on hand 600")
+    press(form, "u", "Undone:")
+    expect screen_words(form).contains("Soap 2027-02-25 600")
+    expect screen_words(form).contains("Soap 2,000 0 600 1,400")
     press(form, "4", "Written to requisition.txt")
     expect read_file("camp/request.json") == before
   })
@@ -456,18 +454,20 @@ test "one u takes back a receipt, even if r was pressed twice" with scenarios {
 
 const changed_outside = "Not saved: request.json was changed outside this form"
 
-// Each group has 100 households of 5.
-fn request_of(names: [Str]) -> Request {
-  groups = names.map(name => Group { name, households: 100, people_each: 5 })
-  Request { ..hundred_with([]), agency: "Delta Aid", groups }
-}
-
+// The keys that add `group_of_hundred(name)`, from any page.
 fn add_group(name: Str) -> Text { "1a{name}\r100\r5\r" }
 
-fn open_with_old() -> HostProcess {
+// Puts the request in the folder and the catalogs beside it, and opens the form.
+fn open_saved(request: Request, arguments: Str = with_delta) -> HostProcess {
   write_catalogs()
-  write_file("camp/request.json", request_of(["Old"]).to_json())
-  open_form(with_delta)
+  write_file("camp/request.json", request.to_json())
+  open_form(arguments)
+}
+
+fn screen_words(form: HostProcess) -> Text { single_spaced(screen(form)) }
+
+fn rename_folder(from: Path, to: Path) {
+  main_host().run_function(() => io.rename(from, to) catch e { panic("{e}") })
 }
 
 fn printed(form: HostProcess, text: Str) -> Bool {
@@ -482,48 +482,48 @@ fn quit_printing(form: HostProcess, request: Request) {
 test "a form whose folder was renamed leaves a new request of that name alone" with scenarios {
   is_added_first = each(false, true)
   scenarios.run(main, autostart: false, () => {
-    first = open_with_old()
-    main_host().run_function(() => io.rename("camp", "march") catch e { panic("{e}") })
+    first = open_saved(request_for(["Old"]))
+    rename_folder("camp", "march")
     if is_added_first { press(first, add_group("Late"), "Not saved") }
     second = open_form(with_delta)
     press(second, add_group("New"), "100 households")
     press(first, if is_added_first { "" } else { add_group("Late") }, changed_outside)
     press(first, "w", "Not written: request.json was changed outside this form.")
-    quit_printing(first, request_of(["Old", "Late"]))
+    quit_printing(first, request_for(["Old", "Late"]))
     quit(second)
-    expect saved_request().groups == request_of(["New"]).groups
-    expect read_file("march/request.json") == request_of(["Old"]).to_json()
+    expect saved_request().groups == request_for(["New"]).groups
+    expect read_file("march/request.json") == request_for(["Old"]).to_json()
     expect read_file("camp/requisition.txt") is none and read_file("march/requisition.txt") is none
   })
 }
 
 test "a request.json that was replaced stays as it was put there" with scenarios {
   scenarios.run(main, autostart: false, () => {
-    form = open_with_old()
-    theirs = request_of(["Old", "Theirs"]).to_json()
+    form = open_saved(request_for(["Old"]))
+    theirs = request_for(["Old", "Theirs"]).to_json()
     write_file("camp/request.json", theirs)
     press(form, "3\x1b[B", changed_outside)
-    quit_printing(form, Request { ..request_of(["Old"]), mix: :least_surplus })
+    quit_printing(form, Request { ..request_for(["Old"]), mix: :least_surplus })
     expect read_file("camp/request.json") == theirs
   })
 }
 
 test "if an earlier request.json is put back, quitting prints the entries" with scenarios {
   scenarios.run(main, autostart: false, () => {
-    form = open_with_old()
+    form = open_saved(request_for(["Old"]))
     press(form, add_group("Mine"), "200 households")
-    write_file("camp/request.json", request_of(["Old"]).to_json())
-    quit_printing(form, request_of(["Old", "Mine"]))
-    expect saved_request() == request_of(["Old"])
+    write_file("camp/request.json", request_for(["Old"]).to_json())
+    quit_printing(form, request_for(["Old", "Mine"]))
+    expect saved_request() == request_for(["Old"])
   })
 }
 
 test "a request.json that was removed is saved again on quitting" with scenarios {
   scenarios.run(main, autostart: false, () => {
-    form = open_with_old()
+    form = open_saved(request_for(["Old"]))
     scenarios.remove_file("camp/request.json")
     quit(form)
-    expect read_file("camp/request.json") == request_of(["Old"]).to_json()
+    expect read_file("camp/request.json") == request_for(["Old"]).to_json()
   })
 }
 
@@ -544,14 +544,14 @@ test "whatever happens to request.json, nobody's entries are lost" (happenings: 
     with scenarios {
   set_time_limit(120s)
   scenarios.run(main, autostart: false, () => {
-    form = open_with_old()
-    var mine = request_of(["Old"])
+    form = open_saved(request_for(["Old"]))
+    var mine = request_for(["Old"])
     var last_saved = mine.to_json(), theirs: Text? = none
     for at, happening in happenings {
       match happening {
         :add => {
           form.type_text(add_group("Group {at}"))
-          mine.groups.append(request_of(["Group {at}"]).groups)
+          mine.groups.push(group_of_hundred("Group {at}"))
         }
         :undo => {
           form.type_text("u")
@@ -566,10 +566,10 @@ test "whatever happens to request.json, nobody's entries are lost" (happenings: 
           form.type_text("w")
         }
         :wait => {}
-        :replace => theirs = request_of(["Theirs"]).to_json()
+        :replace => theirs = request_for(["Theirs"]).to_json()
         :damage => theirs = ""
         :reformat => theirs = "{last_saved}\n"
-        :put_back => theirs = request_of(["Old"]).to_json()
+        :put_back => theirs = request_for(["Old"]).to_json()
         :remove => {
           scenarios.remove_file("camp/request.json")
           theirs = none
@@ -601,7 +601,7 @@ test "whatever happens to request.json, nobody's entries are lost" (happenings: 
 
 test "a request.json that can't be read stops w, until it can" with scenarios {
   scenarios.run(main, autostart: false, () => {
-    form = open_with_old()
+    form = open_saved(request_for(["Old"]))
     main_host().edit_disk(disk => disk.denied = ["camp/request.json"])
     press(form, "w", "Not saved")
     expect read_file("camp/requisition.txt") is none and not screen(form).contains("w write")
@@ -613,7 +613,7 @@ test "a request.json that can't be read stops w, until it can" with scenarios {
 
 test "page 4 and quitting notice a requisition that was removed or replaced" with scenarios {
   scenarios.run(main, autostart: false, () => {
-    form = open_with_old()
+    form = open_saved(request_for(["Old"]))
     press(form, "w", "Written to requisition.txt.")
     scenarios.remove_file("camp/requisition.txt")
     press(form, "14", "Press w to write this to requisition.txt.")
@@ -627,7 +627,7 @@ test "page 4 and quitting notice a requisition that was removed or replaced" wit
 
 test "a refused w doesn't hide that the requisition is out of date" with scenarios {
   scenarios.run(main, autostart: false, () => {
-    form = open_with_old()
+    form = open_saved(request_for(["Old"]))
     press(form, "w1dw", "Not written: add the households first.")
     expect screen(form).contains("requisition.txt is out of date.")
     quit(form)
@@ -645,7 +645,7 @@ test "whatever came before, page 4 and quitting say what the folder's requisitio
   set_time_limit(120s)
   last_keys = each("14", "3\x1b[C", "5\x1b[D", "q")
   scenarios.run(main, autostart: false, () => {
-    form = open_with_old()
+    form = open_saved(request_for(["Old"]))
     for step in steps {
       match step {
         :write => form.type_text("w")
@@ -677,7 +677,7 @@ fn right_requisition() -> Text { requisition.text(Plan(fixtures.delta(), saved_r
 
 test "a requisition that can no longer be read may be out of date" with scenarios {
   scenarios.run(main, autostart: false, () => {
-    form = open_with_old()
+    form = open_saved(request_for(["Old"]))
     press(form, "w", "Written to requisition.txt.")
     main_host().edit_disk(disk => disk.denied = ["camp/requisition.txt"])
     press(form, "14", "requisition.txt may be out of date.")
@@ -689,12 +689,12 @@ test "a requisition that can no longer be read may be out of date" with scenario
 const catalog_changed = "Not written: the catalog has changed, so quit and reopen."
 
 fn requisition_words() -> Text {
-  (read_file("camp/requisition.txt") else panic("none was written")).words().list().join(" ")
+  single_spaced(read_file("camp/requisition.txt") else panic("none was written"))
 }
 
 test "w doesn't order kits that the catalog no longer has" with scenarios {
   scenarios.run(main, autostart: false, () => {
-    form = open_with_old()
+    form = open_saved(request_for(["Old"]))
     write_file("delta.json", delta_json.replace(`"stock": 300`, `"stock": 20`))
     press(form, "w", catalog_changed)
     quit(form)
@@ -709,7 +709,7 @@ test "w doesn't order kits that the catalog no longer has" with scenarios {
 
 test "a catalog that's only saved again doesn't stop w" with scenarios {
   scenarios.run(main, autostart: false, () => {
-    form = open_with_old()
+    form = open_saved(request_for(["Old"]))
     main_host().run_function(() => io.save("delta.json", delta_json) catch e { panic("{e}") })
     press(form, "w", "Written to requisition.txt.")
     expect requisition_words().contains("107 kits and 30 cartons Weight 562.2 kg")
@@ -723,7 +723,7 @@ test "w works just when the catalog has the text that the form opened with" (
 ) with scenarios {
   set_time_limit(120s)
   scenarios.run(main, autostart: false, () => {
-    form = open_with_old()
+    form = open_saved(request_for(["Old"]))
     for at, change in edits {
       var contents = copy delta_json.bytes
       match change {
@@ -751,9 +751,9 @@ test "w works just when the catalog has the text that the form opened with" (
 
 test "the line that says what was undone outlasts the retries of a save" with scenarios {
   scenarios.run(main, autostart: false, () => {
-    form = open_with_old()
-    write_file("camp/request.json", request_of(["Theirs"]).to_json())
-    press(form, "{add_school}u", "Undone: added the group School.")
+    form = open_saved(request_for(["Old"]))
+    write_file("camp/request.json", request_for(["Theirs"]).to_json())
+    press(form, "{add_group("School")}u", "Undone: added the group School.")
     scenarios.wait(retry_interval * 3)
     expect screen(form).contains("Undone:") and screen(form).contains(changed_outside)
   })
@@ -761,7 +761,7 @@ test "the line that says what was undone outlasts the retries of a save" with sc
 
 test "with no households, nothing lists or advises w" with scenarios {
   scenarios.run(main, autostart: false, () => {
-    form = open_with_old()
+    form = open_saved(request_for(["Old"]))
     press(form, "w", "Written to requisition.txt.")
     written = read_file("camp/requisition.txt")
     press(form, "1d", "Press a to add")
@@ -774,7 +774,7 @@ test "with no households, nothing lists or advises w" with scenarios {
     expect read_file("camp/requisition.txt") == written
 
     reopened = open_form(with_delta)
-    press(reopened, add_school, "12 households")
+    press(reopened, add_group("School"), "100 households")
     expect pages_that_offer_w(reopened) == 6
   })
 }
@@ -792,13 +792,11 @@ fn pages_that_offer_w(form: HostProcess) -> Int {
 
 test "w is offered on every page and on quitting, or on none, as it works or not" with scenarios {
   (names, item) = (each(List<Str>(), ["Old"]), each("Soap", "Tents"))
-  keys = each("", "1d", "1du", "2d", "2du", add_school)
+  keys = each("", "1d", "1du", "2d", "2du", add_group("School"))
   scenarios.run(main, autostart: false, () => {
-    write_catalogs()
-    request = Request { ..request_of(names), supplies: [delivery(5, item, "03-01")] }
-    write_file("camp/request.json", request.to_json())
+    request = Request { ..request_for(names), supplies: [delivery(5, item, "03-01")] }
     write_file("camp/requisition.txt", "earlier")
-    form = open_form(with_delta)
+    form = open_saved(request)
     form.type_text(keys)
     offers = pages_that_offer_w(form)
     quit(form)
@@ -815,14 +813,14 @@ test "w is offered on every page and on quitting, or on none, as it works or not
 
 test "once the other request.json is moved away, quitting saves and advises w" with scenarios {
   scenarios.run(main, autostart: false, () => {
-    form = open_with_old()
+    form = open_saved(request_for(["Old"]))
     press(form, "w", "Written to requisition.txt.")
-    write_file("camp/request.json", request_of(["Theirs"]).to_json())
+    write_file("camp/request.json", request_for(["Theirs"]).to_json())
     press(form, add_group("Mine"), changed_outside)
     expect pages_that_offer_w(form) == 0
     scenarios.remove_file("camp/request.json")
     quit(form)
-    expect saved_request() == request_of(["Old", "Mine"])
+    expect saved_request() == request_for(["Old", "Mine"])
       and printed(form, "Open the form and press w")
   })
 }
@@ -830,10 +828,8 @@ test "once the other request.json is moved away, quitting saves and advises w" w
 test "w gives the first of its reasons: the catalog, request.json, the stock, the households"
     with scenarios {
   scenarios.run(main, autostart: false, () => {
-    write_catalogs()
-    request = Request { ..request_of([]), supplies: [Supply { item: "Tents", units: 5 }] }
-    write_file("camp/request.json", request.to_json())
-    form = open_form(with_delta)
+    request = Request { ..request_for([]), supplies: [Supply { item: "Tents", units: 5 }] }
+    form = open_saved(request)
     write_file("delta.json", "{delta_json}\n\n")
     write_file("camp/request.json", "x")
     press(form, "w", catalog_changed)
@@ -856,10 +852,10 @@ test "w gives the first of its reasons: the catalog, request.json, the stock, th
 
 test "Ctrl-C exits with 1 if the request had to be printed" with scenarios {
   scenarios.run(main, autostart: false, () => {
-    form = open_with_old()
+    form = open_saved(request_for(["Old"]))
     write_file("camp/request.json", "x")
     form.type_text("\x03")
-    expect form.wait_for_exit(5s) == 1 and printed(form, request_of(["Old"]).to_json())
+    expect form.wait_for_exit(5s) == 1 and printed(form, request_for(["Old"]).to_json())
     expect read_file("camp/request.json") == "x"
   })
 }
@@ -867,17 +863,17 @@ test "Ctrl-C exits with 1 if the request had to be printed" with scenarios {
 test "w fails while the folder has another name, and works once it has its own back"
     with scenarios {
   scenarios.run(main, autostart: false, () => {
-    form = open_with_old()
-    main_host().run_function(() => io.rename("camp", "march") catch e { panic("{e}") })
+    form = open_saved(request_for(["Old"]))
+    rename_folder("camp", "march")
     press(form, add_group("Late"), "Not saved")
     expect screen(form).contains("w write")
     press(form, "w", "Not written")
     expect screen(form).contains("requisition.txt may be out of date.")
 
-    main_host().run_function(() => io.rename("march", "camp") catch e { panic("{e}") })
+    rename_folder("march", "camp")
     press(form, "w", "Written to requisition.txt.")
     expect requisition_words().contains("Serves 200 households")
-    expect saved_request() == request_of(["Old", "Late"])
+    expect saved_request() == request_for(["Old", "Late"])
     quit(form)
     expect not printed(form, "requisition: ")
   })
@@ -886,7 +882,7 @@ test "w fails while the folder has another name, and works once it has its own b
 test "with no packs in the catalog, a truck goes empty and every need is short" with scenarios {
   scenarios.run(main, autostart: false, () => {
     write_file("delta.json", delta_json.cut_text(`"packs"`).0 + `"packs": [] }`)
-    write_file("camp/request.json", request_of(["Old"]).to_json())
+    write_file("camp/request.json", request_for(["Old"]).to_json())
     form = open_form(with_delta)
     press(form, "5", "The catalog has none.")
     press(form, "6a2027-03-01\r360\rw", "Written to requisition.txt.")

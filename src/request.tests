@@ -1,4 +1,4 @@
-import ./fixtures { date, riverside }
+import ./fixtures { date, riverside, single_spaced }
 
 expect riverside().population() == Population { households: 200, people: 1040 }
 
@@ -86,7 +86,7 @@ test "a request that was saved earlier is read, and saved again the same but for
 test "a received delivery is saved with its date, and no other row gains a field" {
   var request = riverside()
   request.supplies[2].received = true
-  saved = request.to_json().words().list().join(" ")
+  saved = single_spaced(request.to_json())
   expect saved.contains(`"arrives": "2027-02-20", "received": true`)
     and saved.count("received") == 1
 }

@@ -1,6 +1,6 @@
 import random
 import ./catalog { Catalog, Item, Pack }
-import ./fixtures { date, delta, households_of_five, hundred_with, riverside, truck }
+import ./fixtures { date, delta, households_of_five, hundred_households, riverside, truck }
 import ./mixes { Aim }
 import ./request { Group, Request, Supply, Truck }
 
@@ -419,8 +419,8 @@ test "trucks add a line after the weight and four sections after the order, and 
     DELAYED
       None.
     """
-  expect text(Plan(delta(), hundred_with([truck("03-31", 250), truck("03-01", 360)])))
-    == text(Plan(delta(), hundred_with([])))
+  expect text(Plan(delta(), hundred_households([truck("03-31", 250), truck("03-01", 360)])))
+    == text(Plan(delta(), hundred_households()))
       .replace("Weight   562.2 kg\n", "Weight   562.2 kg\n  Trucks   2 trucks, 0 items delayed\n")
       .replace("HOW EACH", "{sections}\n\nHOW EACH")
 }
@@ -428,13 +428,13 @@ test "trucks add a line after the weight and four sections after the order, and 
 test "kits are drawn on first, even if the catalog lists a carton first" {
   var catalog = delta()
   catalog.packs.reverse()
-  written = text(Plan(catalog, hundred_with([truck("03-31", 250), truck("03-01", 360)])))
+  written = text(Plan(catalog, hundred_households([truck("03-31", 250), truck("03-01", 360)])))
   expect joined_rows("LOADS", written)
     == ["1|Hygiene kit|100|360.0 kg", "2|Soap carton|30|177.0 kg", "2|Hygiene kit|7|25.2 kg"]
 }
 
 test "a kit that misses its truck delays only the item that can't do without it" {
-  written = text(Plan(delta(), hundred_with([truck("03-31", 250), truck("03-01", 359)])))
+  written = text(Plan(delta(), hundred_households([truck("03-31", 250), truck("03-01", 359)])))
   expect joined_rows("TRUCKS", written)
     == ["1|2027-03-01|359 kg|356.4 kg", "2|2027-03-31|250 kg|205.8 kg"]
   expect joined_rows("LOADS", written)
@@ -445,7 +445,7 @@ test "a kit that misses its truck delays only the item that can't do without it"
 }
 
 test "packs with no truck are listed, and their surplus isn't delayed" {
-  written = text(Plan(delta(), hundred_with([truck("02-27", 400)])))
+  written = text(Plan(delta(), hundred_households([truck("02-27", 400)])))
   expect written.contains("Trucks   1 truck, 1 item delayed\n")
   expect joined_rows("TRUCKS", written) == ["1|2027-02-27|400 kg|397.0 kg"]
   expect joined_rows("LOADS", written) == ["1|Hygiene kit|107|385.2 kg", "1|Soap carton|2|11.8 kg"]
@@ -463,7 +463,7 @@ test "packs with no truck are listed, and their surplus isn't delayed" {
 
 test "an empty truck is listed, and one after the period is still loaded" {
   trucks: List<Truck> = [truck("02-27", 400), truck("02-27", 5), truck("05-10", 1000)]
-  written = text(Plan(delta(), hundred_with(trucks)))
+  written = text(Plan(delta(), hundred_households(trucks)))
   expect joined_rows("TRUCKS", written)[1..]
     == ["2|2027-02-27|5 kg|0.0 kg", "3|2027-05-10|1,000 kg|165.2 kg"]
   expect joined_rows("LOADS", written)[2..] == ["3|Soap carton|28|165.2 kg"]
@@ -480,7 +480,7 @@ test "a delivery puts off the order's due day only if it's in time" {
       arrives: date(if is_in_time { "2027-03-01" } else { "2027-03-02" }),
     },
   ]
-  plan = Plan(delta(), Request { ..hundred_with([truck("03-31", 300)]), supplies })
+  plan = Plan(delta(), Request { ..hundred_households([truck("03-31", 300)]), supplies })
   expect text(plan).contains("24 kits and 30 cartons")
   if is_in_time {
     expect weights_due(plan) == ["2027-03-31|263.4 kg"] and text(plan).contains("DELAYED\n  None.")
@@ -566,7 +566,7 @@ test "a million packs go on fifty trucks" {
 }
 
 test "trucks can arrive in any year, and are listed even if nothing is ordered" {
-  request = hundred_with([
+  request = hundred_households([
     Truck { arrives: date("9999-12-31"), kilograms: 1_000_000 },
     Truck { arrives: date("0001-01-01"), kilograms: 360 },
   ])

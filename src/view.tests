@@ -2,7 +2,10 @@
 import random
 import extra/tui
 import ./catalog { Catalog, Item, Pack }
-import ./fixtures { date, delivery, delta, households_of_five, hundred_with, riverside, truck }
+import ./fixtures {
+  date, delivery, delta, households_of_five, hundred_households, request_for, riverside,
+  single_spaced, truck,
+}
 import ./plan { Plan }
 import ./request { Group, Request, Supply, Truck }
 
@@ -18,18 +21,21 @@ fn Desk.draw(edit self) {
   @screen = frame.text()
 }
 
-fn after(keys: Str, request: Request = riverside(), catalog: Catalog = Catalog.sample()) -> Desk {
+// Opens the request on a screen of 80 by 24, and presses the keys.
+fn desk_after(
+  keys: Str,
+  request: Request = riverside(),
+  catalog: Catalog = Catalog.sample(),
+) -> Desk {
   app = App { plan: Plan(catalog, request) }
   var desk = Desk { app, session: ui.Session.new((80, 24), theme) }
-  desk.session.send_keys(keys)
-  desk.draw()
+  desk.press(keys)
   desk
 }
 
-// Returns the screen's words, with one space between them.
-fn Desk.words(self) -> Text { @screen.words().list().join(" ") }
+fn Desk.words(self) -> Text { single_spaced(@screen) }
 
-fn screen_after(keys: Str) -> Text { after(keys).words() }
+fn screen_after(keys: Str) -> Text { desk_after(keys).words() }
 
 test "the first page shows the households and every need" {
   screen = screen_after("")
@@ -48,24 +54,24 @@ test "a refused entry stays open at its faulty field" {
   expect screen_after("a\rten\r6\r").contains("Households must be a whole number")
   expect screen_after("a\rten\r6\r{clear}10\r\r").contains("210 households")
   expect screen_after("a\r100000000\r6\r").contains("at most 100,000,000 people")
-  expect after("a\r100000000\r6\r").app.plan.request == riverside()
+  expect desk_after("a\r100000000\r6\r").app.plan.request == riverside()
 }
 
 test "Esc leaves the request as it was" {
-  app = after("\rxyz\r9{escape}").app
+  app = desk_after("\rxyz\r9{escape}").app
   expect app.entry is none and app.plan.request == riverside()
 }
 
 test "rows are deleted, and come back by undo" {
   expect screen_after("{down}ddd").contains("Press a to add")
   expect screen_after("{down}ddu").contains("120 households")
-  expect after("dduuu").app.plan.request == riverside()
+  expect desk_after("dduuu").app.plan.request == riverside()
 }
 
 test "digits and arrows turn the pages, except while an entry is open" {
-  expect after("2").app.page == :stock and after("\x1b[C").app.page == :stock
-  expect after("2\x1b[D\x1b[D").app.page == :households
-  typing = after("a2q")
+  expect desk_after("2").app.page == :stock and desk_after("\x1b[C").app.page == :stock
+  expect desk_after("2\x1b[D\x1b[D").app.page == :households
+  typing = desk_after("a2q")
   expect typing.app.page == :households and not typing.session.has_quit()
 }
 
@@ -90,7 +96,7 @@ test "the mixes are compared, and the selected one is shown in full" {
 }
 
 test "the choice of mix outlasts a change and its undo" {
-  expect after("d3{down}{down}1u3").app.plan.request.mix == :kits_first
+  expect desk_after("d3{down}{down}1u3").app.plan.request.mix == :kits_first
 }
 
 test "the whole requisition can be read before it's written" {
@@ -99,7 +105,7 @@ test "the whole requisition can be read before it's written" {
 }
 
 test "with no households, the requisition's page asks for them and doesn't advise w" {
-  var desk = after("dd4")
+  var desk = desk_after("dd4")
   desk.app.written = each(:nothing, :known("earlier"), :unknown)
   desk.draw()
   expect desk.screen.contains("This can't be written yet: add the households first.")
@@ -142,20 +148,18 @@ test "any keys, on a screen of any size, can all be undone" (
 }
 
 test "a long list of items doesn't hide why an entry was refused" {
-  var catalog = Catalog.sample(), desk = after("")
+  var catalog = Catalog.sample()
   for n in 0..200 {
     catalog.items.push(Item { ..catalog.items[0], name: "Item {n}" })
   }
 
-  desk.app.plan = Plan(catalog, riverside())
-  desk.session.send_keys("2a\r5\r\r")
-  desk.draw()
+  desk = desk_after("2a\r5\r\r", riverside(), catalog)
   expect desk.screen.contains("Type enough of the name")
 }
 
 test "the screen says when the search stopped early" {
   expect not screen_after("3").contains("best found")
-  desk = after("3", households_of_five(100, 30), ring_of_kits(20))
+  desk = desk_after("3", households_of_five(100, 30), ring_of_kits(20))
   expect desk.screen.contains("The least weight to ship. (best found)")
 }
 
@@ -168,7 +172,7 @@ test "a key that needs no selected row does the same whichever table has the foc
   page = each(Page.all)
   key = each("asuwq123456".char_list())
   tabs = "\t".repeat(each(1..=2))
-  (plain, tabbed) = (after("d{page.key}{key}"), after("d{page.key}{tabs}{key}"))
+  (plain, tabbed) = (desk_after("d{page.key}{key}"), desk_after("d{page.key}{tabs}{key}"))
   expect tabbed.app.page == plain.app.page and tabbed.app.entry == plain.app.entry
   expect tabbed.app.plan.request == plain.app.plan.request
   expect tabbed.app.writing == plain.app.writing
@@ -176,38 +180,40 @@ test "a key that needs no selected row does the same whichever table has the foc
 }
 
 // The first row of stock is of an item that the sample lacks.
-fn with_tents() -> Request {
+fn riverside_with_tents() -> Request {
   var request = riverside()
   request.supplies[0].item = "Tents"
   request
 }
 
 test "only stock of an unknown item is marked, and it counts toward nothing" {
-  marked = after("2", with_tents())
+  marked = desk_after("2", riverside_with_tents())
   expect marked.words().contains("Tents on hand not in the planning table 140")
   expect marked.screen.count("not in the planning table") == 1
 
-  deleted = after("2d", with_tents())
+  deleted = desk_after("2d", riverside_with_tents())
   expect not deleted.screen.contains("planning table") and deleted.screen.contains("w write")
   expect marked.app.plan.mixes == deleted.app.plan.mixes
   expect writing.refusal(deleted.app, has_catalog_changed: false) is none
-  expect after("2du", with_tents()).screen.contains("not in the planning table")
+  expect desk_after("2du", riverside_with_tents()).screen.contains("not in the planning table")
 }
 
 test "beside stock of an unknown item, entries work, and an unknown item is still refused" {
-  expect after("aCamp\r10\r6\r", with_tents()).words().contains("210 households")
-  expect after("2atarp\r50\r\r", with_tents()).words().contains("Tarpaulins 200 50 0 150 0 0")
-  refused = after(each("2\r\r\r\r", "2aTents\r5\r\r"), with_tents())
+  expect desk_after("aCamp\r10\r6\r", riverside_with_tents()).words().contains("210 households")
+  expect desk_after("2atarp\r50\r\r", riverside_with_tents())
+    .words()
+    .contains("Tarpaulins 200 50 0 150 0 0")
+  refused = desk_after(each("2\r\r\r\r", "2aTents\r5\r\r"), riverside_with_tents())
   expect refused.screen.contains("That item isn't in the planning table")
-  expect refused.app.plan.request == with_tents()
+  expect refused.app.plan.request == riverside_with_tents()
 }
 
 test "every unknown item is named, and many of them don't hide the requisition" {
-  var request = with_tents()
+  var request = riverside_with_tents()
   request.supplies[1].item = "Stoves"
-  expect after("4", request).words().contains("stock of Tents, Stoves, which aren't")
+  expect desk_after("4", request).words().contains("stock of Tents, Stoves, which aren't")
   for n in 0..500 { request.supplies.push(Supply { item: "Item {n}", units: 1 }) }
-  screen = after("4", request).words()
+  screen = desk_after("4", request).words()
   expect screen.contains("Site Riverside") and screen.contains("stock of Tents, Stoves, Item 0")
   expect screen.contains("q quit")
 }
@@ -220,18 +226,18 @@ fn Desk.press(edit self, keys: Str) {
 const long_kit = "Blankets, synthetic, high thermal, with mats"
 const long_carton = "Blankets, synthetic, high thermal, bale of 12"
 
-fn with_long_packs(keys: Str) -> Desk {
+fn desk_with_long_packs(keys: Str) -> Desk {
   var catalog = Catalog.sample()
   for edit pack in catalog.packs {
     if pack.name == "Shelter kit" { pack.name = long_kit }
     if pack.name == "Blanket carton" { pack.name = long_carton }
   }
 
-  after(keys, households_of_five(275, 30), catalog)
+  desk_after(keys, households_of_five(275, 30), catalog)
 }
 
 test "packs whose names begin alike can be told apart in the order" {
-  var desk = with_long_packs("3\t"), seen = ""
+  var desk = desk_with_long_packs("3\t"), seen = ""
   for _ in desk.app.plan.catalog.packs {
     seen.add(desk.words())
     desk.press(down)
@@ -247,7 +253,7 @@ fn Desk.line_up_to(self, text: Str) -> Str {
 }
 
 test "a long row of the requisition takes one line, and its figures stay under their headings" {
-  var desk = with_long_packs("4{down.repeat(9)}")
+  var desk = desk_with_long_packs("4{down.repeat(9)}")
   lines = desk.screen.lines()
   at = lines.find_where(line => line.contains(long_kit)) else panic("the row isn't shown")
   expect lines[at + 1].contains("carton") and desk.words().contains("> right")
@@ -265,7 +271,7 @@ fn drawn_name(edit rng: random.Rng, tag: Str) -> Text {
 
 // Two items that are short, two kits, and a row of each kind, all with drawn names. The largest
 // figures leave a table no room for its names.
-fn with_drawn_names(seed: u64, keys: Str, trucks: List<Truck>) -> Desk {
+fn desk_with_drawn_names(seed: u64, keys: Str, trucks: List<Truck>) -> Desk {
   var rng = random.new(seed)
   is_huge = rng.below(3) == 0
   items = ["a", "b"].map(tag => Item {
@@ -298,7 +304,7 @@ fn with_drawn_names(seed: u64, keys: Str, trucks: List<Truck>) -> Desk {
     trucks,
   }
 
-  var desk = after(keys, request, Catalog { agency: "Test", items, packs })
+  var desk = desk_after(keys, request, Catalog { agency: "Test", items, packs })
   desk.session.resize((80 + rng.below(3) * rng.below(40), 24))
   desk.draw()
   desk
@@ -323,7 +329,7 @@ test "every name in a page's tables can be read whole on that page" (seed: u64) 
   page = each(Page.households, Page.stock, Page.mixes, Page.warehouse, Page.trucks)
   has_truck = page is :trucks or (page is :mixes and each(false, true))
   trucks: List<Truck> = if has_truck { [truck("03-02", 1)] } else { [] }
-  var desk = with_drawn_names(seed, "{page.key}", trucks), seen = ""
+  var desk = desk_with_drawn_names(seed, "{page.key}", trucks), seen = ""
   for key in ["", down, up, "\t", down, "\t", down] {
     desk.press(key)
     seen.add(desk.screen)
@@ -348,7 +354,7 @@ fn cells(line: Str) -> List<Char> {
 test "the requisition's lines stay one to a row and in line, and all of each can be reached" (
   seed: u64,
 ) {
-  var desk = with_drawn_names(seed, "4", [])
+  var desk = desk_with_drawn_names(seed, "4", [])
   desk.session.resize((80, 60))
   desk.draw()
   lines = requisition.text(desk.app.plan).lines().map(line => cells(line))
@@ -401,7 +407,7 @@ fn ring_of_kits(size: Size) -> Catalog {
 }
 
 test "the requisition says when the search stopped early" {
-  var desk = after("3", households_of_five(100, 30), ring_of_kits(20))
+  var desk = desk_after("3", households_of_five(100, 30), ring_of_kits(20))
   expect desk.screen.contains("(best found)")
   expect requisition.text(desk.app.plan).contains("\n  Mix      Lightest (best found): ")
 }
@@ -414,7 +420,7 @@ test "the requisition and the page of mixes agree on \"best found\" for every mi
   households: Households,
 ) {
   set_time_limit(120s)
-  var desk = after("3", households_of_five(households, 30), ring_of_kits(size))
+  var desk = desk_after("3", households_of_five(households, 30), ring_of_kits(size))
   for at, aim in Aim.all {
     is_cut_short = not desk.app.plan.mixes[at].is_exhaustive
     expect desk.screen.contains("(best found)") == is_cut_short
@@ -426,11 +432,11 @@ test "the requisition and the page of mixes agree on \"best found\" for every mi
 
 test "every page is named at 80 columns, beside the hint" {
   expect screen_after("").contains("4 Requisition 5 Warehouse 6 Trucks tab next table")
-  expect after("5\x1b[C").app.page == :trucks
+  expect desk_after("5\x1b[C").app.page == :trucks
 }
 
 test "trucks are numbered by date, and the keys act on the one that's selected" {
-  var desk = after("6a2027-03-31\r250\ra2027-03-01\r360\r", hundred_with([]), delta())
+  var desk = desk_after("6a2027-03-31\r250\ra2027-03-01\r360\r", hundred_households(), delta())
   expect desk.words().contains("1 2027-03-01 360 kg")
     and desk.words().contains("2 2027-03-31 250 kg")
 
@@ -448,14 +454,15 @@ test "trucks are numbered by date, and the keys act on the one that's selected" 
 
 test "trucks of one day are in the order entered, even if an edit brought them together" {
   trucks: List<Truck> = [truck("03-05", 20), truck("03-01", 30), truck("03-01", 10)]
-  screen = after("6{down}{down}\r{clear}2027-03-01\r\r", hundred_with(trucks), delta()).words()
+  screen =
+    desk_after("6{down}{down}\r{clear}2027-03-01\r\r", hundred_households(trucks), delta()).words()
   for at, entered in trucks {
     expect screen.contains("{at + 1} 2027-03-01 {entered.kilograms} kg")
   }
 }
 
 test "with no trucks, their page shows the chosen mix's weight that's due on each day" {
-  var desk = after("6", hundred_with([]), delta())
+  var desk = desk_after("6", hundred_households(), delta())
   expect desk.words().contains("2027-03-01 360.0 kg") and desk.screen.count("2027-") == 2
   expect desk.words().contains("2027-03-31 202.2 kg")
 
@@ -464,7 +471,8 @@ test "with no trucks, their page shows the chosen mix's weight that's due on eac
 }
 
 test "the page of trucks shows each load, the selected truck's packs and what has no truck" {
-  var desk = after("6", hundred_with([truck("03-31", 250), truck("03-01", 360)]), delta())
+  var desk =
+    desk_after("6", hundred_households([truck("03-31", 250), truck("03-01", 360)]), delta())
   expect desk.words().contains("1 2027-03-01 360 kg 360.0 kg")
   expect desk.words().contains("2 2027-03-31 250 kg 202.2 kg")
   expect desk.words().contains("Hygiene kit 100 360.0 kg") and not desk.screen.contains("carton")
@@ -484,15 +492,16 @@ test "the largest truck's row is whole at 80 columns" {
   var catalog = delta()
   catalog.packs[0] = Pack { ..catalog.packs[0], grams: 10_000_000, stock: 1_000_000 }
   trucks = List.filled(50, truck("03-02", 1_000_000))
-  screen = after("6", Request { ..households_of_five(1_000_000, 30), trucks }, catalog).words()
+  screen = desk_after("6", Request { ..households_of_five(1_000_000, 30), trucks }, catalog).words()
   expect screen.contains("1 2027-03-02 1,000,000 kg 1,000,000.0 kg")
   expect screen.contains("No truck yet: 9,950,000,000.0 kg")
 }
 
 test "with trucks, the page of mixes counts each mix's delayed items" {
-  expect not after("3", hundred_with([]), delta()).screen.contains("delayed")
+  expect not desk_after("3", hundred_households(), delta()).screen.contains("delayed")
 
-  var desk = after("3", hundred_with([truck("03-31", 250), truck("03-01", 360)]), delta())
+  var desk =
+    desk_after("3", hundred_households([truck("03-31", 250), truck("03-01", 360)]), delta())
   expect desk.words().contains("Items short Items delayed")
   expect desk.words().contains("Lightest 107 30 562.2 kg 6.2 kg 0 0")
 
@@ -507,7 +516,7 @@ test "the sample's mixes have room for the column of delayed items" {
     trucks: [truck("03-01", 2000), truck("03-04", 2500)],
   }
 
-  screen = after("3", request).words()
+  screen = desk_after("3", request).words()
   expect screen.contains("Lightest 315 87 4,245.2 kg 48.4 kg 0 3")
   expect screen.contains("Least surplus 308 97")
 }
@@ -516,7 +525,7 @@ test "at any size of order, the delayed items cut no mix's name or figures" {
   var catalog = delta()
   for edit pack in catalog.packs { pack.stock = 1_000_000 }
   request = Request { ..households_of_five(1 << each(0..=20), 90), trucks: [truck("03-01", 900)] }
-  desk = after("3{down}", request, catalog)
+  desk = desk_after("3{down}", request, catalog)
   screen = desk.words()
   expect desk.app.plan.request.mix == :least_surplus
   expect screen.count("Items delayed") == 1 and not screen.contains("…")
@@ -531,14 +540,14 @@ test "at any size of order, the delayed items cut no mix's name or figures" {
 }
 
 // The Stock page, for 100 households and 60 days.
-fn with_stock(supplies: List<Supply>, keys: Str = "") -> Desk {
-  after("2{keys}", households_of_five(100, 60, supplies), delta())
+fn stock_page_with(supplies: List<Supply>, keys: Str = "") -> Desk {
+  desk_after("2{keys}", households_of_five(100, 60, supplies), delta())
 }
 
 fn received(supply: Supply) -> Supply { Supply { ..supply, received: true } }
 
 test "editing a received delivery doesn't make it count toward a handout that it missed" {
-  var desk = with_stock([received(delivery(1500, "Soap", "03-20"))], "\r")
+  var desk = stock_page_with([received(delivery(1500, "Soap", "03-20"))], "\r")
   expect desk.screen.contains("Received on 2027-03-20. A date puts it on its way again.")
   desk.press("\r\r\r")
   expect desk.app.entry is none and desk.app.earlier.is_empty()
@@ -550,7 +559,7 @@ test "editing a received delivery doesn't make it count toward a handout that it
 
 test "typing a date puts a received delivery on its way again" {
   day = each("03-20", "02-25")
-  desk = with_stock([received(delivery(600, "Soap", "03-20"))], "\r\r\r2027-{day}\r")
+  desk = stock_page_with([received(delivery(600, "Soap", "03-20"))], "\r\r\r2027-{day}\r")
   expect desk.app.plan.request.supplies == [delivery(600, "Soap", day)]
 }
 
@@ -561,10 +570,10 @@ test "r receives only the selected delivery, which keeps its place and can be ed
     delivery(400, "Soap", "02-27"),
   ]
   for row in 0..3 {
-    expect with_stock(rows, down.repeat(row)).screen.contains("r received") == (row > 0)
+    expect stock_page_with(rows, down.repeat(row)).screen.contains("r received") == (row > 0)
   }
 
-  var desk = with_stock(rows, "{down}r")
+  var desk = stock_page_with(rows, "{down}r")
   expect desk.app.plan.request.supplies == [rows[0], received(rows[1]), rows[2]]
   expect desk.app.supply_row == 1 and desk.app.entry is none
   expect desk.words().contains("Soap on hand 300") and not desk.screen.contains("r received")
@@ -578,16 +587,16 @@ test "r receives only the selected delivery, which keeps its place and can be ed
 }
 
 test "what a received delivery has beyond the need is spare" {
-  screen = with_stock([delivery(130, "Buckets", "03-01")], "r").words()
+  screen = stock_page_with([delivery(130, "Buckets", "03-01")], "r").words()
   expect screen.contains("Buckets on hand 130") and screen.contains("Buckets 100 100 0 0 0 30")
 }
 
 test "a delivery that came too late is still too late once it's received" {
   late: List<Supply> = [delivery(130, "Buckets", each("03-02", "12-31"))]
-  desk = with_stock(late, "r")
+  desk = stock_page_with(late, "r")
   expect desk.words().contains("Buckets on hand 130")
   expect desk.words().contains("Buckets 100 0 0 100 130 0")
-  expect requisition.text(desk.app.plan) == requisition.text(with_stock(late).app.plan)
+  expect requisition.text(desk.app.plan) == requisition.text(stock_page_with(late).app.plan)
 }
 
 test "a delivery that's received between handouts leaves the truck its load" {
@@ -596,8 +605,8 @@ test "a delivery that's received between handouts leaves the truck its load" {
     Supply { item: "Soap", units: 1000 },
     delivery(520, "Soap", "03-20"),
   ]
-  request = Request { ..hundred_with([truck("03-31", 200)]), supplies }
-  var desk = after("2{down}{down}r", request, delta())
+  request = Request { ..hundred_households([truck("03-31", 200)]), supplies }
+  var desk = desk_after("2{down}{down}r", request, delta())
   expect desk.words().contains("Soap 2,000 1,520 0 480 0 0")
   desk.press("6")
   expect desk.words().contains("Soap carton 20 118.0 kg")
@@ -607,10 +616,10 @@ test "a delivery that's received between handouts leaves the truck its load" {
 test "r does nothing unless a delivery that's on its way is selected" {
   soap = delivery(600, "Soap", "02-25")
   var desk = each(
-    with_stock([soap], each("1", "3", "4", "5", "6", "\t")),
-    with_stock([]),
-    with_stock([Supply { item: "Soap", units: 600 }]),
-    with_stock([received(soap)]),
+    stock_page_with([soap], each("1", "3", "4", "5", "6", "\t")),
+    stock_page_with([]),
+    stock_page_with([Supply { item: "Soap", units: 600 }]),
+    stock_page_with([received(soap)]),
   )
   (request, screen) = (desk.app.plan.request, desk.screen)
   desk.press("r")
@@ -620,8 +629,8 @@ test "r does nothing unless a delivery that's on its way is selected" {
 
 test "in an entry, r is just a letter" {
   rows: List<Supply> = [delivery(600, "Soap", "02-25")]
-  expect with_stock(rows, "1ariver road\r10\r6\r").words().contains("river road 10 6 60")
-  typing = with_stock(rows, "\rr")
+  expect stock_page_with(rows, "1ariver road\r10\r6\r").words().contains("river road 10 6 60")
+  typing = stock_page_with(rows, "\rr")
   expect typing.screen.contains("Soapr") and typing.app.plan.request.supplies == rows
 }
 
@@ -629,7 +638,7 @@ test "the most keys that the Stock page can list all fit at 80 columns" {
   var catalog = delta()
   catalog.items[1].name = "Buckets{" with lids".repeat(90)}"
   long = delivery(5, catalog.items[1].name, "02-25")
-  desk = after("2r{down}>", households_of_five(100, 60, [long, long]), catalog)
+  desk = desk_after("2r{down}>", households_of_five(100, 60, [long, long]), catalog)
   expect desk.screen.lines().last()
     == "enter edit  d delete  r received  a add  < back  > more  u undo  w write  q quit"
 }
@@ -639,10 +648,10 @@ fn Desk.undone_line(self) -> Str? {
 }
 
 test "u on the page of mixes says that it took back a group, until the next key" {
-  var desk = after("aSchool\r50\r5\r3{down}u", hundred_with([]), delta())
+  var desk = desk_after("aSchool\r50\r5\r3{down}u", hundred_households(), delta())
   expect desk.undone_line() == "Undone: added the group School."
   expect desk.screen.lines().last() == "w write  q quit"
-  expect desk.app.plan.request == Request { ..hundred_with([]), mix: :least_surplus }
+  expect desk.app.plan.request == Request { ..hundred_households(), mix: :least_surplus }
 
   // There's nothing more to undo, and x does nothing.
   desk.press(each("u", "x", "3", "1", "\t", down))
@@ -650,7 +659,7 @@ test "u on the page of mixes says that it took back a group, until the next key"
 }
 
 test "u says that it took back a receipt" {
-  desk = with_stock([delivery(600, "Soap", "02-25")], "ru")
+  desk = stock_page_with([delivery(600, "Soap", "02-25")], "ru")
   expect desk.undone_line() == "Undone: received the stock of Soap."
 }
 
@@ -689,12 +698,12 @@ fn drawn_change(edit rng: random.Rng, request: Request, number: Int) -> (Text, L
 test "every undo says what it took back, on any page" (seed: u64) {
   var rng = random.new(seed)
   request = Request {
-    ..hundred_with([truck("03-31", 250), truck("03-01", 360)]),
+    ..hundred_households([truck("03-31", 250), truck("03-01", 360)]),
     groups: riverside().groups,
     supplies: [delivery(600, "Soap", "02-25"), delivery(50, "Buckets", "02-26")],
   }
 
-  var desk = after("", request, delta()), described = List<List<Text>>()
+  var desk = desk_after("", request, delta()), described = List<List<Text>>()
   for number in 1..=6 {
     (keys, words) = drawn_change(edit rng, desk.app.plan.request, number)
     desk.press(keys)
@@ -713,15 +722,15 @@ test "every undo says what it took back, on any page" (seed: u64) {
 }
 
 test "a group with no name is known by its households" {
-  desk = after("du", hundred_with([]), delta())
+  desk = desk_after("du", hundred_households(), delta())
   expect desk.undone_line() == "Undone: deleted a group of 100 households."
 }
 
 test "what was undone never hides a failed save, however long the name or low the screen" {
   (page, rows) = (each(Page.all), each(1..=24))
-  var request = hundred_with([])
+  var request = hundred_households()
   request.groups[0].name = "School ".repeat(each(1, 400))
-  var desk = after("d{page.key}u", request, delta())
+  var desk = desk_after("d{page.key}u", request, delta())
   desk.app.save_failure = :changed_outside
   desk.session.resize((80, rows))
   desk.draw()
@@ -742,20 +751,18 @@ test "undo names a renamed group by both names, the details as one, and a truck 
     ("s\rA. Okafor\r\r\r", "Undone: edited the site and days."),
     ("6d", "Undone: deleted the truck of 2027-03-01."),
   )
-  var request = hundred_with([truck("03-01", 360)])
-  request.groups[0].name = "Old"
-  expect after("{keys}u", request, delta()).undone_line() == line
+  request = Request { ..request_for(["Old"]), trucks: [truck("03-01", 360)] }
+  expect desk_after("{keys}u", request, delta()).undone_line() == line
 }
 
 test "the selected group stays selected while the pages are turned" {
-  groups = ["Old", "Second", "Third"].map(name => Group { name, households: 100, people_each: 5 })
-  var desk = after(down, Request { ..hundred_with([]), groups }, delta())
+  var desk = desk_after(down, request_for(["Old", "Second", "Third"]), delta())
   for key in "234561d".chars { desk.press("{key}") }
-  expect desk.app.plan.request.groups == [groups[0], groups[2]]
+  expect desk.app.plan.request == request_for(["Old", "Third"])
 }
 
 test "entries that can't be accepted say why, and canceling them leaves nothing to undo" {
-  var desk = after("s\r\r{clear}9999-12-31\r\r", hundred_with([]), delta())
+  var desk = desk_after("s\r\r{clear}9999-12-31\r\r", hundred_households(), delta())
   expect desk.app.entry is not none
   expect desk.screen.contains("The last day would be after the year 9999.")
 
@@ -764,6 +771,6 @@ test "entries that can't be accepted say why, and canceling them leaves nothing 
   expect desk.screen.contains("No item matches.")
 
   desk.press(escape)
-  expect desk.app.entry is none and desk.app.plan.request == hundred_with([])
+  expect desk.app.entry is none and desk.app.plan.request == hundred_households()
   expect desk.app.earlier.is_empty() and not desk.screen.contains("u undo")
 }
