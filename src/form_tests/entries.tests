@@ -1,7 +1,49 @@
 // Typing, accepting and canceling an entry.
 import server/scenarios { read_file }
-import ../fixtures { group_of_hundred, riverside }
+import ../catalog { Catalog, Item }
+import ../fixtures { delta, group_of_hundred, hundred_households, riverside }
 import ../main { add_group, on_machine, open_form, open_saved, press, saved_request, with_sample }
+import ../view { clear, desk_after, escape, screen_after }
+
+test "a refused entry stays open at its faulty field" {
+  expect screen_after("a\rten\r6\r").contains("Households must be a whole number")
+  expect screen_after("a\rten\r6\r{clear}10\r\r").contains("210 households")
+  expect screen_after("a\r100000000\r6\r").contains("at most 100,000,000 people")
+  expect desk_after("a\r100000000\r6\r").app.plan.request == riverside()
+}
+
+test "the items that match are listed with their units as the name is typed" {
+  expect screen_after("2ab").contains("Blankets (pieces), Buckets (pieces)")
+}
+
+test "a long list of items doesn't hide why an entry was refused" {
+  var catalog = Catalog.sample()
+  for n in 0..200 {
+    catalog.items.push(Item { ..catalog.items[0], name: "Item {n}" })
+  }
+
+  desk = desk_after("2a\r5\r\r", riverside(), catalog)
+  expect desk.screen.contains("Type enough of the name")
+}
+
+test "entries that can't be accepted say why, and canceling them leaves nothing to undo" {
+  var desk = desk_after("s\r\r{clear}9999-12-31\r\r", hundred_households(), delta())
+  expect desk.app.entry is not none
+  expect desk.screen.contains("The last day would be after the year 9999.")
+
+  desk.press(escape)
+  desk.press("2aTents")
+  expect desk.screen.contains("No item matches.")
+
+  desk.press(escape)
+  expect desk.app.entry is none and desk.app.plan.request == hundred_households()
+  expect desk.app.earlier.is_empty() and not desk.screen.contains("u undo")
+}
+
+test "Esc leaves the request as it was" {
+  app = desk_after("\rxyz\r9{escape}").app
+  expect app.entry is none and app.plan.request == riverside()
+}
 
 test "Esc on its own cancels an entry" with scenarios {
   on_machine(() => {

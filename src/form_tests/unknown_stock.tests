@@ -5,6 +5,48 @@ import ../main {
   add_group, on_machine, open_form, open_saved, press, printed, quit, screen, screen_words,
   with_delta, with_sample, write_catalogs,
 }
+import ../request { Request, Supply }
+import ../view { desk_after }
+import ../writing
+
+// The first row of stock is of an item that the sample lacks.
+fn riverside_with_tents() -> Request {
+  var request = riverside()
+  request.supplies[0].item = "Tents"
+  request
+}
+
+test "only stock of an unknown item is marked, and it counts toward nothing" {
+  marked = desk_after("2", riverside_with_tents())
+  expect marked.words().contains("Tents on hand not in the planning table 140")
+  expect marked.screen.count("not in the planning table") == 1
+
+  deleted = desk_after("2d", riverside_with_tents())
+  expect not deleted.screen.contains("planning table") and deleted.screen.contains("w write")
+  expect marked.app.plan.mixes == deleted.app.plan.mixes
+  expect writing.refusal(deleted.app, has_catalog_changed: false) is none
+  expect desk_after("2du", riverside_with_tents()).screen.contains("not in the planning table")
+}
+
+test "beside stock of an unknown item, entries work, and an unknown item is still refused" {
+  expect desk_after("aCamp\r10\r6\r", riverside_with_tents()).words().contains("210 households")
+  expect desk_after("2atarp\r50\r\r", riverside_with_tents())
+    .words()
+    .contains("Tarpaulins 200 50 0 150 0 0")
+  refused = desk_after(each("2\r\r\r\r", "2aTents\r5\r\r"), riverside_with_tents())
+  expect refused.screen.contains("That item isn't in the planning table")
+  expect refused.app.plan.request == riverside_with_tents()
+}
+
+test "every unknown item is named, and many of them don't hide the requisition" {
+  var request = riverside_with_tents()
+  request.supplies[1].item = "Stoves"
+  expect desk_after("4", request).words().contains("stock of Tents, Stoves, which aren't")
+  for n in 0..500 { request.supplies.push(Supply { item: "Item {n}", units: 1 }) }
+  screen = desk_after("4", request).words()
+  expect screen.contains("Site Riverside") and screen.contains("stock of Tents, Stoves, Item 0")
+  expect screen.contains("q quit")
+}
 
 test "stock of an item that was renamed is kept, and can be mended in the form" with scenarios {
   marked = "Soap on hand not in the planning table 400"

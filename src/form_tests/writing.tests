@@ -8,11 +8,24 @@ import ../main {
 import ../plan { Plan }
 import ../request { Request, Supply }
 import ../requisition
+import ../view { desk_after }
 
 // The first three are the officer's doing, and the rest are done to requisition.txt from outside.
 type Paperwork = write | delete | undo | replace | put_right | remove
 
 fn right_requisition() -> Text { requisition.text(Plan(delta(), saved_request())) }
+
+test "with no households, the requisition's page asks for them and doesn't advise w" {
+  var desk = desk_after("dd4")
+  desk.app.written = each(:nothing, :known("earlier"), :unknown)
+  desk.draw()
+  expect desk.screen.contains("This can't be written yet: add the households first.")
+  expect not desk.screen.contains("Press w") and not desk.screen.contains("w write")
+  expect desk.screen.contains("out of date") == (desk.app.written is not :nothing)
+
+  desk.press("u")
+  expect desk.screen.contains("Press w") and desk.screen.contains("w write")
+}
 
 test "with no households, nothing lists or advises w" with scenarios {
   on_machine(() => {
