@@ -1,19 +1,14 @@
 #!/usr/bin/env python3
 """Writes a requisition for the most people and days, from a very large catalog and with fifty
 trucks, and checks it."""
-import fcntl
 import json
-import os
-import pty
 import random
 import re
-import select
-import struct
-import subprocess
-import termios
 from collections import Counter
 from datetime import date, timedelta
 from pathlib import Path
+
+from terminal import Form
 
 HOUSEHOLDS, PEOPLE, DAYS = 20_000_000, 100_000_000, 3650
 RECEIVED = 5  # The first deliveries are marked as received.
@@ -52,33 +47,13 @@ Path("camp").mkdir()
 Path("camp/request.json").write_text(json.dumps(request))
 Path("catalog.json").write_text(json.dumps({"agency": "Large", "items": items, "packs": packs}))
 
-ours, theirs = pty.openpty()
-fcntl.ioctl(theirs, termios.TIOCSWINSZ, struct.pack("HHHH", 24, 80, 0, 0))
-form = subprocess.Popen(
-    [os.environ["PROGRAM"], "camp", "--catalog", "catalog.json"],
-    stdin=theirs, stdout=theirs, env={**os.environ, "TERM": "xterm"}, start_new_session=True,
-)
-
-
-def press(keys, expected):
-    os.write(ours, keys)
-    shown = b""
-    while expected not in shown:
-        assert select.select([ours], [], [], 60)[0], f"it didn't show {expected}"
-        shown += os.read(ours, 65536)
-
-
-try:
-    press(b"", b"100,000,000")
-    press(b"6", b"yet:")
-    press(b"d", b"undo")
-    press(b"u2", b"received")
-    press(b"r\x1b[B" * RECEIVED + b"w", b"Written")
-    press(b"q", b"\x1b[?1049l")  # This puts the shell's screen back.
-    assert form.wait(60) == 0
-    assert termios.tcgetattr(theirs)[3] & termios.ECHO, "the terminal's mode wasn't put back"
-finally:
-    form.kill()
+with Form("camp", "catalog.json", timeout=60) as form:
+    form.press(b"", b"100,000,000")
+    form.press(b"6", b"yet:")
+    form.press(b"d", b"undo")
+    form.press(b"u2", b"received")
+    form.press(b"r\x1b[B" * RECEIVED + b"w", b"Written")
+    form.quit()
 
 
 def rows_under(title):

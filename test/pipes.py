@@ -1,41 +1,20 @@
 #!/usr/bin/env python3
 """Checks that w never reads a catalog from a pipe again, which the simulated disk can't show."""
-import fcntl
 import os
-import pty
-import select
-import struct
-import subprocess
-import termios
 from pathlib import Path
+
+from terminal import Form
 
 CATALOG = b'{"agency": "Piped", "items": [], "packs": []}'
 
 
 def check_w(folder, catalog, expected, pass_fds=(), on_start=lambda: None, on_open=lambda: None):
-    ours, theirs = pty.openpty()
-    fcntl.ioctl(theirs, termios.TIOCSWINSZ, struct.pack("HHHH", 24, 80, 0, 0))
-    form = subprocess.Popen(
-        [os.environ["PROGRAM"], folder, "--catalog", catalog], pass_fds=pass_fds,
-        stdin=theirs, stdout=theirs, env={**os.environ, "TERM": "xterm"}, start_new_session=True,
-    )
-
-    def press(keys, awaited):
-        os.write(ours, keys)
-        shown = b""
-        while awaited not in shown:
-            assert select.select([ours], [], [], 30)[0], f"{folder} didn't show {awaited}"
-            shown += os.read(ours, 65536)
-
-    try:
+    with Form(folder, catalog, timeout=30, pass_fds=pass_fds) as form:
         on_start()
-        press(b"", b"Piped")
+        form.press(b"", b"Piped")
         on_open()
-        press(b"a\r100\r5\rw", expected)
-        press(b"q", b"\x1b[?1049l")  # This puts the shell's screen back.
-        assert form.wait(30) == 0
-    finally:
-        form.kill()
+        form.press(b"a\r100\r5\rw", expected)
+        form.quit()
 
 
 def swap_file_for_pipe():
