@@ -1,10 +1,10 @@
 // The mixes of kits and cartons that the form compares, and how each one meets the needs.
 import time { Date }
 import ./catalog { Catalog, Pack, PackCount }
+import ./kit_search
 import ./needs { Need }
 import ./orders { Demand }
 import ./proposals { Goal }
-import ./search
 
 pub table Aim   | title: Str      | summary: Str {
   lightest      | "Lightest"      | "The least weight to ship."
@@ -133,15 +133,19 @@ pub spec fn lightest_is_lightest(mixes: [Mix], packs: [Pack]) -> Bool {
 pub fn compare(
   catalog: Catalog,
   needs: [Need],
-  max_steps: Int = search.default_max_steps,
+  max_operations: Int = kit_search.default_max_operations,
 ) -> List<Mix> {
   claim result.size == Aim.all.size and every at, mix in result { mix.aim == Aim.all[at] }
   claim every mix in result { mix.keeps_the_rules(catalog.packs) and mix.is_for(needs) }
   claim lightest_is_lightest(result, catalog.packs)
 
   demands = demands_of(needs)
-  finds =
-    proposals.for_goals(Aim.all.map(aim => aim.goal(catalog)), catalog.packs, demands, max_steps)
+  finds = proposals.for_goals(
+    Aim.all.map(aim => aim.goal(catalog)),
+    catalog.packs,
+    demands,
+    max_operations,
+  )
   var mixes = Aim.all.map(
     aim => Mix(aim, catalog, needs, finds[Int(aim)].counts, finds[Int(aim)].is_exhaustive)
   )
@@ -183,6 +187,6 @@ fn Mix.new(
   packs = aim.usable(catalog.packs)
   counts = orders.settle(packs, proposal, demands_of(needs))
   balances = needs.map(need => Balance(need, orders.shipped(packs, counts, need.item.name)))
-  grams = search.total_cost(Aim.lightest.costs(catalog), counts)
+  grams = orders.total_grams(catalog.packs, counts)
   Mix { aim, counts, balances, grams, is_exhaustive }
 }

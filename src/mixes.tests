@@ -261,7 +261,7 @@ test "Least surplus ships up to a kilogram more to save a gram, and no more" {
 
 // This leaves the search only two or three branches.
 fn hurried_mixes_for(catalog: Catalog, wanted: [Size]) -> List<Mix> {
-  compare(catalog, needs_for(catalog, wanted), max_steps: 3000)
+  compare(catalog, needs_for(catalog, wanted), max_operations: 3000)
 }
 
 test "a mix whose search was cut short isn't called the best" {

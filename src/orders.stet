@@ -1,8 +1,12 @@
-// The rules for an order, which is a count for each of the warehouse's packs. The search proposes
+// The rules for an order, which is a count for each of the warehouse's packs. The searches propose
 // counts, and `settle` turns any proposal into an order that keeps the rules.
 import ./catalog { Pack, PackCount }
 
 pub data Demand { item: Text, units: Size }
+
+// What a search proposes. `is_exhaustive` is false if it stopped before it had ruled out a cheaper
+// order.
+pub data Found { counts: List<PackCount>, is_exhaustive: Bool }
 
 pub spec fn units_in(packs: [Pack], counts: [PackCount], item: Str) -> Int {
   range_list(0, min(packs.size, counts.size)).sum(at => counts[at] * packs[at].units_of(item))
@@ -44,6 +48,27 @@ pub fn shipped(packs: [Pack], counts: [PackCount], item: Str) -> Size {
   var units = 0
   for at, pack in packs { units += counts[at] * pack.units_of(item) }
   units
+}
+
+pub fn total_grams(packs: [Pack], counts: [PackCount]) -> i128 {
+  require counts.size == packs.size
+
+  claim result == weight(packs, counts)
+
+  var grams: i128 = 0
+  for at, pack in packs { grams += counts[at] * pack.grams }
+  grams
+}
+
+// `costs` has the cost of one of each pack.
+pub fn total_cost(costs: [Size], counts: [PackCount]) -> i128 {
+  require counts.size == costs.size
+
+  claim result == range_list(0, costs.size).sum(at => counts[at] * costs[at])
+
+  var total: i128 = 0
+  for at, count in counts { total += count * costs[at] }
+  total
 }
 
 pub fn settle(packs: [Pack], proposal: [PackCount], demands: [Demand]) -> List<PackCount> {

@@ -50,7 +50,7 @@ test "an item gets the lightest cartons that there are" (seed: u64) {
     wanted = rng.below(600)
     found = lightest(packs, wanted, packs.map(_ => rng.below(9)))
     expect found.is_exhaustive
-    expect search.total_cost(packs.map(pack => Size(pack.grams)), found.counts)
+    expect orders.total_cost(packs.map(pack => Size(pack.grams)), found.counts)
       == least_grams(packs, wanted)
   }
 }

@@ -1,16 +1,13 @@
-// Searches for the cheapest order of whole packs, by branch and bound. Every order that it keeps
-// has been through `orders.settle`, so a rounding error here can cost weight, but can't break a
-// rule.
+// Finds the cheapest order for one cluster that has kits, by branch and bound over all of its
+// packs. Every order that it keeps has been through `orders.settle`, so a rounding error here can
+// cost weight, but can't break a rule.
 import ./catalog { Pack, PackCount }
-import ./orders { Demand }
+import ./orders { Demand, Found, total_cost }
 import ./simplex { Range, Requirement, Solution }
 
-// The form searches again after each entry, so a cluster's search stops after about this many steps
-// of arithmetic. It doesn't go by the clock, so that a request always gets the same order.
-pub const default_max_steps = 100_000_000
-
-// `is_exhaustive` is false if the search stopped before it had ruled out a cheaper order.
-pub data Found { counts: List<PackCount>, is_exhaustive: Bool }
+// The form searches again after each entry, so a cluster's search stops after about this many
+// arithmetic operations. It doesn't go by the clock, so that a request always gets the same order.
+pub const default_max_operations = 100_000_000
 
 // Orders that are still to be searched, none of which costs less than `bound`.
 data Branch { ranges: List<Range>, bound: F64, depth: Int }
@@ -25,7 +22,7 @@ pub fn cheapest(
   packs: [Pack],
   costs: [Size],
   demands: [Demand],
-  max_steps: Int = default_max_steps,
+  max_operations: Int = default_max_operations,
 ) -> Found {
   require costs.size == packs.size
 
@@ -37,7 +34,7 @@ pub fn cheapest(
   var branches = Heap<Branch>()
   branches.push(Branch { ranges, bound: 0.0, depth: 0 }, is_more_promising)
 
-  for _ in 0..max_branches(packs.size, demands.size, max_steps) {
+  for _ in 0..max_branches(packs.size, demands.size, max_operations) {
     branch = branches.pop(is_more_promising) else return Found { counts: best, is_exhaustive: true }
     if branch.bound >= F64(total_cost(costs, best)) {
       return Found { counts: best, is_exhaustive: true }
@@ -52,19 +49,9 @@ pub fn cheapest(
   Found { counts: best, is_exhaustive: false }
 }
 
-pub fn total_cost(costs: [Size], counts: [PackCount]) -> i128 {
-  require counts.size == costs.size
-
-  claim result == range_list(0, costs.size).sum(at => counts[at] * costs[at])
-
-  var total: i128 = 0
-  for at, count in counts { total += count * costs[at] }
-  total
-}
-
 // A branch takes about one pivot for each demand, and a pivot visits the whole tableau.
-fn max_branches(packs: Size, demands: Size, max_steps: Int) -> Int {
-  1 + max_steps / ((packs + 10) * (demands + 10) * (demands + 10))
+fn max_branches(packs: Size, demands: Size, max_operations: Int) -> Int {
+  1 + max_operations / ((packs + 10) * (demands + 10) * (demands + 10))
 }
 
 fn all_stock(packs: [Pack]) -> List<PackCount> { packs.map(pack => pack.stock) }

@@ -1,11 +1,11 @@
 // Finds the cheapest cartons to go with an order's kits. A carton holds just one item, so each item
 // has a search of its own, in whole numbers.
 import ./catalog { Pack, PackCount }
-import ./orders { Demand }
-import ./search { Found }
+import ./orders { Demand, Found }
 
-// One item's search stops after this many steps. README.md says what that's always enough for.
-const max_steps = 50_000
+// One item's search stops once it has tried this many counts of a carton. README.md says what
+// that's always enough for.
+const max_tries = 50_000
 
 // Returns the order with each item's cartons replaced, if there are cheaper ones, and without any
 // kits that it can then spare. `costs` has the cost of one of each pack.
@@ -18,7 +18,7 @@ pub fn refill(packs: [Pack], costs: [Size], demands: [Demand], proposal: [PackCo
     var finder = Finder(cartons, counts)
     finder.visit(0, demand.units - in_kits, 0)
     for at, carton in cartons { counts[carton.row] = finder.best[at] }
-    if finder.steps > max_steps { is_exhaustive = false }
+    if finder.tries > max_tries { is_exhaustive = false }
   }
 
   Found { counts: orders.settle(packs, counts, demands), is_exhaustive }
@@ -61,7 +61,7 @@ type Finder {
   trial: List<PackCount>,
   best: List<PackCount>,
   best_cost: i128,
-  steps: Int = 0,
+  tries: Int = 0,
 }
 
 fn Finder.new(cartons: [Carton], counts: [PackCount]) -> Finder {
@@ -90,11 +90,11 @@ fn Finder.visit(edit self, at: Size, missing: Int, spent: i128) {
   // as a whole number of this one, and could be exchanged for those.
   fewest = max(most - carton.largest_dearer / carton.divisor, 0)
   for count in reverse fewest..=most {
-    @steps += 1
+    @tries += 1
     (left, cost) = (wanted - count * carton.units, spent + i128(count) * carton.cost)
 
     // If this count can't beat the best, then nor can a lower one.
-    if @steps > max_steps or (left > 0 and not may_cost_under(dearer, left, @best_cost - cost)) {
+    if @tries > max_tries or (left > 0 and not may_cost_under(dearer, left, @best_cost - cost)) {
       break
     }
 
