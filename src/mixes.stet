@@ -1,6 +1,7 @@
 // The mixes of kits and cartons that the form compares, and how each one meets the needs.
 import time { Date }
 import ./catalog { Catalog, Pack, PackCount }
+import ./clusters
 import ./kit_search
 import ./needs { Need }
 import ./orders { Demand }
@@ -38,7 +39,8 @@ fn Aim.usable(self, packs: [Pack]) -> List<Pack> {
   packs.map(pack => Pack { ..pack, stock: if @allows(pack) { pack.stock } else { 0 } })
 }
 
-// Of two orders that suit the aim equally, the one with less waste is better.
+// Of two orders that suit the aim equally, the lighter is better, and then the one with less
+// surplus.
 fn Aim.goal(self, catalog: Catalog) -> Goal {
   priorities = [self, :lightest, :least_surplus].map(priority => priority.costs(catalog))
   Goal { packs: @usable(catalog.packs), priorities }
@@ -139,26 +141,24 @@ pub fn compare(
   claim every mix in result { mix.keeps_the_rules(catalog.packs) and mix.is_for(needs) }
   claim lightest_is_lightest(result, catalog.packs)
 
-  demands = demands_of(needs)
-  finds = proposals.for_goals(
-    Aim.all.map(aim => aim.goal(catalog)),
-    catalog.packs,
-    demands,
-    max_operations,
-  )
+  // These go by the warehouse's whole stock, even for an aim that uses no kits.
+  parts = clusters.of(catalog.packs, demands_of(needs))
+  finds = proposals.for_goals(Aim.all.map(aim => aim.goal(catalog)), parts, max_operations)
   var mixes = Aim.all.map(
     aim => Mix(aim, catalog, needs, finds[Int(aim)].counts, finds[Int(aim)].is_exhaustive)
   )
 
   // The search only proposes, so this makes sure that "Lightest" is the lightest of them.
-  candidates = mixes.map(mix => Mix(:lightest, catalog, needs, mix.counts, finds[0].is_exhaustive))
+  lightest = Int(Aim.lightest)
+  candidates =
+    mixes.map(mix => Mix(:lightest, catalog, needs, mix.counts, finds[lightest].is_exhaustive))
   prove every at, mix in mixes {
     if mix.does_all_it_can(catalog.packs) { candidates[at].grams == mix.grams }
   } by {
     needs_no_settling(mix, catalog.packs, needs)
   }
 
-  mixes[0] = candidates.min_by(mix => mix.grams) else panic("there's a mix for each aim")
+  mixes[lightest] = candidates.min_by(mix => mix.grams) else panic("there's a mix for each aim")
   mixes
 }
 

@@ -24,19 +24,14 @@ fn Goal.within(self, cluster: Cluster) -> Goal {
   }
 }
 
+// The goals all share one set of clusters, so that they can offer each other their orders.
 // `max_operations` limits the search among one cluster's kits, for one goal.
-pub fn for_goals(
-  goals: [Goal],
-  packs: [Pack],
-  demands: [Demand],
-  max_operations: Int,
-) -> List<Found> {
-  parts = clusters.of(packs, demands)
+pub fn for_goals(goals: [Goal], parts: [Cluster], max_operations: Int) -> List<Found> {
   solved = parallel.map(parts, cluster => {
     for_cluster(goals.map(goal => goal.within(cluster)), cluster.demands, max_operations)
   })
 
-  var finds = goals.map(_ => Found { counts: packs.map(_ => 0), is_exhaustive: true })
+  var finds = goals.map(goal => Found { counts: goal.packs.map(_ => 0), is_exhaustive: true })
   for goal, edit found in finds {
     for at, cluster in parts {
       part = solved[at][goal]
