@@ -50,6 +50,24 @@ pub fn shipped(packs: [Pack], counts: [PackCount], item: Str) -> Size {
   units
 }
 
+pub data OrderLine { pack: Pack, count: Size }
+
+// A line for each pack that the order has any of.
+pub fn lines(packs: [Pack], counts: [PackCount]) -> List<OrderLine> {
+  List
+    .filled_by(packs.size, at => OrderLine { pack: packs[at], count: counts[at] })
+    .filter(line => line.count > 0)
+}
+
+pub fn kits_and_cartons(packs: [Pack], counts: [PackCount]) -> (Int, Int) {
+  var kits = 0, cartons = 0
+  for at, pack in packs {
+    if pack.is_kit() { kits += counts[at] } else { cartons += counts[at] }
+  }
+
+  (kits, cartons)
+}
+
 pub fn total_grams(packs: [Pack], counts: [PackCount]) -> i128 {
   require counts.size == packs.size
 

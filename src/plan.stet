@@ -131,6 +131,8 @@ pub fn Plan.loads(self) -> [Load] {
   if @request.trucks.is_empty() { [] } else { @shipment().loading.loads }
 }
 
+pub fn Plan.grams_with_no_truck(self) -> i128 { @chosen().grams - @loads().sum(load => load.grams) }
+
 // With no trucks, nothing is called delayed.
 pub fn Plan.delays(self) -> [Delay?] {
   if @request.trucks.is_empty() { [] } else { @shipment().delays }

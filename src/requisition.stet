@@ -1,6 +1,9 @@
 // The requisition that goes to the warehouse, as plain text.
+import ./orders
 import ./plan { Plan }
-import ./tables { Table }
+import ./tables
+import ./text_table { Table }
+import ./wording
 
 pub fn text(plan: Plan) -> Text {
   [
@@ -33,16 +36,16 @@ fn transport(plan: Plan) -> Text {
 fn heading(plan: Plan) -> Text {
   request = plan.request
   mix = plan.chosen()
-  (kits, cartons) = tables.kits_and_cartons(plan.catalog.packs, mix)
+  (kits, cartons) = orders.kits_and_cartons(plan.catalog.packs, mix.counts)
   packs = "{kits.with_noun("kit", "kits")} and {cartons.with_noun("carton", "cartons")}"
   var lines: List<Text> = [
     "Agency   {plan.catalog.agency}",
     "Site     {request.site}",
     "Officer  {request.officer}",
-    "Period   {period(plan)}",
-    "Serves   {served(plan)}",
-    "Mix      {mix.aim.title}{tables.caveat(mix)}: {packs}",
-    "Weight   {tables.kilograms(mix.grams)}",
+    "Period   {wording.period(plan)}",
+    "Serves   {wording.served(plan)}",
+    "Mix      {mix.aim.title}{wording.caveat(mix)}: {packs}",
+    "Weight   {wording.kilograms(mix.grams)}",
   ]
 
   if not request.trucks.is_empty() {
@@ -51,15 +54,6 @@ fn heading(plan: Plan) -> Text {
   }
 
   under("RELIEF SUPPLY REQUISITION", lines)
-}
-
-pub fn period(plan: Plan) -> Text {
-  "{plan.request.first_day} to {plan.last_day} ({plan.request.days.with_noun("day", "days")})"
-}
-
-pub fn served(plan: Plan) -> Text {
-  households = plan.population.households.with_noun("household", "households")
-  "{households}, {plan.population.people.with_noun("person", "people")}"
 }
 
 fn section(title: Str, contents: Table) -> Text {

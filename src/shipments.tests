@@ -6,7 +6,9 @@ import ./fixtures { date }
 import ./mixes { Aim }
 import ./plan { Plan }
 import ./request { Group, Request, Supply, Truck }
-import ./tables { Table, kilograms }
+import ./tables
+import ./text_table { Table }
+import ./wording { kilograms }
 
 // The ranges are narrow, so that dates and weights often tie.
 fn drawn_plan(seed: u64) -> Plan {
@@ -160,7 +162,7 @@ test "each truck's load is the model's" (seed: u64) {
   }
 
   expect joined(tables.trucks(plan)) == listed
-  expect tables.weight_with_no_truck(plan) == weight_of(remaining)
+  expect plan.grams_with_no_truck() == remaining.sum(single => single.grams)
   if not trips.is_empty() {
     expect joined(tables.loads(plan)) == carried
     expect joined(tables.no_truck(plan))

@@ -1,65 +1,13 @@
 // The tables of a plan, as text. The screen and the written requisition both use these, so their
 // figures agree.
 import time { Date }
-import unicode
-import ./catalog { Item, Pack, PackCount }
+import ./catalog { Pack }
 import ./due
-import ./mixes { Balance, Mix }
+import ./orders { OrderLine }
 import ./plan { Plan }
 import ./request { Request }
-
-// On the screen, a column of words gets `share` parts of the room that the numbers leave.
-pub data Column { title: Text, is_number: Bool, share: u16 = 1 }
-
-pub data Table { columns: List<Column>, rows: List<List<Text>> }
-
-fn words(title: Str, share: u16 = 1) -> Column { Column { title, is_number: false, share } }
-
-fn number(title: Str) -> Column { Column { title, is_number: true } }
-
-fn tabulate<T>(records: [T], take columns: List<Column>, cells: fn(T) -> List<Text>) -> Table {
-  Table { columns, rows: records.map(record => cells(record)) }
-}
-
-pub fn Table.only(self, titles: [Str]) -> Table {
-  kept = titles.map(
-    title => @columns.find_where(column => column.title == title)
-      else panic("there's no column {title}")
-  )
-  Table { columns: kept.map(at => @columns[at]), rows: @rows.map(row => kept.map(at => row[at])) }
-}
-
-pub fn Table.beside(self, right: Table) -> Table {
-  require right.rows.size == @rows.size
-
-  rows = List.filled_by(@rows.size, at => @rows[at] + right.rows[at])
-  Table { columns: @columns + right.columns, rows }
-}
-
-pub fn Table.lines(self) -> List<Text> {
-  alignments =
-    @columns.map(column => if column.is_number { unicode.Align.right } else { unicode.Align.left })
-  var rows = @rows
-  rows.insert(0, @columns.map(column => column.title))
-  unicode.format_table(rows, alignments).lines().map(line => "{line}")
-}
-
-// One row on its own. Each cell but the first comes after its column's title.
-pub fn Table.row_text(self, row: Size) -> Text {
-  var text = @rows[row][0]
-  for at in 1..@columns.size {
-    if not @rows[row][at].is_empty() { text.add("   {@columns[at].title}: {@rows[row][at]}") }
-  }
-
-  text
-}
-
-// Rounds up to a tenth, so that a load is never understated and a small surplus isn't shown as
-// none.
-pub fn kilograms(grams: i128) -> Text {
-  tenths = Int((grams + 99) / 100)
-  "{(tenths / 10).with_commas()}.{tenths % 10} kg"
-}
+import ./text_table { Column, Table, number, tabulate, words }
+import ./wording { kilograms }
 
 pub fn households(request: Request) -> Table {
   columns: List<Column> = [
@@ -80,19 +28,9 @@ pub fn needs(plan: Plan) -> Table {
   columns: List<Column> = [words("Item"), words("Planning table", share: 2), number("Need")]
   tabulate(plan.needs, columns, need => [
     need.item.name,
-    allowance(need.item),
+    wording.allowance(need.item),
     need.units.with_commas(),
   ])
-}
-
-fn allowance(item: Item) -> Text {
-  often = if item.every_days is some(days) {
-    "every {days.with_noun("day", "days")}"
-  } else {
-    "once"
-  }
-
-  "{item.unit}: {item.allowance.with_commas()} per {item.per.name}, {often}"
 }
 
 pub fn supplies(plan: Plan) -> Table {
@@ -132,25 +70,6 @@ pub fn netting(plan: Plan) -> Table {
   ])
 }
 
-data OrderLine { pack: Pack, count: Size }
-
-fn order_lines(packs: [Pack], counts: [PackCount]) -> List<OrderLine> {
-  List
-    .filled_by(packs.size, at => OrderLine { pack: packs[at], count: counts[at] })
-    .filter(line => line.count > 0)
-}
-
-pub fn kits_and_cartons(packs: [Pack], mix: Mix) -> (Int, Int) {
-  lines = order_lines(packs, mix.counts)
-  kits = lines.sum(line => if line.pack.is_kit() { line.count } else { 0 })
-  (kits, lines.sum(line => line.count) - kits)
-}
-
-// This follows whatever calls a mix the best for its aim.
-pub fn caveat(mix: Mix) -> Text {
-  if mix.is_exhaustive { "" } else { " (best found)" }
-}
-
 pub fn comparison(plan: Plan) -> Table {
   columns: List<Column> = [
     words("Mix"),
@@ -161,7 +80,7 @@ pub fn comparison(plan: Plan) -> Table {
     number("Items short"),
   ]
   tabulate(plan.mixes, columns, mix => {
-    (kits, cartons) = kits_and_cartons(plan.catalog.packs, mix)
+    (kits, cartons) = orders.kits_and_cartons(plan.catalog.packs, mix.counts)
     [
       mix.aim.title,
       kits.with_commas(),
@@ -196,7 +115,7 @@ pub fn order(plan: Plan) -> Table {
     number("In stock"),
     number("Weight"),
   ]
-  tabulate(order_lines(plan.catalog.packs, plan.chosen().counts), columns, line => [
+  tabulate(orders.lines(plan.catalog.packs, plan.chosen().counts), columns, line => [
     line.pack.name,
     if line.pack.is_kit() { "kit" } else { "carton" },
     line.count.with_commas(),
@@ -228,7 +147,7 @@ pub fn balances(plan: Plan) -> Table {
 
 // Which packs each item comes in.
 pub fn sources(plan: Plan) -> Table {
-  lines = order_lines(plan.catalog.packs, plan.chosen().counts)
+  lines = orders.lines(plan.catalog.packs, plan.chosen().counts)
   var rows = List<List<Text>>()
   for need in plan.needs {
     needed_by = if need.needed_by is some(date) { "{date}" } else { "not needed" }
@@ -270,18 +189,8 @@ pub fn shortfalls(plan: Plan) -> Table {
     balance.need.item.unit,
     balance.short.with_commas(),
     "{balance.short_from() else panic("a shortfall has a date")}",
-    why_short(plan, balance.need.item),
+    wording.why_short(plan, balance.need.item),
   ])
-}
-
-fn why_short(plan: Plan, item: Item) -> Text {
-  for at, pack in plan.catalog.packs {
-    if pack.units_of(item.name) > 0 and plan.chosen().counts[at] < pack.stock {
-      return "The warehouse has more only in kits."
-    }
-  }
-
-  "The warehouse has no more."
 }
 
 pub fn surplus(plan: Plan) -> Table {
@@ -321,7 +230,7 @@ pub fn trucks(plan: Plan) -> Table {
   var rows = List<List<Text>>()
   for at, load in plan.loads() {
     rows.push([
-      truck_number(at),
+      wording.truck_number(at),
       "{load.truck.arrives}",
       "{load.truck.kilograms.with_commas()} kg",
       kilograms(load.grams),
@@ -331,18 +240,16 @@ pub fn trucks(plan: Plan) -> Table {
   Table { columns: [number("Truck"), words("Arrives"), number("Carries"), number("Load")], rows }
 }
 
-pub fn truck_number(at: Size) -> Text { (at + 1).with_commas() }
-
 // The packs on the truck at this position in the list by date.
 pub fn truck_load(plan: Plan, at: Size) -> Table {
-  lines = order_lines(plan.catalog.packs, plan.loads()[at].counts)
+  lines = orders.lines(plan.catalog.packs, plan.loads()[at].counts)
   tabulate(lines, pack_columns(), pack_cells)
 }
 
 pub fn loads(plan: Plan) -> Table {
   var rows = List<List<Text>>()
   for at in 0..plan.request.trucks.size {
-    for cells in truck_load(plan, at).rows { rows.push([truck_number(at)] + cells) }
+    for cells in truck_load(plan, at).rows { rows.push([wording.truck_number(at)] + cells) }
   }
 
   Table { columns: [number("Truck")] + pack_columns(), rows }
@@ -363,10 +270,6 @@ fn pack_columns() -> List<Column> { [words("Pack"), number("Count"), number("Wei
 
 fn pack_cells(line: OrderLine) -> List<Text> {
   [line.pack.name, line.count.with_commas(), kilograms(line.count * line.pack.grams)]
-}
-
-pub fn weight_with_no_truck(plan: Plan) -> Text {
-  kilograms(plan.chosen().grams - plan.loads().sum(load => load.grams))
 }
 
 pub fn delayed(plan: Plan) -> Table {

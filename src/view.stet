@@ -7,6 +7,7 @@ import ./mixes { Aim }
 import ./requisition
 import ./tables
 import ./widgets { alarming, muted, strong }
+import ./wording
 import ./writing
 
 pub const theme = ui.Theme { inactive_selection: Style {} }
@@ -89,12 +90,12 @@ fn households_page(edit app: App, edit cut_row: Text) {
   ui.row(gap: 2, padding: (1, 0), () => {
     site = app.plan.request.site
     ui.label(if site.is_empty() { "No site yet" } else { site }, width: :fill)
-    ui.label(requisition.period(app.plan))
+    ui.label(wording.period(app.plan))
   })
 
   if ui.is_pressed(:char('s'), help: "site and days") { app.open(:details) }
 
-  ui.panel(requisition.served(app.plan), padding: (1, 0), () => {
+  ui.panel(wording.served(app.plan), padding: (1, 0), () => {
     groups = tables.households(app.plan.request)
     app.group_row =
       widgets.rows(groups, app.group_row, "Press a to add the households to serve.", edit cut_row)
@@ -173,7 +174,7 @@ fn choice_of_mix(edit app: App, width: Size, edit cut_row: Text) {
       row = widgets.rows(compared, Int(app.plan.request.mix), "", edit cut_row)
       app.plan.choose(Aim.all[row])
       mix = app.plan.chosen()
-      ui.label("{mix.aim.summary}{tables.caveat(mix)}", style: muted)
+      ui.label("{mix.aim.summary}{wording.caveat(mix)}", style: muted)
     },
   )
   if not below.is_empty() { ui.text(below) }
@@ -221,7 +222,7 @@ fn trucks_page(edit app: App, edit cut_row: Text) {
       trucks_panel(edit app, edit cut_row)
       if app.truck_row < app.plan.request.trucks.size {
         widgets.table_panel(
-          "On truck {tables.truck_number(app.truck_row)}",
+          "On truck {wording.truck_number(app.truck_row)}",
           tables.truck_load(app.plan, app.truck_row),
           edit cut_row,
         )
@@ -242,6 +243,6 @@ fn trucks_panel(edit app: App, edit cut_row: Text) {
       row_keys(edit app, :truck(row))
     }
 
-    ui.label("No truck yet: {tables.weight_with_no_truck(app.plan)}", style: strong)
+    ui.label("No truck yet: {wording.kilograms(app.plan.grams_with_no_truck())}", style: strong)
   })
 }

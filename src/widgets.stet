@@ -5,7 +5,7 @@ import extra/tui { Style }
 import ./app { App }
 import ./entry { Subject }
 import ./request { Supply }
-import ./tables { Column, Table }
+import ./text_table { Column, Table }
 
 pub const muted = Style { dim: true }
 pub const strong = Style { bold: true }
