@@ -1,23 +1,25 @@
 // The requisition that goes to the warehouse, as plain text.
 import ./orders
 import ./plan { Plan }
-import ./tables
+import ./tables/mix_tables
+import ./tables/need_tables
+import ./tables/truck_tables
 import ./text_table { Table }
 import ./wording
 
 pub fn text(plan: Plan) -> Text {
   [
     heading(plan),
-    section("HOUSEHOLDS", tables.households(plan.request)),
-    section("ORDER", tables.order(plan)) + transport(plan),
+    section("HOUSEHOLDS", need_tables.households(plan.request)),
+    section("ORDER", mix_tables.order(plan)) + transport(plan),
     section(
       "HOW EACH NEED IS MET (need = on hand + incoming + ordered + short)",
-      tables.balances(plan),
+      mix_tables.how_each_need_is_met(plan),
     ),
-    section("STILL SHORT", tables.shortfalls(plan)),
-    section("SURPLUS (beyond the need, and not counted above)", tables.surplus(plan)),
-    section("ARRIVING TOO LATE (not counted above)", tables.too_late(plan)),
-    section("WHAT THE ORDER HOLDS (with its surplus)", tables.sources(plan)),
+    section("STILL SHORT", mix_tables.still_short(plan)),
+    section("SURPLUS (beyond the need, and not counted above)", mix_tables.surplus(plan)),
+    section("ARRIVING TOO LATE (not counted above)", need_tables.too_late(plan)),
+    section("WHAT THE ORDER HOLDS (with its surplus)", mix_tables.what_the_order_holds(plan)),
   ].join("\n")
 }
 
@@ -26,10 +28,10 @@ fn transport(plan: Plan) -> Text {
   if plan.request.trucks.is_empty() { return "" }
   "\n"
     + [
-      section("TRUCKS", tables.trucks(plan)),
-      section("LOADS", tables.loads(plan)),
-      section("NO TRUCK YET", tables.no_truck(plan)),
-      section("DELAYED", tables.delayed(plan)),
+      section("TRUCKS", truck_tables.trucks(plan)),
+      section("LOADS", truck_tables.loads(plan)),
+      section("NO TRUCK YET", truck_tables.no_truck_yet(plan)),
+      section("DELAYED", truck_tables.delayed(plan)),
     ].join("\n")
 }
 

@@ -345,7 +345,7 @@ test "the reason that's given for a shortfall is true" (seed: u64) {
 
 test "the screen's figures for a mix are those of the requisition that it would give" (seed: u64) {
   var plan = random_plan(seed)
-  compared = tables.comparison(plan).rows
+  compared = mix_tables.comparison(plan).rows
   for at, aim in Aim.all {
     plan.choose(aim)
     written = text(plan)
@@ -358,7 +358,7 @@ test "the screen's figures for a mix are those of the requisition that it would 
       surplus_grams += over * item.grams
     }
 
-    expect tables.outcome(plan).rows == outcome
+    expect mix_tables.outcome(plan).rows == outcome
     [title, kits, cartons, weight, surplus_weight, items_short] =
       compared[at] else panic("six columns")
     expect written.contains("{title}: {kits} kit") and written.contains(" and {cartons} carton")
@@ -369,7 +369,7 @@ test "the screen's figures for a mix are those of the requisition that it would 
 
 test "the stock page agrees with living through the period" (seed: u64) {
   plan = random_plan(seed)
-  rows = tables.netting(plan).rows
+  rows = need_tables.left_to_request(plan).rows
   for at, item in plan.catalog.items {
     room = live_through(plan.request, item)
     (late, spare) = if room.missing > 0 { (room.left_over, 0) } else { (0, room.left_over) }
@@ -398,7 +398,9 @@ test "receiving a delivery changes nothing that's written but its item's On hand
   }
 }
 
-fn weights_due(plan: Plan) -> List<Text> { tables.weights_due(plan).rows.map(row => row.join("|")) }
+fn weights_due(plan: Plan) -> List<Text> {
+  truck_tables.weights_due(plan).rows.map(row => row.join("|"))
+}
 
 test "trucks add a line after the weight and four sections after the order, and nothing else" {
   sections = """

@@ -6,7 +6,7 @@ import ./fixtures { date }
 import ./mixes { Aim }
 import ./plan { Plan }
 import ./request { Group, Request, Supply, Truck }
-import ./tables
+import ./tables/truck_tables
 import ./text_table { Table }
 import ./wording { kilograms }
 
@@ -125,7 +125,7 @@ test "the weight that's due on each day is the model's" (seed: u64) {
   plan = drawn_plan(seed)
   packs = singles(plan)
   days = Set.of(packs.map(single => single.due)).keys().sorted()
-  expect joined(tables.weights_due(plan))
+  expect joined(truck_tables.weights_due(plan))
     == days.map(day => "{day}|{weight_of(packs.filter(single => single.due == day))}")
 }
 
@@ -157,15 +157,16 @@ test "each truck's load is the model's" (seed: u64) {
   var listed = List<Text>(), carried = List<Text>()
   for at, trip in trips {
     listed.push("{at + 1}|{trip.truck.arrives}|{trip.truck.kilograms} kg|{weight_of(trip.packs)}")
-    expect joined(tables.truck_load(plan, at)) == by_kind(trip.packs).map(kind => pack_row(kind))
+    expect joined(truck_tables.truck_load(plan, at))
+      == by_kind(trip.packs).map(kind => pack_row(kind))
     for kind in by_kind(trip.packs) { carried.push("{at + 1}|{pack_row(kind)}") }
   }
 
-  expect joined(tables.trucks(plan)) == listed
+  expect joined(truck_tables.trucks(plan)) == listed
   expect plan.grams_with_no_truck() == remaining.sum(single => single.grams)
   if not trips.is_empty() {
-    expect joined(tables.loads(plan)) == carried
-    expect joined(tables.no_truck(plan))
+    expect joined(truck_tables.loads(plan)) == carried
+    expect joined(truck_tables.no_truck_yet(plan))
       == by_kind(remaining).map(kind => "{pack_row(kind)}|{kind[0].due}")
   }
 }
@@ -196,11 +197,11 @@ fn delay_row(plan: Plan, item: Item) -> Text? {
 
 test "each mix's delays are the model's" (seed: u64) {
   var plan = drawn_plan(seed)
-  counts = joined(tables.items_delayed(plan))
+  counts = joined(truck_tables.items_delayed(plan))
   for at, aim in Aim.all {
     plan.choose(aim)
     rows = plan.catalog.items.filter_map(item => delay_row(plan, item))
-    expect joined(tables.delayed(plan)) == rows
+    expect joined(truck_tables.delayed(plan)) == rows
     if plan.request.trucks.is_empty() {
       expect counts.is_empty()
     } else {

@@ -5,7 +5,10 @@ import ./app { App, Page }
 import ./entry { Subject }
 import ./mixes { Aim }
 import ./requisition
-import ./tables
+import ./tables/mix_tables
+import ./tables/need_tables
+import ./tables/truck_tables
+import ./tables/warehouse_tables
 import ./widgets { alarming, muted, strong }
 import ./wording
 import ./writing
@@ -96,19 +99,19 @@ fn households_page(edit app: App, edit cut_row: Text) {
   if ui.is_pressed(:char('s'), help: "site and days") { app.open(:details) }
 
   ui.panel(wording.served(app.plan), padding: (1, 0), () => {
-    groups = tables.households(app.plan.request)
+    groups = need_tables.households(app.plan.request)
     app.group_row =
       widgets.rows(groups, app.group_row, "Press a to add the households to serve.", edit cut_row)
     if not groups.rows.is_empty() { row_keys(edit app, :group(app.group_row)) }
   })
 
   add_key(edit app, :group(app.plan.request.groups.size))
-  widgets.table_panel("Needs", tables.needs(app.plan), edit cut_row, lower_height)
+  widgets.table_panel("Needs", need_tables.needs(app.plan), edit cut_row, lower_height)
 }
 
 fn stock_page(edit app: App, edit cut_row: Text) {
   ui.panel("Stock on hand or on its way", padding: (1, 0), () => {
-    supplies = tables.supplies(app.plan)
+    supplies = need_tables.supplies(app.plan)
     app.supply_row =
       widgets.rows(supplies, app.supply_row, "Press a to add stock, if there is any.", edit cut_row)
     if not supplies.rows.is_empty() { row_keys(edit app, :supply(app.supply_row)) }
@@ -120,7 +123,7 @@ fn stock_page(edit app: App, edit cut_row: Text) {
   add_key(edit app, :supply(app.plan.request.supplies.size))
   widgets.table_panel(
     "What's left to request",
-    tables.netting(app.plan),
+    need_tables.left_to_request(app.plan),
     edit cut_row,
     lower_height,
   )
@@ -141,19 +144,19 @@ fn mixes_page(edit app: App, edit cut_row: Text) {
   ui.row(() => {
     widgets.table_panel(
       "Order",
-      tables.order(app.plan).only(["Pack", "Order", "In stock"]),
+      mix_tables.order(app.plan).only(["Pack", "Order", "In stock"]),
       edit cut_row,
     )
-    widgets.table_panel("Outcome", tables.outcome(app.plan), edit cut_row)
+    widgets.table_panel("Outcome", mix_tables.outcome(app.plan), edit cut_row)
   })
 }
 
 // With trucks, "Items delayed" is a column, for which the panel gives up its padding if it must. If
 // that would still cut a name or a figure, the counts go below the panel instead.
 fn choice_of_mix(edit app: App, width: Size, edit cut_row: Text) {
-  var compared = tables.comparison(app.plan), padding: Size = 1, below = ""
+  var compared = mix_tables.comparison(app.plan), padding: Size = 1, below = ""
   if not app.plan.request.trucks.is_empty() {
-    delayed = tables.items_delayed(app.plan)
+    delayed = truck_tables.items_delayed(app.plan)
     wider = compared.beside(delayed)
     spare = width - 2 - widgets.full_width(wider)  // The borders take two columns.
     if spare >= 0 {
@@ -202,14 +205,18 @@ fn writing_status(app: App) {
 
 fn warehouse_page(edit app: App, edit cut_row: Text) {
   ui.panel("Kits and cartons", padding: (1, 0), () => {
-    app.pack_row =
-      widgets.rows(tables.warehouse(app.plan), app.pack_row, "The catalog has none.", edit cut_row)
+    app.pack_row = widgets.rows(
+      warehouse_tables.warehouse(app.plan),
+      app.pack_row,
+      "The catalog has none.",
+      edit cut_row,
+    )
   })
 
   if app.plan.catalog.packs.get(app.pack_row) is some(pack) {
     widgets.table_panel(
       "In each {pack.name}",
-      tables.contents(app.plan, pack),
+      warehouse_tables.contents(app.plan, pack),
       edit cut_row,
       :percent(45),
     )
@@ -223,13 +230,13 @@ fn trucks_page(edit app: App, edit cut_row: Text) {
       if app.truck_row < app.plan.request.trucks.size {
         widgets.table_panel(
           "On truck {wording.truck_number(app.truck_row)}",
-          tables.truck_load(app.plan, app.truck_row),
+          truck_tables.truck_load(app.plan, app.truck_row),
           edit cut_row,
         )
       }
     })
 
-    widgets.table_panel("Weight due", tables.weights_due(app.plan), edit cut_row)
+    widgets.table_panel("Weight due", truck_tables.weights_due(app.plan), edit cut_row)
   })
 
   add_key(edit app, :truck(app.plan.request.trucks.size))
@@ -237,8 +244,12 @@ fn trucks_page(edit app: App, edit cut_row: Text) {
 
 fn trucks_panel(edit app: App, edit cut_row: Text) {
   ui.panel("Trucks", padding: (1, 0), () => {
-    app.truck_row =
-      widgets.rows(tables.trucks(app.plan), app.truck_row, "Press a to add a truck.", edit cut_row)
+    app.truck_row = widgets.rows(
+      truck_tables.trucks(app.plan),
+      app.truck_row,
+      "Press a to add a truck.",
+      edit cut_row,
+    )
     if app.plan.request.truck_order().get(app.truck_row) is some(row) {
       row_keys(edit app, :truck(row))
     }

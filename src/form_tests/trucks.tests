@@ -6,7 +6,7 @@ import ../main {
   on_machine, open_form, open_saved, press, quit, requisition_words, screen_words, with_delta,
 }
 import ../request { Request, Truck }
-import ../tables
+import ../tables/mix_tables
 import ../view { clear, desk_after, down }
 
 test "trucks are numbered by date, and the keys act on the one that's selected" {
@@ -103,7 +103,7 @@ test "at any size of order, the delayed items cut no mix's name or figures" {
   screen = desk.words()
   expect desk.app.plan.request.mix == :least_surplus
   expect screen.count("Items delayed") == 1 and not screen.contains("…")
-  for at, row in tables.comparison(desk.app.plan).rows {
+  for at, row in mix_tables.comparison(desk.app.plan).rows {
     count = desk.app.plan.shipments.value[at].items_delayed()
     if screen.cut_text("Items delayed:").1 is some(below) {
       expect screen.contains(row.join(" ")) and below.contains("{row[0]} {count}")

@@ -1,0 +1,83 @@
+// The tables of what's due, what each truck carries, and what's delayed.
+import time { Date }
+import ../due
+import ../orders { OrderLine }
+import ../plan { Plan }
+import ../text_table { Column, Table, number, tabulate, words }
+import ../wording { kilograms }
+
+pub fn weights_due(plan: Plan) -> Table {
+  weights = due.weights_by_day(plan.catalog.packs, plan.chosen())
+  tabulate(weights, [words("Due"), number("Weight")], weight => [
+    "{Date.from_day_number(weight.day)}",
+    kilograms(weight.grams),
+  ])
+}
+
+pub fn trucks(plan: Plan) -> Table {
+  var rows = List<List<Text>>()
+  for at, load in plan.loads() {
+    rows.push([
+      wording.truck_number(at),
+      "{load.truck.arrives}",
+      "{load.truck.kilograms.with_commas()} kg",
+      kilograms(load.grams),
+    ])
+  }
+
+  Table { columns: [number("Truck"), words("Arrives"), number("Carries"), number("Load")], rows }
+}
+
+// The packs on the truck at this position in the list by date.
+pub fn truck_load(plan: Plan, at: Size) -> Table {
+  lines = orders.lines(plan.catalog.packs, plan.loads()[at].counts)
+  tabulate(lines, pack_columns(), pack_cells)
+}
+
+pub fn loads(plan: Plan) -> Table {
+  var rows = List<List<Text>>()
+  for at in 0..plan.request.trucks.size {
+    for cells in truck_load(plan, at).rows { rows.push([wording.truck_number(at)] + cells) }
+  }
+
+  Table { columns: [number("Truck")] + pack_columns(), rows }
+}
+
+pub fn no_truck_yet(plan: Plan) -> Table {
+  var rows = List<List<Text>>()
+  for at, left in plan.shipment().loading.leftovers {
+    day = left.due else continue
+    line = OrderLine { pack: plan.catalog.packs[at], count: left.count }
+    rows.push(pack_cells(line) + ["{Date.from_day_number(day)}"])
+  }
+
+  Table { columns: pack_columns() + [words("Due")], rows }
+}
+
+fn pack_columns() -> List<Column> { [words("Pack"), number("Count"), number("Weight")] }
+
+fn pack_cells(line: OrderLine) -> List<Text> {
+  [line.pack.name, line.count.with_commas(), kilograms(line.count * line.pack.grams)]
+}
+
+pub fn delayed(plan: Plan) -> Table {
+  var rows = List<List<Text>>()
+  for at, found in plan.delays() {
+    delay = found else continue
+    item = plan.catalog.items[at]
+    until = if delay.until is some(date) { "{date}" } else { "no truck" }
+    rows.push([item.name, item.unit, delay.units.with_commas(), "{delay.from}", until])
+  }
+
+  Table {
+    columns: [words("Item"), words("Unit"), number("Delayed"), words("From"), words("Until")],
+    rows,
+  }
+}
+
+// This has no rows if there are no trucks.
+pub fn items_delayed(plan: Plan) -> Table {
+  tabulate(plan.shipments.value, [number("Items delayed")], shipment => [
+    shipment.items_delayed().with_commas(),
+  ])
+}
