@@ -121,21 +121,14 @@ pub fn Plan.chosen(self) -> read Mix {
   @mixes[Int(@request.mix)]
 }
 
-pub fn Plan.shipment(self) -> read Shipment {
-  require not @request.trucks.is_empty()
+// With no trucks there's no shipment, so nothing is loaded, left behind or delayed.
+pub fn Plan.shipment_of(self, aim: Aim) -> read Shipment? { @shipments.value.get(Int(aim)) }
 
-  @shipments.value[Int(@request.mix)]
-}
+pub fn Plan.chosen_shipment(self) -> read Shipment? { @shipment_of(@request.mix) }
 
-pub fn Plan.loads(self) -> [Load] {
-  if @request.trucks.is_empty() { [] } else { @shipment().loading.loads }
-}
-
-pub fn Plan.grams_with_no_truck(self) -> i128 { @chosen().grams - @loads().sum(load => load.grams) }
-
-// With no trucks, nothing is called delayed.
-pub fn Plan.delays(self) -> [Delay?] {
-  if @request.trucks.is_empty() { [] } else { @shipment().delays }
+pub fn Plan.grams_with_no_truck(self) -> i128 {
+  shipment = @chosen_shipment() else return @chosen().grams
+  @chosen().grams - shipment.loading.loads.sum(load => load.grams)
 }
 
 // On each day of the period, what's requested and what has arrived by then give everyone their

@@ -8,10 +8,29 @@ import ./text_table { Table }
 import ./wording
 
 pub fn text(plan: Plan) -> Text {
+  (order_sections(plan) + truck_sections(plan) + item_sections(plan)).join("\n")
+}
+
+fn order_sections(plan: Plan) -> List<Text> {
   [
     heading(plan),
     section("HOUSEHOLDS", need_tables.households(plan.request)),
-    section("ORDER", mix_tables.order(plan)) + transport(plan),
+    section("ORDER", mix_tables.order(plan)),
+  ]
+}
+
+fn truck_sections(plan: Plan) -> List<Text> {
+  shipment = plan.chosen_shipment() else return []
+  [
+    section("TRUCKS", truck_tables.trucks(plan)),
+    section("LOADS", truck_tables.loads(plan.catalog, shipment)),
+    section("NO TRUCK YET", truck_tables.no_truck_yet(plan.catalog, shipment)),
+    section("DELAYED", truck_tables.delayed(plan.catalog, shipment)),
+  ]
+}
+
+fn item_sections(plan: Plan) -> List<Text> {
+  [
     section(
       "HOW EACH NEED IS MET (need = on hand + incoming + ordered + short)",
       mix_tables.how_each_need_is_met(plan),
@@ -20,19 +39,7 @@ pub fn text(plan: Plan) -> Text {
     section("SURPLUS (beyond the need, and not counted above)", mix_tables.surplus(plan)),
     section("ARRIVING TOO LATE (not counted above)", need_tables.too_late(plan)),
     section("WHAT THE ORDER HOLDS (with its surplus)", mix_tables.what_the_order_holds(plan)),
-  ].join("\n")
-}
-
-// Each section comes after a blank line.
-fn transport(plan: Plan) -> Text {
-  if plan.request.trucks.is_empty() { return "" }
-  "\n"
-    + [
-      section("TRUCKS", truck_tables.trucks(plan)),
-      section("LOADS", truck_tables.loads(plan)),
-      section("NO TRUCK YET", truck_tables.no_truck_yet(plan)),
-      section("DELAYED", truck_tables.delayed(plan)),
-    ].join("\n")
+  ]
 }
 
 fn heading(plan: Plan) -> Text {
@@ -50,8 +57,8 @@ fn heading(plan: Plan) -> Text {
     "Weight   {wording.kilograms(mix.grams)}",
   ]
 
-  if not request.trucks.is_empty() {
-    delayed = plan.shipment().items_delayed().with_noun("item", "items")
+  if plan.chosen_shipment() is some(shipment) {
+    delayed = shipment.items_delayed().with_noun("item", "items")
     lines.push("Trucks   {request.trucks.size.with_noun("truck", "trucks")}, {delayed} delayed")
   }
 

@@ -157,16 +157,17 @@ test "each truck's load is the model's" (seed: u64) {
   var listed = List<Text>(), carried = List<Text>()
   for at, trip in trips {
     listed.push("{at + 1}|{trip.truck.arrives}|{trip.truck.kilograms} kg|{weight_of(trip.packs)}")
-    expect joined(truck_tables.truck_load(plan, at))
-      == by_kind(trip.packs).map(kind => pack_row(kind))
     for kind in by_kind(trip.packs) { carried.push("{at + 1}|{pack_row(kind)}") }
   }
 
   expect joined(truck_tables.trucks(plan)) == listed
   expect plan.grams_with_no_truck() == remaining.sum(single => single.grams)
-  if not trips.is_empty() {
-    expect joined(truck_tables.loads(plan)) == carried
-    expect joined(truck_tables.no_truck_yet(plan))
+  expect (plan.chosen_shipment() is none) == trips.is_empty()
+  if plan.chosen_shipment() is some(shipment) {
+    expect shipment.loading.loads.map(load => joined(truck_tables.truck_load(plan.catalog, load)))
+      == trips.map(trip => by_kind(trip.packs).map(kind => pack_row(kind)))
+    expect joined(truck_tables.loads(plan.catalog, shipment)) == carried
+    expect joined(truck_tables.no_truck_yet(plan.catalog, shipment))
       == by_kind(remaining).map(kind => "{pack_row(kind)}|{kind[0].due}")
   }
 }
@@ -201,11 +202,12 @@ test "each mix's delays are the model's" (seed: u64) {
   for at, aim in Aim.all {
     plan.choose(aim)
     rows = plan.catalog.items.filter_map(item => delay_row(plan, item))
-    expect joined(truck_tables.delayed(plan)) == rows
-    if plan.request.trucks.is_empty() {
-      expect counts.is_empty()
-    } else {
+    expect (plan.chosen_shipment() is none) == plan.request.trucks.is_empty()
+    if plan.chosen_shipment() is some(shipment) {
+      expect joined(truck_tables.delayed(plan.catalog, shipment)) == rows
       expect counts[at] == "{rows.size}"
+    } else {
+      expect counts.is_empty()
     }
   }
 }

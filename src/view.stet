@@ -227,10 +227,11 @@ fn trucks_page(edit app: App, edit cut_row: Text) {
   ui.row(() => {
     ui.column(width: trucks_width, () => {
       trucks_panel(edit app, edit cut_row)
-      if app.truck_row < app.plan.request.trucks.size {
+      if app.plan.chosen_shipment() is some(shipment)
+          and shipment.loading.loads.get(app.truck_row) is some(load) {
         widgets.table_panel(
           "On truck {wording.truck_number(app.truck_row)}",
-          truck_tables.truck_load(app.plan, app.truck_row),
+          truck_tables.truck_load(app.plan.catalog, load),
           edit cut_row,
         )
       }

@@ -1,8 +1,11 @@
 // The tables of what's due, what each truck carries, and what's delayed.
 import time { Date }
+import ../catalog { Catalog }
 import ../due
+import ../loading { Load }
 import ../orders { OrderLine }
 import ../plan { Plan }
+import ../shipments { Shipment }
 import ../text_table { Column, Table, number, tabulate, words }
 import ../wording { kilograms }
 
@@ -16,38 +19,38 @@ pub fn weights_due(plan: Plan) -> Table {
 
 pub fn trucks(plan: Plan) -> Table {
   var rows = List<List<Text>>()
-  for at, load in plan.loads() {
-    rows.push([
-      wording.truck_number(at),
-      "{load.truck.arrives}",
-      "{load.truck.kilograms.with_commas()} kg",
-      kilograms(load.grams),
-    ])
+  if plan.chosen_shipment() is some(shipment) {
+    for row, load in shipment.loading.loads {
+      rows.push([
+        wording.truck_number(row),
+        "{load.truck.arrives}",
+        "{load.truck.kilograms.with_commas()} kg",
+        kilograms(load.grams),
+      ])
+    }
   }
 
   Table { columns: [number("Truck"), words("Arrives"), number("Carries"), number("Load")], rows }
 }
 
-// The packs on the truck at this position in the list by date.
-pub fn truck_load(plan: Plan, at: Size) -> Table {
-  lines = orders.lines(plan.catalog.packs, plan.loads()[at].counts)
-  tabulate(lines, pack_columns(), pack_cells)
+pub fn truck_load(catalog: Catalog, load: Load) -> Table {
+  tabulate(orders.lines(catalog.packs, load.counts), pack_columns(), pack_cells)
 }
 
-pub fn loads(plan: Plan) -> Table {
+pub fn loads(catalog: Catalog, shipment: Shipment) -> Table {
   var rows = List<List<Text>>()
-  for at in 0..plan.request.trucks.size {
-    for cells in truck_load(plan, at).rows { rows.push([wording.truck_number(at)] + cells) }
+  for row, load in shipment.loading.loads {
+    for cells in truck_load(catalog, load).rows { rows.push([wording.truck_number(row)] + cells) }
   }
 
   Table { columns: [number("Truck")] + pack_columns(), rows }
 }
 
-pub fn no_truck_yet(plan: Plan) -> Table {
+pub fn no_truck_yet(catalog: Catalog, shipment: Shipment) -> Table {
   var rows = List<List<Text>>()
-  for at, left in plan.shipment().loading.leftovers {
+  for at, left in shipment.loading.leftovers {
     day = left.due else continue
-    line = OrderLine { pack: plan.catalog.packs[at], count: left.count }
+    line = OrderLine { pack: catalog.packs[at], count: left.count }
     rows.push(pack_cells(line) + ["{Date.from_day_number(day)}"])
   }
 
@@ -60,11 +63,11 @@ fn pack_cells(line: OrderLine) -> List<Text> {
   [line.pack.name, line.count.with_commas(), kilograms(line.count * line.pack.grams)]
 }
 
-pub fn delayed(plan: Plan) -> Table {
+pub fn delayed(catalog: Catalog, shipment: Shipment) -> Table {
   var rows = List<List<Text>>()
-  for at, found in plan.delays() {
+  for at, found in shipment.delays {
     delay = found else continue
-    item = plan.catalog.items[at]
+    item = catalog.items[at]
     until = if delay.until is some(date) { "{date}" } else { "no truck" }
     rows.push([item.name, item.unit, delay.units.with_commas(), "{delay.from}", until])
   }
