@@ -122,9 +122,13 @@ pub fn Plan.chosen(self) -> read Mix {
 }
 
 // With no trucks there's no shipment, so nothing is loaded, left behind or delayed.
-pub fn Plan.shipment_of(self, aim: Aim) -> read Shipment? { @shipments.value.get(Int(aim)) }
+pub fn Plan.chosen_shipment(self) -> read Shipment? { @shipments.value.get(Int(@request.mix)) }
 
-pub fn Plan.chosen_shipment(self) -> read Shipment? { @shipment_of(@request.mix) }
+// How many items each of the mixes would delay, or none with no trucks.
+pub fn Plan.items_delayed(self) -> List<Size>? {
+  if @shipments.value.is_empty() { return none }
+  @shipments.value.map(shipment => shipment.items_delayed())
+}
 
 pub fn Plan.grams_with_no_truck(self) -> i128 {
   shipment = @chosen_shipment() else return @chosen().grams

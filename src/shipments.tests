@@ -198,16 +198,16 @@ fn delay_row(plan: Plan, item: Item) -> Text? {
 
 test "each mix's delays are the model's" (seed: u64) {
   var plan = drawn_plan(seed)
-  counts = joined(truck_tables.items_delayed(plan))
+  column = plan.items_delayed().map(counts => joined(truck_tables.items_delayed(counts)))
   for at, aim in Aim.all {
     plan.choose(aim)
     rows = plan.catalog.items.filter_map(item => delay_row(plan, item))
     expect (plan.chosen_shipment() is none) == plan.request.trucks.is_empty()
     if plan.chosen_shipment() is some(shipment) {
       expect joined(truck_tables.delayed(plan.catalog, shipment)) == rows
-      expect counts[at] == "{rows.size}"
+      expect column is some(cells) and cells[at] == "{rows.size}"
     } else {
-      expect counts.is_empty()
+      expect column is none
     }
   }
 }

@@ -4,11 +4,13 @@ import extra/tui { Style }
 import ./app { App, Page }
 import ./entry { Subject }
 import ./mixes { Aim }
+import ./plan { Plan }
 import ./requisition
 import ./tables/mix_tables
 import ./tables/need_tables
 import ./tables/truck_tables
 import ./tables/warehouse_tables
+import ./text_table { Table }
 import ./widgets { alarming, muted, strong }
 import ./wording
 import ./writing
@@ -140,7 +142,11 @@ fn add_key(edit app: App, new_row: Subject) {
 }
 
 fn mixes_page(edit app: App, edit cut_row: Text) {
-  ui.with_size(height: :fit, (width, _) => choice_of_mix(edit app, width, edit cut_row))
+  ui.with_size(height: :fit, (width, _) => {
+    selected = choice_of_mix(app.plan, fit_comparison(app.plan, width), edit cut_row)
+    app.plan.choose(selected)
+  })
+
   ui.row(() => {
     widgets.table_panel(
       "Order",
@@ -151,36 +157,39 @@ fn mixes_page(edit app: App, edit cut_row: Text) {
   })
 }
 
+data ComparisonLayout { contents: Table, padding: Size = 1, line_below: Text? = none }
+
 // With trucks, "Items delayed" is a column, for which the panel gives up its padding if it must. If
 // that would still cut a name or a figure, the counts go below the panel instead.
-fn choice_of_mix(edit app: App, width: Size, edit cut_row: Text) {
-  var compared = mix_tables.comparison(app.plan), padding: Size = 1, below = ""
-  if not app.plan.request.trucks.is_empty() {
-    delayed = truck_tables.items_delayed(app.plan)
-    wider = compared.beside(delayed)
-    spare = width - 2 - widgets.full_width(wider)  // The borders take two columns.
-    if spare >= 0 {
-      compared = wider
-      if spare < 2 { padding = 0 }
-    } else {
-      counts = Aim.all.map(aim => "{aim.title} {delayed.rows[Int(aim)][0]}")
-      below = "{delayed.columns[0].title}: {counts.join(", ")}"
-    }
+fn fit_comparison(plan: Plan, width: Size) -> ComparisonLayout {
+  contents = mix_tables.comparison(plan)
+  counts = plan.items_delayed() else return ComparisonLayout { contents }
+  wider = contents.beside(truck_tables.items_delayed(counts))
+  spare = width - 2 - widgets.full_width(wider)  // The borders take two columns.
+  if spare < 0 {
+    return ComparisonLayout { contents, line_below: wording.items_delayed(counts) }
   }
+
+  ComparisonLayout { contents: wider, padding: if spare < 2 { 0 } else { 1 } }
+}
+
+// Returns the aim whose row is selected.
+fn choice_of_mix(plan: Plan, layout: ComparisonLayout, edit cut_row: Text) -> Aim {
+  var row: Size = Int(plan.request.mix)
 
   // The panel's other rows are its borders, the table's heading and the summary.
   ui.panel(
     "Choose a mix with Up and Down",
     height: :fixed(Aim.all.size + 4),
-    padding: (padding, 0),
+    padding: (layout.padding, 0),
     () => {
-      row = widgets.rows(compared, Int(app.plan.request.mix), "", edit cut_row)
-      app.plan.choose(Aim.all[row])
-      mix = app.plan.chosen()
+      row = widgets.rows(layout.contents, row, "", edit cut_row)
+      mix = plan.mixes[row]
       ui.label("{mix.aim.summary}{wording.caveat(mix)}", style: muted)
     },
   )
-  if not below.is_empty() { ui.text(below) }
+  if layout.line_below is some(line) { ui.text(line) }
+  Aim.all[row]
 }
 
 fn requisition_page(app: App) {

@@ -1,6 +1,6 @@
 // How figures and short phrases are worded, on the screen and in the requisition.
 import ./catalog { Item }
-import ./mixes { Mix }
+import ./mixes { Aim, Mix }
 import ./plan { Plan }
 
 // Rounds up to a tenth, so that a load is never understated and a small surplus isn't shown as
@@ -42,6 +42,12 @@ pub fn why_short(plan: Plan, item: Item) -> Text {
   }
 
   "The warehouse has no more."
+}
+
+// `counts` follows the mixes.
+pub fn items_delayed(counts: [Size]) -> Text {
+  listed = Aim.all.map(aim => "{aim.title} {counts[Int(aim)].with_commas()}")
+  "Items delayed: {listed.join(", ")}"
 }
 
 pub fn truck_number(at: Size) -> Text { (at + 1).with_commas() }

@@ -78,9 +78,7 @@ pub fn delayed(catalog: Catalog, shipment: Shipment) -> Table {
   }
 }
 
-// This has no rows if there are no trucks.
-pub fn items_delayed(plan: Plan) -> Table {
-  tabulate(plan.shipments.value, [number("Items delayed")], shipment => [
-    shipment.items_delayed().with_commas(),
-  ])
+// This goes beside the comparison of the mixes, and has a row for each.
+pub fn items_delayed(counts: [Size]) -> Table {
+  tabulate(counts, [number("Items delayed")], count => [count.with_commas()])
 }
