@@ -32,10 +32,10 @@ pub data App {
   earlier: List<Step> = [],
   // The deed that the latest key took back, if it was an undo.
   undone: Text? = none,
+  // The selected row of each table, as it's listed on the screen.
   group_row: Size = 0,
   supply_row: Size = 0,
   pack_row: Size = 0,
-  // A position in the list by date.
   truck_row: Size = 0,
   entry: Entry? = none,
   // Why the open entry was refused.
@@ -82,9 +82,7 @@ pub fn App.submit(edit self) -> Field? {
     :details => {}
     :group(row) => @group_row = row
     :supply(row) => @supply_row = row
-    :truck(row) => {
-      @truck_row = @plan.request.truck_order().find(row) else panic("every truck is listed")
-    }
+    :truck(index) => @truck_row = @plan.request.truck_row(index)
   }
 
   @entry = none
@@ -133,8 +131,9 @@ pub fn App.remove(edit self, subject: Subject) {
       == Request { ..before, supplies: before.supplies[..row] + before.supplies[row + 1..] }
   }
 
-  claim if subject is :truck(row) {
-    @plan.request == Request { ..before, trucks: before.trucks[..row] + before.trucks[row + 1..] }
+  claim if subject is :truck(index) {
+    @plan.request
+      == Request { ..before, trucks: before.trucks[..index] + before.trucks[index + 1..] }
   }
 
   var request = copy @plan.request
@@ -142,7 +141,7 @@ pub fn App.remove(edit self, subject: Subject) {
     :details => panic("only a row can be removed")
     :group(row) => _ = request.groups.remove(row)
     :supply(row) => _ = request.supplies.remove(row)
-    :truck(row) => _ = request.trucks.remove(row)
+    :truck(index) => _ = request.trucks.remove(index)
   }
 
   @change(request, :deleted, subject) catch _ {

@@ -21,8 +21,9 @@ pub table Field | label: Str    | hint: Str {
   carries       | "Carries"     | "in whole kilograms"
 }
 
-// A row just past the end of its list is a new one.
-pub type Subject = details | group(row: Size) | supply(row: Size) | truck(row: Size)
+// Each number is a place in one of the request's lists, and one just past the end is a new entry.
+// That's also the row on the screen, except for trucks, which are listed by date.
+pub type Subject = details | group(row: Size) | supply(row: Size) | truck(index: Size)
 
 // What the officer knows this part of the request by. It's none for a new row.
 pub fn Subject.name_in(self, request: Request) -> Text? {
@@ -34,7 +35,7 @@ pub fn Subject.name_in(self, request: Request) -> Text? {
       "the group {group.name}"
     })
     :supply(row) => request.supplies.get(row).map(supply => "the stock of {supply.item}")
-    :truck(row) => request.trucks.get(row).map(truck => "the truck of {truck.arrives}")
+    :truck(index) => request.trucks.get(index).map(truck => "the truck of {truck.arrives}")
   }
 }
 
@@ -62,8 +63,8 @@ pub fn Entry.new(subject: Subject, request: Request) -> Entry {
       typed[:units] = text_or_blank(supply?.units)
       typed[:arrives] = if supply?.received == true { "" } else { text_or_blank(supply?.arrives) }
     }
-    :truck(row) => {
-      truck = request.trucks.get(row)
+    :truck(index) => {
+      truck = request.trucks.get(index)
       typed[:truck_arrives] = text_or_blank(truck?.arrives)
       typed[:carries] = text_or_blank(truck?.kilograms)
     }
@@ -87,8 +88,8 @@ spec fn changes_only(subject: Subject, before: Request, after: Request) -> Bool 
       and keeps_other_rows(before.groups, after.groups, row)
     :supply(row) => after == Request { ..before, supplies: after.supplies }
       and keeps_other_rows(before.supplies, after.supplies, row)
-    :truck(row) => after == Request { ..before, trucks: after.trucks }
-      and keeps_other_rows(before.trucks, after.trucks, row)
+    :truck(index) => after == Request { ..before, trucks: after.trucks }
+      and keeps_other_rows(before.trucks, after.trucks, index)
   }
 }
 
@@ -129,7 +130,7 @@ pub fn Entry.applied_to(self, request: Request, catalog: Catalog) -> Request {
       people_each: @count(:people_each, max_people),
     })
     :supply(row) => put(edit changed.supplies, row, @supply(request, row, catalog))
-    :truck(row) => put(edit changed.trucks, row, Truck {
+    :truck(index) => put(edit changed.trucks, index, Truck {
       arrives: @date(:truck_arrives),
       kilograms: @count(:carries, max_truck_kilograms),
     })

@@ -99,18 +99,23 @@ pub fn Request.last_day(self) -> Date {
   @first_day.plus_days(@days - 1) else fail Refusal.ends_too_late
 }
 
-// The positions in `trucks`, in the order that they're listed, numbered and loaded.
-pub fn Request.truck_order(self) -> List<Size> { @rows_by_date().map(listed => listed.row) }
+// A truck's `index` is its place in `trucks`, as entered. Its `row` is its place by date, which is
+// how trucks are listed, numbered and loaded.
+data ListedTruck { index: Size, truck: Truck }
 
-data TruckRow { row: Size, truck: Truck }
-
-fn Request.rows_by_date(self) -> List<TruckRow> {
+fn Request.rows_by_date(self) -> List<ListedTruck> {
   claim is_permutation(result.map(listed => listed.truck), @trucks)
 
-  var rows = List.filled_by(@trucks.size, row => TruckRow { row, truck: @trucks[row] })
+  var rows = List.filled_by(@trucks.size, index => ListedTruck { index, truck: @trucks[index] })
   prove rows.map(listed => listed.truck) == @trucks
   rows.sort_by(listed => listed.truck.arrives.day_number())
   rows
+}
+
+pub fn Request.truck_index(self, row: Size) -> Size? { @rows_by_date().get(row)?.index }
+
+pub fn Request.truck_row(self, index: Size) -> Size {
+  @rows_by_date().find_where(listed => listed.index == index) else panic("every truck is listed")
 }
 
 pub fn Request.trucks_by_date(self) -> List<Truck> {

@@ -260,8 +260,8 @@ fn trucks_panel(edit app: App, edit cut_row: Text) {
       "Press a to add a truck.",
       edit cut_row,
     )
-    if app.plan.request.truck_order().get(app.truck_row) is some(row) {
-      row_keys(edit app, :truck(row))
+    if app.plan.request.truck_index(app.truck_row) is some(index) {
+      row_keys(edit app, :truck(index))
     }
 
     ui.label("No truck yet: {wording.kilograms(app.plan.grams_with_no_truck())}", style: strong)

@@ -50,4 +50,4 @@ pub fn items_delayed(counts: [Size]) -> Text {
   "Items delayed: {listed.join(", ")}"
 }
 
-pub fn truck_number(at: Size) -> Text { (at + 1).with_commas() }
+pub fn truck_number(row: Size) -> Text { (row + 1).with_commas() }
