@@ -11,7 +11,7 @@ import ./tables/need_tables
 import ./tables/truck_tables
 import ./tables/warehouse_tables
 import ./text_table { Table }
-import ./widgets { alarming, muted, strong }
+import ./widgets { Footnote, alarming, muted, strong }
 import ./wording
 import ./writing
 
@@ -33,17 +33,19 @@ pub fn show(edit app: App) {
   })
 
   page_bar(edit app)
-  var cut_row = ""
+
+  // Each table is given the footnote, where it can put a selected row that it had to cut.
+  var footnote = Footnote()
   ui.column(height: :fill, () => ui.component(app.page.name, () => match app.page {
-    :households => households_page(edit app, edit cut_row)
-    :stock => stock_page(edit app, edit cut_row)
-    :mixes => mixes_page(edit app, edit cut_row)
+    :households => households_page(edit app, edit footnote)
+    :stock => stock_page(edit app, edit footnote)
+    :mixes => mixes_page(edit app, edit footnote)
     :requisition => requisition_page(app)
-    :warehouse => warehouse_page(edit app, edit cut_row)
-    :trucks => trucks_page(edit app, edit cut_row)
+    :warehouse => warehouse_page(edit app, edit footnote)
+    :trucks => trucks_page(edit app, edit footnote)
   }))
 
-  widgets.footnote(cut_row)
+  footnote.show()
 
   if not app.earlier.is_empty() and ui.is_pressed(:char('u'), help: "undo") { app.undo() }
   write_help = if writing.is_offered(app) { "write" } else { "" }
@@ -91,7 +93,7 @@ fn page_bar(edit app: App) {
   if Page.all.get(Int(app.page) + 1) is some(next) and ui.is_pressed(:right) { app.page = next }
 }
 
-fn households_page(edit app: App, edit cut_row: Text) {
+fn households_page(edit app: App, edit footnote: Footnote) {
   ui.row(gap: 2, padding: (1, 0), () => {
     site = app.plan.request.site
     ui.label(if site.is_empty() { "No site yet" } else { site }, width: :fill)
@@ -103,19 +105,23 @@ fn households_page(edit app: App, edit cut_row: Text) {
   ui.panel(wording.served(app.plan), padding: (1, 0), () => {
     groups = need_tables.households(app.plan.request)
     app.group_row =
-      widgets.rows(groups, app.group_row, "Press a to add the households to serve.", edit cut_row)
+      widgets.rows(groups, app.group_row, "Press a to add the households to serve.", edit footnote)
     if not groups.rows.is_empty() { row_keys(edit app, :group(app.group_row)) }
   })
 
   add_key(edit app, :group(app.plan.request.groups.size))
-  widgets.table_panel("Needs", need_tables.needs(app.plan), edit cut_row, lower_height)
+  widgets.table_panel("Needs", need_tables.needs(app.plan), edit footnote, lower_height)
 }
 
-fn stock_page(edit app: App, edit cut_row: Text) {
+fn stock_page(edit app: App, edit footnote: Footnote) {
   ui.panel("Stock on hand or on its way", padding: (1, 0), () => {
     supplies = need_tables.supplies(app.plan)
-    app.supply_row =
-      widgets.rows(supplies, app.supply_row, "Press a to add stock, if there is any.", edit cut_row)
+    app.supply_row = widgets.rows(
+      supplies,
+      app.supply_row,
+      "Press a to add stock, if there is any.",
+      edit footnote,
+    )
     if not supplies.rows.is_empty() { row_keys(edit app, :supply(app.supply_row)) }
     is_on_its_way =
       app.plan.request.supplies.get(app.supply_row) is some(supply) and not supply.is_on_hand()
@@ -126,7 +132,7 @@ fn stock_page(edit app: App, edit cut_row: Text) {
   widgets.table_panel(
     "What's left to request",
     need_tables.left_to_request(app.plan),
-    edit cut_row,
+    edit footnote,
     lower_height,
   )
 }
@@ -141,9 +147,9 @@ fn add_key(edit app: App, new_row: Subject) {
   if ui.is_pressed(:char('a'), help: "add") { app.open(new_row) }
 }
 
-fn mixes_page(edit app: App, edit cut_row: Text) {
+fn mixes_page(edit app: App, edit footnote: Footnote) {
   ui.with_size(height: :fit, (width, _) => {
-    selected = choice_of_mix(app.plan, fit_comparison(app.plan, width), edit cut_row)
+    selected = choice_of_mix(app.plan, fit_comparison(app.plan, width), edit footnote)
     app.plan.choose(selected)
   })
 
@@ -151,9 +157,9 @@ fn mixes_page(edit app: App, edit cut_row: Text) {
     widgets.table_panel(
       "Order",
       mix_tables.order(app.plan).only(["Pack", "Order", "In stock"]),
-      edit cut_row,
+      edit footnote,
     )
-    widgets.table_panel("Outcome", mix_tables.outcome(app.plan), edit cut_row)
+    widgets.table_panel("Outcome", mix_tables.outcome(app.plan), edit footnote)
   })
 }
 
@@ -174,7 +180,7 @@ fn fit_comparison(plan: Plan, width: Size) -> ComparisonLayout {
 }
 
 // Returns the aim whose row is selected.
-fn choice_of_mix(plan: Plan, layout: ComparisonLayout, edit cut_row: Text) -> Aim {
+fn choice_of_mix(plan: Plan, layout: ComparisonLayout, edit footnote: Footnote) -> Aim {
   var row: Size = Int(plan.request.mix)
 
   // The panel's other rows are its borders, the table's heading and the summary.
@@ -183,7 +189,7 @@ fn choice_of_mix(plan: Plan, layout: ComparisonLayout, edit cut_row: Text) -> Ai
     height: :fixed(Aim.all.size + 4),
     padding: (layout.padding, 0),
     () => {
-      row = widgets.rows(layout.contents, row, "", edit cut_row)
+      row = widgets.rows(layout.contents, row, "", edit footnote)
       mix = plan.mixes[row]
       ui.label("{mix.aim.summary}{wording.caveat(mix)}", style: muted)
     },
@@ -212,13 +218,13 @@ fn writing_status(app: App) {
   for paragraph in status.paragraphs { ui.text(paragraph, style: style) }
 }
 
-fn warehouse_page(edit app: App, edit cut_row: Text) {
+fn warehouse_page(edit app: App, edit footnote: Footnote) {
   ui.panel("Kits and cartons", padding: (1, 0), () => {
     app.pack_row = widgets.rows(
       warehouse_tables.warehouse(app.plan),
       app.pack_row,
       "The catalog has none.",
-      edit cut_row,
+      edit footnote,
     )
   })
 
@@ -226,39 +232,39 @@ fn warehouse_page(edit app: App, edit cut_row: Text) {
     widgets.table_panel(
       "In each {pack.name}",
       warehouse_tables.contents(app.plan, pack),
-      edit cut_row,
+      edit footnote,
       :percent(45),
     )
   }
 }
 
-fn trucks_page(edit app: App, edit cut_row: Text) {
+fn trucks_page(edit app: App, edit footnote: Footnote) {
   ui.row(() => {
     ui.column(width: trucks_width, () => {
-      trucks_panel(edit app, edit cut_row)
+      trucks_panel(edit app, edit footnote)
       if app.plan.chosen_shipment() is some(shipment)
           and shipment.loading.loads.get(app.truck_row) is some(load) {
         widgets.table_panel(
           "On truck {wording.truck_number(app.truck_row)}",
           truck_tables.truck_load(app.plan.catalog, load),
-          edit cut_row,
+          edit footnote,
         )
       }
     })
 
-    widgets.table_panel("Weight due", truck_tables.weights_due(app.plan), edit cut_row)
+    widgets.table_panel("Weight due", truck_tables.weights_due(app.plan), edit footnote)
   })
 
   add_key(edit app, :truck(app.plan.request.trucks.size))
 }
 
-fn trucks_panel(edit app: App, edit cut_row: Text) {
+fn trucks_panel(edit app: App, edit footnote: Footnote) {
   ui.panel("Trucks", padding: (1, 0), () => {
     app.truck_row = widgets.rows(
       truck_tables.trucks(app.plan),
       app.truck_row,
       "Press a to add a truck.",
-      edit cut_row,
+      edit footnote,
     )
     if app.plan.request.truck_index(app.truck_row) is some(index) {
       row_keys(edit app, :truck(index))

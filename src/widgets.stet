@@ -11,6 +11,33 @@ pub const muted = Style { dim: true }
 pub const strong = Style { bold: true }
 pub const alarming = Style { color: :red, bold: true }
 
+// The foot of the page. If the table that has the focus cuts a word of its selected row, the whole
+// row is shown here.
+pub type Footnote { text: Text }
+
+const footnote_height = 4
+
+pub fn Footnote.new() -> Footnote { Footnote { text: "" } }
+
+// Wraps the text across the page, and scrolls it if it's very long.
+pub fn Footnote.show(self) {
+  if @text.is_empty() { return }
+  ui.component(@text, () => ui.with_size(height: :fit, (width, _) => {
+    // The scrollbar takes a column.
+    lines = tui.wrap([tui.Run { text: @text }], max(width - 1, 1))
+    height = min(lines.size, footnote_height)
+    ui.scroll_list("footnote", lines.size, takes_focus: false, height: :fixed(height), at => {
+      ui.styled_text(lines[at], wraps: false)
+    })
+
+    (first, end) = ui.visible_items("footnote")
+    if first > 0 and ui.is_pressed(:char('<'), help: "back") { ui.scroll_by("footnote", -height) }
+    if end < lines.size and ui.is_pressed(:char('>'), help: "more") {
+      ui.scroll_by("footnote", height)
+    }
+  }))
+}
+
 fn alignment(column: Column) -> ui.Align {
   if column.is_number { :right } else { :left }
 }
@@ -31,9 +58,8 @@ pub fn full_width(contents: Table) -> Int {
   total
 }
 
-// Figures get all the room that they need, and words share the rest. Returns the selected row. If
-// the table has the focus and cuts a word of that row, `cut_row` gets the whole of it.
-pub fn rows(contents: Table, selected: Size, when_empty: Str, edit cut_row: Text) -> Size {
+// Figures get all the room that they need, and words share the rest. Returns the selected row.
+pub fn rows(contents: Table, selected: Size, when_empty: Str, edit footnote: Footnote) -> Size {
   titles = contents.columns.map(heading)
   var columns = List<ui.TableColumn>()
   for at, column in contents.columns {
@@ -59,33 +85,12 @@ pub fn rows(contents: Table, selected: Size, when_empty: Str, edit cut_row: Text
   } else if ui.has_focus("rows") {
     for at, cell in contents.rows[row] {
       if room[at] is some(width) and tui.display_width(cell) > width {
-        cut_row = contents.row_text(row)
+        footnote.text = contents.row_text(row)
       }
     }
   }
 
   row
-}
-
-const footnote_height = 4
-
-// Wraps the text across the page, and scrolls it if it's very long.
-pub fn footnote(text: Str) {
-  if text.is_empty() { return }
-  ui.component(text, () => ui.with_size(height: :fit, (width, _) => {
-    // The scrollbar takes a column.
-    lines = tui.wrap([tui.Run { text }], max(width - 1, 1))
-    height = min(lines.size, footnote_height)
-    ui.scroll_list("footnote", lines.size, takes_focus: false, height: :fixed(height), at => {
-      ui.styled_text(lines[at], wraps: false)
-    })
-
-    (first, end) = ui.visible_items("footnote")
-    if first > 0 and ui.is_pressed(:char('<'), help: "back") { ui.scroll_by("footnote", -height) }
-    if end < lines.size and ui.is_pressed(:char('>'), help: "more") {
-      ui.scroll_by("footnote", height)
-    }
-  }))
 }
 
 type Sideways { first_column: Size = 0 }
@@ -124,7 +129,12 @@ type Position { row: Size = 0 }
 Position is Bytes { is_saved = false }
 
 // A table that's only read. Its selection is just for scrolling.
-pub fn table_panel(title: Str, contents: Table, edit cut_row: Text, height: ui.Length = :fill) {
+pub fn table_panel(
+  title: Str,
+  contents: Table,
+  edit footnote: Footnote,
+  height: ui.Length = :fill,
+) {
   ui.panel(title, width: :fill, height: height, padding: (1, 0), () => {
     ui.with_state(
       "table",
@@ -133,7 +143,7 @@ pub fn table_panel(title: Str, contents: Table, edit cut_row: Text, height: ui.L
       bytes.try_decode<Position>,
       bytes.encode_to<Position>,
       (edit position) => {
-        position.row = rows(contents, position.row, "None.", edit cut_row)
+        position.row = rows(contents, position.row, "None.", edit footnote)
       },
     )
   })
