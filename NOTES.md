@@ -17,29 +17,43 @@
 14. No requisition is written that silently ignores stock that I entered, or from a catalog that has since changed.
 
 ## Other rules
+### Needs and stock
 - The period includes its first day. A new request starts today, and lasts 30 days.
-- Goods that last, such as blankets, are needed on the first day. Goods that get used up, such as soap, are handed out on the first day and then at the planning table's interval.
-- A last handout that covers only part of an interval gets that share of the allowance, rounded up.
-- A delivery can be marked as received whatever today's date is. Its row can then say "on hand" while some or all of it is "Too late".
+- A last handout that covers only part of an interval gets that share of the allowance, rounded up. Earlier handouts are served first.
 - "On hand" is all that the stock without a date and the received deliveries can cover. "Incoming" is what the deliveries still on their way add to that.
-- When a received row is edited, "Arrives" is blank, as for any stock on hand. Left blank, the row stays received on its date. With a date typed, it's on its way again.
-- Supplies that cover no handout are "too late" if the item still has to be requested, and otherwise they're surplus.
-- With no trucks, nothing is called delayed. The requisition gives the date by which each item in the order is needed, for the warehouse to judge.
-- "Short from" is the day of the first handout that can't be given in full from the stock on hand, the deliveries that have arrived by that day and the whole order, which is taken to be there from the first day. Earlier handouts are served first.
-- A truck arrives on any date, even outside the period, and carries 1 to 1,000,000 whole kilograms. Trucks are numbered by date, with ties in the order entered. Editing a truck doesn't change when it was entered.
-- To find when packs are due, they're lined up with kits before cartons, and otherwise in the catalog's order. What the stock and deliveries leave of each handout draws on the line from its front, earliest handout first. A pack is due on the first day that any handout draws on it.
-- An item's units from the order serve its uncovered handouts as they arrive, earliest handout first. A unit is delayed if its truck arrives after its handout's day, or it has no truck. Surplus and shortfall are never delayed.
-- On the Mixes page, "Items delayed" is a column. If that would cut a name or a figure, it's a line below the mixes instead.
-- Meeting the need comes before weight and surplus, even if a kit goes for just one of its items. The officer can choose "Cartons only", and accept the shortfall.
-- Surplus of different items is compared by weight. "Least surplus" won't ship a kilogram more to save less than a gram of it, so a much heavier mix can have slightly less. "Kits first" counts a carton's weight twice.
+- Supplies that cover no handout are "Too late" if the item still has to be requested, and otherwise they're surplus.
+- A delivery can be marked as received whatever today's date is. Its row can then say "on hand" while some or all of it is "Too late".
+- When a received row is edited, its date is shown, but "Arrives" is blank. Left blank, the row stays received on that date. With a date typed, it's on its way again.
+- Stock belongs to the item with exactly its name, so even a change of case marks its row, which then counts toward nothing. Editing a marked row picks the item as any entry does, so "Soap" becomes "Bath soap" if nothing else matches.
+
+### Mixes
+- "Least surplus" won't ship a kilogram more to save less than a gram of surplus, so a much heavier mix can have slightly less.
+- Of the orders found that suit an aim equally, a mix takes the lighter, and then the one with less surplus.
+- Given a mix's kits, each item gets the best cartons for the aim, unless the search for that item's cartons stops early.
 - Weights are shown rounded up to 0.1 kg, so the lines of an order or a load can add up to a little more than its total.
-- `w` is refused until there are households, and until then no page lists it. The Requisition page and the message on quitting ask for them instead. Delays and packs with no truck don't stop it. It replaces the folder's requisition, and the form says when that's out of date, or may be because a write failed or it can't be read. It says so after a refused `w` too.
-- Undo goes back through this sitting's entries, deletions and receipts of deliveries, and leaves the choice of mix and the agency alone. The "Undone:" line gives a group with no name by its households, and a row that an edit renamed by both names.
+
+### Trucks
+- A truck arrives on any date, even outside the period, and carries 1 to 1,000,000 whole kilograms. Trucks are numbered by date, with ties in the order first entered.
+- To find when packs are due, they're lined up with kits before cartons, and otherwise in the catalog's order. What the stock and deliveries leave of each handout draws on the line from its front, earliest handout first.
+- Packs are queued by due day, then the lighter first, then in the catalog's order. Each truck in turn goes down the whole queue and takes every pack that still fits, by exact grams.
+- An item's units from the order serve its uncovered handouts as they arrive, earliest handout first. A unit is delayed if its truck arrives after its handout's day, or it has no truck. "From" is the first delayed unit's handout day, and "Until" is when the last one arrives. Surplus and shortfall are never delayed, and nor is anything in a request with no trucks.
+- With trucks, "Items delayed" is a column on the Mixes page. If that would cut a name or a figure, it's a line below the mixes instead.
+
+### Keys
+- `w` gives the first reason that it has to refuse: a changed catalog, a request.json that was changed outside the form or can't be read, stock of an unknown item, or no households. While any but the first stands, no page lists `w`, and page 4 and the message on quitting give that reason instead of advising it.
+- `w` replaces the folder's requisition. The form reads that again on turning to page 4 and on quitting. Even after a refused `w`, it says when that's out of date, or may be because a write failed or it can't be read.
+- Undo goes back through this sitting's entries, deletions and receipts of deliveries, and leaves the choice of mix and the agency alone. An "Undone:" line says what it took back, until the next key. That gives a group with no name by its households, and a row that an edit renamed by both names.
 - A key that comes within 50 ms of Esc is read as Alt with that key, and leaves an entry open.
-- Only one form at a time can have a folder open. If the folder is renamed, another form can open a new one under the old name.
-- A save that fails is shown and tried again. If it still fails at the end, the request is printed, and the exit code is 1. It stops `w` only if request.json was changed outside the form, or can't be read.
+
+### Saving
+- Only one form at a time can have a folder open. If the folder is renamed, another form can open a new one under the old name. The first form saves into that one if it has no request.json yet.
+- request.json counts as changed if it holds anything but the bytes that this form last read or saved. If it's missing, it's saved again.
+- A save that fails is shown and tried again. If it still fails at the end, the request is printed, and the exit code is 1, even after Ctrl-C.
 - A saved request that's damaged is refused and left as it is.
-- Stock belongs to the item with exactly its name, so even a change of case marks its row. Editing a marked row picks the item as any entry does, so "Soap" becomes "Bath soap" if nothing else matches.
+
+### Catalogs
+- A request remembers the agency of the last catalog that it was opened with, even if nothing was entered, and any valid catalog is accepted. Without `--catalog`, it's then refused with exit code 1, and its files stay as they are.
+- A catalog that can no longer be read counts as changed, and `w` works again once its text is put back. A catalog from a pipe is read only once, and never stops `w`.
 - The agency keeps the catalog, which the form only reads. Writing a requisition reserves nothing, so two requisitions can each ask for the same packs.
 - A catalog is refused if it repeats a name, has an unknown field, or has a pack that's empty, holds an unknown item or weighs less than its contents.
 - To keep the arithmetic exact, a request has at most 100,000,000 people, 3,650 days and 1,000,000,000 units in a supply. A catalog has at most 10,000 units in an allowance, 1,000,000 of a pack, 1,000,000 units of an item in a pack, and 10 tonnes for a weight.

@@ -1,64 +1,9 @@
 # Relief Supply Requisition
 
-A full-screen form that turns household counts into needs for soap, blankets and other goods, compares mixes of kits and loose cartons by weight and surplus, and writes a requisition that shows how each need is met and what's still short, from which day. It also loads the order onto your trucks, and says what they delay.
+This is a form for a relief officer, which runs in a terminal of 80 by 24 or more. You enter the households to serve, the number of days, and the stock that you have or expect. It works out how much soap, how many buckets and so on are needed, and compares mixes of kits and loose cartons that would cover that. It then writes a requisition that shows how each need is met and what's still short.
 
-    stet build
-    tmp/main riverside
-
-That opens the request in the folder `riverside`, or starts one there. Each change is saved to `riverside/request.json`, and `w` writes `riverside/requisition.txt`. The screen is laid out for 80 by 24 or more.
-
-| Key | Page | What to do there |
-|-|-|-|
-| `1` | Households | `s` sets the site, the first day and the number of days. `a` adds a group of households of one size. |
-| `2` | Stock | `a` adds stock that's on hand, or on its way with a date. `r` marks the selected delivery as received. |
-| `3` | Mixes | Up and Down choose Lightest, Least surplus, Kits first or Cartons only. |
-| `4` | Requisition | Read it, and press `w` to write it. |
-| `5` | Warehouse | See what's in stock, and what each pack holds. |
-| `6` | Trucks | See the weight that's due on each day. `a` adds a truck, and selecting one shows its packs. |
-
-Enter edits a row, `d` deletes it, `u` undoes and `q` quits. Left and Right also turn the pages, and Tab moves to the next table, to scroll it.
-
-After `u`, a line that begins "Undone:" says what it took back, until the next key. Undo never changes the choice of mix.
-
-If a table cuts a name, Tab to that table and select the row, and the whole row is shown at the foot of the page. `<` and `>` scroll the requisition sideways, and also scroll a row that takes more than four lines at the foot. The screen names those keys when there's more to see.
-
-## How good the mixes are
-Given the kits that a mix takes, each item gets the best cartons for that mix's aim, however many items there are. Items that share kits only with each other are ordered just as they would be in a catalog of their own.
-
-To keep entries quick, two searches stop after a fixed amount of work. The page of mixes and the requisition's Mix line then say "(best found)", and there's no promise of how near the best that order is.
-- **The choice of kits,** for each set of items that kits link together. It can stop early with as few as five linked items, often does with ten, and nearly always with thirty. "Least surplus" stops sooner, as it often does with the sample's eight items, and with fewer in an order of thousands of packs. Each set has the same allowance of work as it would alone, so a catalog with dozens of hard sets can take about a second for an entry.
-- **The choice of one item's cartons.** It always finishes for two sizes of up to 20,000 units, or three of up to 150. It usually does for ten sizes, but can stop with more, or with very large ones of nearly the same weight for each unit.
-
-## Receiving a delivery
-On the Stock page, `r` says that the selected delivery came as planned, and in full. Its row then says "on hand", and what it covers moves from "Incoming" to "On hand". `u` takes that back.
-
-The delivery still counts from its own date, so the order doesn't change, and what came too late for a handout is still "Too late". Editing the row shows that date. Leave "Arrives" blank to keep it received, or type a date to put it on its way again.
-
-If a delivery comes early, correct its date first, and then press `r`. Otherwise it doesn't count toward the handouts before the old date, and those goods are ordered again.
-
-## Trucks
-Give each truck the day that it arrives and the kilograms that it carries. A pack is due on the first day that a handout draws on it, with kits drawn on before cartons.
-
-The packs are queued by due day, then the lighter first, then in the catalog's order. Each truck, by date, goes down the whole queue and takes every pack that still fits, by exact grams. This simple rule isn't always the best packing: another could leave less behind, or delay less.
-
-With trucks, the Mixes page has "Items delayed", and the requisition has TRUCKS, LOADS, NO TRUCK YET and DELAYED. A unit is delayed if its truck arrives after its handout's day, or it has no truck. "From" is the first delayed unit's handout day, and "Until" is when the last one arrives.
-
-Trucks change no need, order, shortfall or surplus. "Short from" takes the whole order to be there from the first day, so it says when the warehouse's goods run out, and DELAYED says what transport holds up.
-
-## If the folder changes while the form is open
-The form reads request.json again whenever it saves, writes or quits. If that holds anything but the bytes that this form last read or saved, it's left alone. The form says "Not saved: request.json was changed outside this form" and refuses `w`, and on quitting it prints your request and exits with 1. It doesn't merge the two. If the folder is there and request.json is missing, it's saved again, so to keep yours, move the other file away.
-
-The form also reads requisition.txt again when you turn to page 4, and on quitting, to say whether it's out of date.
-
-These limits remain.
-- The form goes by the folder's name, and doesn't follow one that's renamed. It saves into a new folder of the old name if that has no request.json yet.
-- A change that another program makes in the instant between the form's last look and its save is lost.
-- A change to request.json is only noticed at the next save, `w` or quit. If the form is killed first, your entries aren't saved again or printed, and if its terminal has been closed, nobody sees what it prints.
-
-## Your agency's catalog
-The planning table and the warehouse's stock come from a catalog. The built-in one, [src/sample_catalog.json](src/sample_catalog.json), has made-up figures. For real use, write your own as `ours.json`, and name it each time:
-
-    tmp/main hillside --catalog ours.json
+## Making a requisition
+Start with your agency's catalog, which holds its planning table and the packs in its warehouse. Save this one as `ours.json`.
 
 ```json
 {
@@ -74,70 +19,87 @@ The planning table and the warehouse's stock come from a catalog. The built-in o
 }
 ```
 
-A request remembers the agency of the last catalog that it was opened with, even if you entered nothing. From then on it's refused without `--catalog`, with exit code 1, and its files stay as they are. Any valid catalog that you name is accepted. A request that has only used the sample, or was saved before requests had an agency, opens either way.
+An item is given out on the first day, and again every `every_days` days if it has that field. Each of those occasions is called a *handout*. A pack with several items is a *kit*, and one with a single item is a *carton*. An item's `grams` is for one unit, and a pack's includes its packaging.
 
-If the catalog's text changes while the form is open, or it can no longer be read, `w` is refused until you quit and reopen, or the text is put back. Entries are still saved. A catalog from a pipe is read only once, and never stops `w`.
+Build the form, and open a request in the folder `riverside`. It starts a new one if there's none there.
 
-If the agency renames or drops an item that you have stock of, the Stock page marks that row "not in the planning table", and it counts toward nothing. `w` is refused until you edit the row to a known item, or delete it.
+    stet build
+    tmp/main riverside --catalog ours.json
 
-An item without `every_days` is handed out once. An item's `grams` is for one unit, and a pack's includes its packaging. A pack with several items is a kit, and one with a single item is a carton.
+Press Enter after each value that you type below.
 
-## What's proved
-A handout is what's given out of one item on one day: on the first day, and then every `every_days` days if the item has that. A supply is a row of the Stock page.
+1. Press `s` for the site and days. Type `Riverside` and `A. Okafor`. The next two fields are already filled in, so clear each with Ctrl-U before you type `2027-03-01` and `60`.
+2. Press `a` to add 100 households of 5 people. Type `School`, `100` and `5`.
+3. Press `2` for the Stock page, and `a` to add soap that's on hand. Type `Soap` and `400`, and press Enter again to leave the date blank.
+4. Press `a` to add a delivery that's on its way. Type `Soap`, `300` and `2027-03-20`. That's in time for the second handout, on March 31.
+5. Press `3` to compare the mixes, and leave "Lightest" selected.
+6. Press `w` to write the requisition, and `q` to quit.
 
-**Needs.** These hold for each item of the planning table, in every request that the form accepts.
-- An item's need is its allowance for the period, rounded up to a whole unit, and each handout has the share for its own days.
-- The amount to request is the least that covers every handout, given only the supplies that have arrived by that handout's day. With that amount, nobody is behind on their allowance on any day.
-- A delivery after the period doesn't reduce the request, and nor does one of lasting goods after the first day. What's there by the first day reduces it unit for unit.
-- "On hand" is as much of the need as the stock without a date and the received deliveries can cover. A received delivery still counts only from its own date.
-- Every unit of a supply is counted once, as on hand, incoming, too late or spare.
-- Receiving a delivery only moves units of its own item from "Incoming" to "On hand", and no more than it holds. What's to request, too late or spare stays the same.
-- "Needed by" is the first day on which the supplies fall behind the handouts. No more is called too late than arrives after that day, and no supply is spare while its item is requested.
-- Whatever the planning table holds, entries that are in range can be planned, unless they have too many people or a last day after the year 9999.
-- No requisition is written while there's stock of an item that the planning table lacks, and no entry can add such stock.
+Each change was saved to `riverside/request.json` as you made it, and `riverside/requisition.txt` now begins like this.
 
-**Mixes.**
-- Every mix is of whole packs, never has more of one than the warehouse does, and weighs what its packs do.
-- For every item in every mix, the need equals what's on hand, incoming and ordered, plus the shortfall. What's ordered and its surplus add up to exactly what the packs hold, and no item has both a shortfall and a surplus from the order.
-- "Cartons only" has no kits. Apart from those kits, an item is short only if the mix takes every pack that holds it.
-- An item has a "Short from" day exactly when it's short. It's the day of a handout. Given the stock on hand, the deliveries so far and all that the order's packs hold, every earlier handout can be given in full, and that one can't.
-- No pack could be left out of a mix without making an item short, or shorter.
-- Each of the four mixes is offered once, and the one in use is the one that the request names.
-- "Lightest" never weighs more than "Least surplus" or "Kits first", even if its search stopped early. "Cartons only" weighs less only if it's short of an item that a kit in stock holds.
+```text
+RELIEF SUPPLY REQUISITION
+  Agency   Delta Aid
+  Site     Riverside
+  Officer  A. Okafor
+  Period   2027-03-01 to 2027-04-29 (60 days)
+  Serves   100 households, 500 people
+  Mix      Lightest: 101 kits and 4 cartons
+  Weight   387.2 kg
 
-**Trucks.** These hold for every mix of a request that has trucks.
-- Each truck that was entered has one load, and the loads are in order of date.
-- For each kind of pack, the whole packs on the trucks and those listed as having none add up to the order. A load weighs what its packs do, and no more than its truck carries.
-- No pack goes on a later truck, or on none, while an earlier truck is left with room for it.
-- Before an item's "From" or "Short from" day, whichever is first, every handout can be given in full from the stock, deliveries and trucks that have arrived by then. If it has neither day, all of them can. The handout on its "From" day can't.
+HOUSEHOLDS
+  Group   Households  People each  People
+  School         100            5     500
 
-**Entries.**
-- An entry or a deletion leaves every other row as it was, and undo takes it back. A refused entry leaves the request alone, and stays as it was typed.
-- Receiving a delivery keeps its item, quantity, date and place, and changes no other row. Undo puts it back exactly as it was. An edit that leaves "Arrives" blank keeps it received, with its date.
-- Without `--catalog`, the form only opens a request that remembers no agency. With it, the plan is from the catalog that was read, and the request has that catalog's agency.
-- After an entry, a deletion, a receipt or an undo, the plan is still for the same agency, planning table and warehouse.
+ORDER
+  Pack         Kind    Order  In stock    Weight
+  Hygiene kit  kit       101       300  363.6 kg
+  Soap carton  carton      4        30   23.6 kg
 
-**Saving.**
-- The text that's saved for a request never reads back as a different request. That the form reopens with it is only tested.
-- The form only saves over a request.json that it has just found to hold something that it opened, saved or tried to save. That an earlier copy of its own is left alone too is only tested.
-- Once the screen has closed without an error, the request is written to request.json or printed, unless it's the same as at the last save and the file is still the form's own.
-- Just before a requisition is written, the catalog's file is read again, and has the text that the form kept. That it keeps the text that it opened with, unless that came from a pipe, is only tested.
-- If writing the requisition fails, the form doesn't count it as written until it has read the file again.
+HOW EACH NEED IS MET (need = on hand + incoming + ordered + short)
+  Item     Unit     Need  On hand  Incoming  Ordered  Short
+  Soap     bars    2,000      400       300    1,300      0
+  Buckets  pieces    100        0         0      100      0
+```
 
-These proofs stop at the figures. They don't cover putting those on the screen or in the requisition, or what each key does.
+The rest lists any shortfall, with the day that the item is "Short from", and then the surplus, the supplies that arrive too late, and what the order holds.
 
-## What's only tested
-- That each mix is the best for its aim. All four are compared with trying every order, in small warehouses, and so is the search for the lightest order where a pack holds anything from one unit to a million.
-- That each item has its best cartons for the mix's kits, in drawn catalogs of up to 60 items, and that catalogs that are shuffled together are each ordered as they are alone. That the choice of cartons finishes for the sizes given above.
-- The requisition's text. On drawn requests, its order, weights, "needed by" and "short from" dates and each item's rows are compared with a plain model, and so is the stock page's table. The figures on the page of mixes, such as the weight of the surplus, are compared with the requisition.
-- Each pack's due day, which packs a truck takes, the order of trucks on one day, the number of units delayed, "Until", and that a shortfall isn't called a delay. On drawn requests, their tables are compared with a plain model that takes one pack and one unit at a time. That trucks change no need or mix is tried on the same requests.
-- That receiving a delivery leaves the rest of the requisition as it was, including the order and the trucks' loads. This is tried on drawn requests.
-- That the agency is saved as soon as the form opens, and that a refusal names it and changes no file. These are tried on drawn sittings.
-- That stock of an unknown item is marked, that nothing then advises `w`, and that `w` works again once the row is mended. That nothing advises it with no households, either.
-- That every name in a table can be read on its page, and that the requisition's rows stay in line on the screen. Both are tried on drawn names.
-- The screen and its keys, the line that says what was undone, the warning that the requisition is out of date, reading what's typed, and reading the catalog.
-- That each change is saved as it's made, that the form reopens with the saved request, and that a kill, a power cut or a failing disk during a save loses no earlier entry.
-- That a request.json that's replaced, put back or removed loses nobody's entries, and that `w` is refused while it's somebody else's. This is tried on drawn sittings.
+## The four mixes
+On page 3, Up and Down choose the mix to order. Each meets as much of the need as it can, and then goes by its aim.
+- **Lightest** ships the least weight.
+- **Least surplus** ships the least weight of goods beyond the need.
+- **Kits first** leaves less to sort on site, by counting a carton's weight twice.
+- **Cartons only** is the lightest order with no kits, even if that leaves items short.
 
-## What's checked at run time
-Numbers are checked against their ranges as they come in. Overflow, indexes and a few of the program's own assumptions, such as that every ordered pack has a due day, are checked as it runs. If one of those checks fails, the form takes back that key and says so, or else the program stops. The proofs don't rule that out.
+## What else it does
+**Keys.** `1` to `6`, or Left and Right, turn the pages. Page 4 shows the requisition, and page 5 the warehouse. Enter edits the selected row, `d` deletes it, and `u` undoes. Tab moves to the next table. If a table cuts a name, select that row, and it's shown whole at the foot of the page. `<` and `>` scroll a long row there, or a wide requisition.
+
+**Deliveries.** On page 2, `r` marks the selected delivery as received in full, which moves what it covers from "Incoming" to "On hand". It still counts only from its own date. So if it comes early, correct the date first, or those goods may be ordered again.
+
+**Trucks.** On page 6, `a` adds a truck, with the day that it arrives and the kilograms that it carries. Each pack is due on the first day that a handout draws on it, and those due soonest are loaded first. The requisition then lists each load, the packs with no truck, and the items that are delayed, "From" one day "Until" another.
+
+**Catalogs.** Without `--catalog`, the form uses a [sample](src/sample_catalog.json) with made-up figures. Once you've named a catalog for a request, you have to name one each time. If the agency renames or drops an item that you have stock of, that row is marked, and `w` is refused until you edit or delete it.
+
+**Changes from outside.** If the catalog changes while the form is open, `w` is refused until you reopen it. If request.json changes, the form leaves it alone and refuses `w`, and on quitting it prints your request and exits with 1. To keep yours, move the other file away before you quit.
+
+## Limits
+- To keep entries quick, the search for a mix stops after a fixed amount of work. The mix then says "(best found)", with no promise of how near the best it is. That can happen when kits link five items together, often does with ten, and nearly always with thirty. "Least surplus" stops sooner, as it often does with the sample. With dozens of such sets of items, an entry can take about a second.
+- The search for one item's cartons always finishes for two sizes of up to 20,000 units, or three of up to 150. It usually does for ten sizes.
+- Trucks are loaded by a simple rule, and another packing could leave less behind, or delay less.
+- A change of an item's unit isn't marked. If the agency starts to count Soap in twin packs, your 400 bars count as 400 twin packs.
+- One missing unit turns an item's spare supplies into "Too late". In the example, with 1,000 Soap on hand and 5,000 arriving on the second day, 4,000 are spare. With 999 on hand, those 4,000 are "Too late".
+- A name with an invisible right-to-left mark, as a pasted Arabic name may have, is refused for having control characters.
+- `r`, Enter and `d` do nothing while another table has the focus. Press Tab to get back.
+- The form doesn't follow a folder that's renamed, and only notices a change to request.json at the next save, `w` or quit. If it's killed first, your entries aren't saved again or printed, and if its terminal is closed, nobody sees what it prints. A change that another program makes in the instant before a save is lost.
+
+## What's proved and what's only tested
+`stet prove` checks the proofs, and `stet test --scripts` runs the tests. The proofs stop at the figures, so the screen, its keys, the requisition's text, and reading the catalog and what you type are only tested.
+
+- **Needs.** It's proved that the amount to request is the least that gives every handout in full, counting only the supplies that have arrived by its day. Every unit of a supply is counted once, and receiving a delivery doesn't change what's to request.
+- **Mixes.** It's proved that every mix is of whole packs that are in stock, and has none that it could do without. Each need equals its cover plus its shortfall, and "Short from" is the day of the first handout that fails. An item is short only if the mix takes every pack that holds it, apart from the kits that "Cartons only" leaves out. "Lightest" never weighs more than "Least surplus" or "Kits first". That each mix is the best for its aim, and that unrelated items don't affect each other, is only tested.
+- **Trucks.** It's proved that every pack is on one truck or listed as having none, and that no truck is overloaded or leaves a pack that it has room for. No handout waits before its item's "From" or "Short from" day, whichever is first. Due days, which packs a truck takes, the number of units delayed and "Until" are only tested.
+- **Entries.** It's proved that entering, deleting or receiving a row changes no other, and that undo takes it back.
+- **Catalogs.** It's proved that a request that remembers an agency isn't opened without `--catalog`. No requisition is written with stock of an unknown item, or unless the catalog's file still has the text that the form kept. That this is the text that it opened with is only tested.
+- **Saving.** It's proved that the form only saves over a request.json that it has just found to hold something that it opened, saved or tried to save. Once the screen has closed without an error, your request is saved or printed. That each change is saved at once, and outlasts a kill, a power cut or a failing disk during a later save, is only tested.
+
+Ranges, overflow, indexes and a few of the program's own assumptions are checked as it runs. If one of those checks fails, the form takes back that key and says so, or else the program stops. The proofs don't rule that out.

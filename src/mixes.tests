@@ -77,8 +77,8 @@ fn all_orders(aim: Aim, packs: [Pack]) -> List<List<PackCount>> {
   found
 }
 
-// Ranks an order as NOTES.md does, with none of the program's helpers: first by the units that are
-// short, and then by the aim. Less is better.
+// Ranks an order as README.md and NOTES.md do, with none of the program's helpers: first by the
+// units that are short, and then by the aim. Less is better.
 fn rank(aim: Aim, catalog: Catalog, wanted: [Size], counts: [PackCount]) -> (Int, Int) {
   var kit_grams = 0, carton_grams = 0, short = 0, surplus_grams = 0
   for at, pack in catalog.packs {
