@@ -2,8 +2,9 @@
 import server/scenarios { becomes_true, main_host, power_loss, read_file }
 import ../fixtures { group_of_hundred, riverside }
 import ../main {
-  add_group, on_machine, open_form, open_saved, press, printed, saved_request, screen, with_sample,
+  add_group, on_machine, open_form, open_saved, press, printed, saved_request, screen,
 }
+import ../request { Request }
 
 test "an entry that's on the screen is kept, however the form ends" with scenarios {
   on_machine(() => {
@@ -49,16 +50,18 @@ test "a request that can't be saved is printed at the end" with scenarios {
 }
 
 test "whatever fails during a save, the earlier entries are kept" with scenarios {
+  // Delta's catalog is quick to search, which leaves the simulation time for every fault.
+  earlier = Request { ..riverside(), agency: "Delta Aid" }
   on_machine(() => {
-    form = open_saved(riverside(), with_sample)
+    form = open_saved(earlier)
     simulate(() => {
       form.type_text(add_group("School") + "q")
       _ = form.wait_for_exit(1m)
     })
 
     power_loss()
-    var added = riverside()
+    var added = copy earlier
     added.groups.push(group_of_hundred("School"))
-    expect saved_request() == added or (saved_request() == riverside() and form.exit_code() != 0)
+    expect saved_request() == added or (saved_request() == earlier and form.exit_code() != 0)
   })
 }
